@@ -1,0 +1,22 @@
+# Notes
+
+## Open questions about the spec
+
+- **When does a zone's time limit start again?** If pulling out and straight back in reset it, the
+  limit would mean nothing. So the limit is for one stay, and the van has to be gone for `--away`
+  (30 minutes, unless it's set) before it uses that zone again.
+- **Where does the van wait for a zone to open?** Before the first stop, at the depot. Later, the
+  plan says how long to wait, and assumes that the driver can circle or stand somewhere on the way
+  that isn't a loading zone.
+- **Which plan is best?** The one that delivers the most parcels, and of those, the one that's back
+  at the depot first. Going back to reload is "worthwhile" when it helps with that.
+
+## Rules that must always hold
+
+1. Every parcel is in exactly one loop, or is listed once as undeliverable.
+2. No loop overloads my hand truck.
+3. Every loop starts at the van, takes each parcel to its own address, and ends back at the van.
+4. The van is in a loading zone only during its hours, and never for longer than its time limit.
+5. I can keep to the times: every drive and walk follows the networks, nothing is given less time
+   than it takes, and I'm back at the depot by the end of my shift.
+6. A parcel is only called undeliverable for a reason that's true.
