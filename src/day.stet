@@ -1,0 +1,37 @@
+// Everything that a plan is made from.
+import ./clock { Seconds, Time }
+import ./network { Network, Place }
+import ./zones { Window }
+
+pub type Kilograms = Decimal(3)
+pub type Weight = Kilograms where it >= 0
+
+// Positions in a Day's lists.
+pub type ParcelId = Size
+pub type ZoneId = Size
+
+// `place` is none if the address isn't on the walking network.
+pub data Parcel { name: Text, address: Text, place: Place?, weight: Weight }
+
+pub data Zone { name: Text, place: Place, windows: List<Window> }
+
+// The driver's hours and hand truck, and how long each part of the job takes.
+pub data Shift {
+  starts: Time,
+  ends: Time,
+  capacity: Weight,
+  park: Seconds,      // to pull in and out, at each stop
+  load: Seconds,      // to load the hand truck, for each loop
+  handover: Seconds,  // at each address on a loop, however many parcels it gets
+  away: Seconds,      // how long the van has to be gone before it uses a zone again
+} where starts < ends
+
+pub data Day {
+  place_names: List<Text>,
+  drive: Network,
+  walk: Network,
+  depot: Place,
+  zones: List<Zone>,
+  parcels: List<Parcel>,
+  shift: Shift,
+}

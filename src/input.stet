@@ -1,0 +1,173 @@
+// Reads a day from its four CSV files.
+import csv
+import ./clock { Seconds }
+import ./day { Day, Parcel, Shift, Weight, Zone }
+import ./network { Link, Network, Place }
+import ./zones
+
+// The text of each file.
+pub data Files { drive: Text, walk: Text, zones: Text, parcels: Text }
+
+pub type File = drive | walk | zones | parcels
+pub data BadFile { file: File, message: Text }
+pub data UnknownDepot {}
+
+// A row that's well formed, but can't be used.
+data BadRow { message: Text }
+
+type Name = Text where not it.is_empty(), "can't be blank"
+type Minutes = Int where 1 <= it <= clock.day_seconds / 60
+type YesOrNo = yes | no
+
+data DriveRow { from: Name, to: Name, seconds: Seconds, one_way: YesOrNo? }
+data WalkRow { from: Name, to: Name, seconds: Seconds }
+data ZoneRow { zone: Name, place: Name, opens: Text, closes: Text, limit_minutes: Minutes? }
+data ParcelRow { parcel: Name, address: Text, kg: Weight }
+
+DriveRow is csv.Csv
+WalkRow is csv.Csv
+ZoneRow is csv.Csv
+ParcelRow is csv.Csv
+
+fn for_each_row<T: csv.Csv + Owned>(file: File, text: Str, handle: fn(T) fails BadRow) {
+  var line = 1
+  {
+    var reader = csv.named_reader(text, ',')
+    reader.rename_columns(name => name.trim().lower_ascii())
+
+    // Without this, a file that has one row and no header would be read as having no rows.
+    for column in csv.column_names<T>() {
+      if not reader.names.has(column) {
+        fail BadRow { message: "expected a column named {column}" }
+      }
+    }
+
+    while reader.next() {
+      line = reader.line
+      if reader.row.all(cell => cell.is_blank()) { continue }
+      handle(reader.decode<T>(csv.RecordOptions { trim_cells: true }))
+    }
+  } catch e {
+    message = match e {
+      csv.ParseError(error) => "{error}"
+      csv.RecordError(error) => "{error}"
+      BadRow(row) => "{row.message}, on line {line}"
+    }
+
+    fail BadFile { file, message }
+  }
+}
+
+// The places that the networks name. One that's in both networks has the same number in each.
+type Places {
+  all: Map<Text, Place> = Map(),
+  driving: Set<Place> = Set(),
+  walking: Set<Place> = Set(),
+}
+
+fn Places.number(edit self, name: Str) -> Place {
+  next = @all.size
+  @all.get_or_insert(name, next)
+}
+
+fn Places.on_drive(self, name: Str) -> Place? {
+  place = try @all.get(name)
+  if @driving.has(place) { place } else { none }
+}
+
+fn Places.on_walk(self, name: Str) -> Place? {
+  place = try @all.get(name)
+  if @walking.has(place) { place } else { none }
+}
+
+fn read_drive(text: Str, edit places: Places) -> List<Link> {
+  var links = List<Link>()
+  for_each_row<DriveRow>(:drive, text, row => {
+    (from, to) = (places.number(row.from), places.number(row.to))
+    places.driving.extend([from, to])
+    links.push(Link { from, to, seconds: row.seconds })
+    if row.one_way != :yes {
+      links.push(Link { from: to, to: from, seconds: row.seconds })
+    }
+  })
+
+  links
+}
+
+fn read_walk(text: Str, edit places: Places) -> List<Link> {
+  var links = List<Link>()
+  for_each_row<WalkRow>(:walk, text, row => {
+    (from, to) = (places.number(row.from), places.number(row.to))
+    places.walking.extend([from, to])
+    links.push(Link { from, to, seconds: row.seconds })
+    links.push(Link { from: to, to: from, seconds: row.seconds })
+  })
+
+  links
+}
+
+fn ZoneRow.windows(self) -> List<zones.Window> {
+  opens = clock.parse(@opens) else fail BadRow { message: "opens must be a time such as 07:00" }
+  closes = clock.parse(@closes) else fail BadRow { message: "closes must be a time such as 18:00" }
+  if opens == closes or opens - closes == clock.day_seconds {
+    fail BadRow { message: "opens and closes are the same (all day is 00:00 to 24:00)" }
+  }
+
+  zones.windows_between(opens, closes, @limit_minutes.map(minutes => Seconds(minutes * 60)))
+}
+
+// A zone has a row for each line of its sign.
+fn read_zones(text: Str, places: Places) -> List<Zone> {
+  var by_name = Map<Text, Zone>()
+  for_each_row<ZoneRow>(:zones, text, row => {
+    place = places.on_drive(row.place)
+      else fail BadRow { message: "\"{row.place}\" isn't on the driving network" }
+    if not places.walking.has(place) {
+      fail BadRow { message: "\"{row.place}\" isn't on the walking network" }
+    }
+
+    edit zone = by_name.get_or_insert(row.zone, Zone { name: row.zone, place, windows: [] })
+    if zone.place != place {
+      fail BadRow { message: "zone \"{row.zone}\" is at another place in an earlier row" }
+    }
+
+    for window in row.windows() {
+      if zone.windows.any(earlier => earlier.overlaps(window)) {
+        fail BadRow { message: "these hours overlap an earlier row of zone \"{row.zone}\"" }
+      }
+
+      zone.windows.push(window)
+    }
+  })
+
+  by_name.map((_, zone) => Zone { ..zone, windows: zones.joined(zone.windows) })
+}
+
+fn read_parcels(text: Str, places: Places) -> List<Parcel> {
+  var parcels = List<Parcel>(), names = Set<Text>()
+  for_each_row<ParcelRow>(:parcels, text, row => {
+    if not names.add(row.parcel) {
+      fail BadRow { message: "parcel \"{row.parcel}\" is listed twice" }
+    }
+
+    place = places.on_walk(row.address)
+    parcels.push(Parcel { name: row.parcel, address: row.address, place, weight: row.kg })
+  })
+
+  parcels
+}
+
+pub fn read_day(files: Files, depot: Str, shift: Shift) -> Day {
+  var places = Places {}
+  drive_links = read_drive(files.drive, edit places)
+  walk_links = read_walk(files.walk, edit places)
+  Day {
+    place_names: places.all.keys(),
+    drive: Network.new(places.all.size, drive_links),
+    walk: Network.new(places.all.size, walk_links),
+    depot: places.on_drive(depot) else fail UnknownDepot {},
+    zones: read_zones(files.zones, places),
+    parcels: read_parcels(files.parcels, places),
+    shift,
+  }
+}

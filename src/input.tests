@@ -1,0 +1,84 @@
+import ./samples { at, day_of, shift, street }
+
+fn refusal(files: Files) -> Text {
+  _ = read_day(files, "Depot", shift()) catch e {
+    return match e {
+      BadFile(bad) => "{bad.file.name}: {bad.message}"
+      UnknownDepot(_) => "no depot"
+    }
+  }
+
+  "accepted"
+}
+
+test "the networks share their places, and only streets can be one way" {
+  today = day_of(street())
+  expect today.place_names == ["Depot", "West", "East", "A", "B", "C"]
+  expect today.drive.times_from(1, [2]) == [120] and today.drive.times_from(2, [1]) == [1200]
+  expect today.walk.times_from(1, [2]) == [780] and today.walk.times_from(2, [1]) == [780]
+}
+
+test "a zone gathers its rows" {
+  today = day_of(street(zones: "W,West,10:00,12:00,30\nW,West,7:00,10:00,30\nW,West,22:00,06:00,"))
+  expect today.zones.size == 1
+  expect today.zones[0].windows == [
+    zones.Window { opens: 0, closes: at("06:00") },
+    zones.Window { opens: at("07:00"), closes: at("12:00"), limit: 1800 },
+    zones.Window { opens: at("22:00"), closes: at("24:00") },
+  ]
+}
+
+test "a spreadsheet's spaces, capitals, extra columns and empty rows are fine" {
+  parcels = "\u{FEFF}KG, Parcel ,Note,Address\r\n1.25, p1 ,\"fragile, glass\", A\r\n,,,\r\n"
+  expect day_of(Files { ..street(), parcels }).parcels
+    == [Parcel { name: "p1", address: "A", place: 3, weight: 1.25 }]
+}
+
+test "a parcel is kept even if nobody can walk to its address" {
+  today = day_of(street(parcels: "a,Nowhere,1\nb,Depot,1\nc,,1"))
+  expect today.parcels.size == 3 and today.parcels.all(parcel => parcel.place is none)
+}
+
+test "a bad zone is refused" {
+  expect refusal(street(zones: "W,A,07:00,19:00,30"))
+    == `zones: "A" isn't on the driving network, on line 2`
+  expect refusal(street(zones: "W,Depot,07:00,19:00,30"))
+    == `zones: "Depot" isn't on the walking network, on line 2`
+  expect refusal(street(zones: "W,West,7am,19:00,30"))
+    == "zones: opens must be a time such as 07:00, on line 2"
+  expect refusal(street(zones: each("W,West,07:00,07:00,30", "W,West,24:00,00:00,30")))
+    == "zones: opens and closes are the same (all day is 00:00 to 24:00), on line 2"
+  expect refusal(street(zones: "W,West,07:00,10:00,30\nW,East,11:00,12:00,30"))
+    == `zones: zone "W" is at another place in an earlier row, on line 3`
+  expect refusal(street(zones: "W,West,07:00,10:00,30\nW,West,22:00,07:01,"))
+    == `zones: these hours overlap an earlier row of zone "W", on line 3`
+  expect refusal(street(zones: "W,West,07:00,10:00,0"))
+    == "zones: limit_minutes: must be 1 to 1440, on line 2"
+}
+
+test "a bad parcel is refused" {
+  expect refusal(street(parcels: "a,A,1\na,B,2"))
+    == `parcels: parcel "a" is listed twice, on line 3`
+  expect refusal(street(parcels: "a,A,-1")) == "parcels: kg: must be at least 0, on line 2"
+  expect refusal(street(parcels: "a,A,1.2345"))
+    == "parcels: kg: must be a number with at most 3 decimal places, on line 2"
+  expect refusal(street(parcels: ",A,1")) == "parcels: parcel: can't be blank, on line 2"
+  expect refusal(street(parcels: "a,A"))
+    == "parcels: a row has a different number of cells than the header, on line 2"
+}
+
+test "a missing column is never taken for a blank one" {
+  expect refusal(Files { ..street(), drive: "from,to,seconds,oneway\nDepot,West,1,yes" })
+    == "drive: expected a column named one_way, on line 1"
+  expect refusal(Files { ..street(), zones: "zone,place,opens,closes\nW,West,7:00,9:00" })
+    == "zones: expected a column named limit_minutes, on line 1"
+}
+
+test "a file with no header is refused" {
+  expect refusal(Files { ..street(), parcels: each("", "p1,A,10\n") })
+    == "parcels: expected a column named parcel, on line 1"
+}
+
+test "the depot has to be on the driving network" {
+  expect read_day(street(), each("A", "Nowhere"), shift()) fails UnknownDepot {}
+}
