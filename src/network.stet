@@ -34,11 +34,13 @@ fn travel_times(paths: graph.ShortestPaths, places: [Place]) -> List<TravelTime>
 
 // The quickest time from one place to each of the others.
 pub fn Network.times_from(self, from: Place, places: [Place]) -> List<TravelTime> {
+  // allow(slow-guard): its loop is over the one start.
   travel_times(@index.shortest_paths([from], @costs), places)
 }
 
 // The quickest time to one place from each of the others.
 pub fn Network.times_to(self, to: Place, places: [Place]) -> List<TravelTime> {
+  // allow(slow-guard): its loop is over the one start.
   travel_times(@index.reversed().shortest_paths([to], @costs), places)
 }
 

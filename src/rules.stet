@@ -1,0 +1,160 @@
+// The rules that a plan has to keep, numbered as in NOTES.md. Nothing here runs: check.stet tests
+// a plan, and is proved to accept just those that keep these rules.
+import ./day { Day, ParcelId, Zone }
+import ./network { Network, Place }
+import ./plan { Call, Loop, Plan, Stop, Undeliverable }
+
+pub spec fn is_sound(day: Day, plan: Plan) -> Bool {
+  lists_each_parcel_once(day, plan)
+    and (every stop in plan.stops { is_sound_stop(day, stop) })
+    and stays_away(day, plan.stops)
+    and can_be_driven(day, plan)
+    and every left in plan.undeliverable { has_true_reason(day, left) }
+}
+
+pub spec fn is_sound_stop(day: Day, stop: Stop) -> Bool {
+  stop.zone < day.zones.size
+    and obeys_sign(day.zones[stop.zone], stop)
+    and holds_its_loops(day, stop)
+    and every walk in stop.loops {
+      fits_hand_truck(day, walk) and is_round_trip(day, day.zones[stop.zone].place, walk)
+    }
+}
+
+// Rule 1. Every parcel is in exactly one loop, or is listed once as undeliverable.
+pub spec fn lists_each_parcel_once(day: Day, plan: Plan) -> Bool {
+  every parcel in 0..day.parcels.size {
+    plan.stops.sum(stop => times_at_stop(stop, parcel))
+        + plan.undeliverable.count(left => left.parcel == parcel)
+      == 1
+  }
+}
+
+pub spec fn times_at_stop(stop: Stop, parcel: Int) -> Int {
+  stop.loops.sum(walk => times_in_loop(walk, parcel))
+}
+
+pub spec fn times_in_loop(walk: Loop, parcel: Int) -> Int {
+  walk.calls.sum(call => call.parcels.count(each => each == parcel))
+}
+
+// Rule 2. No loop overloads the hand truck.
+pub spec fn fits_hand_truck(day: Day, walk: Loop) -> Bool {
+  walk.calls.sum(call => call.parcels.sum(parcel => grams(day, parcel))) <= day.shift.capacity.units
+}
+
+// `is_delivery` rules out a parcel that doesn't exist.
+pub spec fn grams(day: Day, parcel: ParcelId) -> Int {
+  if parcel < day.parcels.size { day.parcels[parcel].weight.units } else { 0 }
+}
+
+// Rule 3. A loop starts at the van, takes each parcel to its address, and ends back at the van.
+pub spec fn is_round_trip(day: Day, van: Place, walk: Loop) -> Bool {
+  (every i, call in walk.calls {
+    is_delivery(day, call) and reaches(day, van, walk, i, call.route, call.place, call.arrives)
+  }) and reaches(day, van, walk, walk.calls.size, walk.way_back, van, walk.ends)
+}
+
+pub spec fn is_delivery(day: Day, call: Call) -> Bool {
+  every parcel in call.parcels {
+    parcel < day.parcels.size and day.parcels[parcel].place == call.place
+  }
+}
+
+// Whether the driver, having made `done` of the loop's calls, can walk this route to `to` in time.
+pub spec fn reaches(
+  day: Day,
+  van: Place,
+  walk: Loop,
+  done: Int,
+  route: [Size],
+  to: Place,
+  by: Int,
+) -> Bool {
+  if 1 <= done <= walk.calls.size {
+    last = walk.calls[done - 1]
+    is_trip(day.walk, route, last.place, to, by - last.arrives - day.shift.handover)
+  } else {
+    is_trip(day.walk, route, van, to, by - walk.starts - day.shift.load)
+  }
+}
+
+// Rule 4. The van is in a zone only during its hours, and within its time limit.
+pub spec fn obeys_sign(zone: Zone, stop: Stop) -> Bool {
+  any window in zone.windows {
+    window.opens <= stop.parks <= stop.leaves <= window.closes
+      and if window.limit is some(limit) { stop.leaves - stop.parks <= limit }
+  }
+}
+
+// Nor does it get around the limit by pulling out and coming straight back.
+pub spec fn stays_away(day: Day, stops: [Stop]) -> Bool {
+  every later in 0..stops.size {
+    every earlier in 0..later {
+      if stops[earlier].zone == stops[later].zone {
+        stops[later].parks >= stops[earlier].leaves + day.shift.away
+      }
+    }
+  }
+}
+
+// Rule 5. The times can be kept. The loops come one after another while the van is parked.
+pub spec fn holds_its_loops(day: Day, stop: Stop) -> Bool {
+  every i, walk in stop.loops {
+    stop.parks + day.shift.park <= walk.starts
+      and walk.ends <= stop.leaves
+      and if i > 0 { stop.loops[i - 1].ends <= walk.starts }
+  }
+}
+
+// The van gets from the depot to each stop in turn, and back, within the shift.
+pub spec fn can_be_driven(day: Day, plan: Plan) -> Bool {
+  day.shift.starts <= plan.departs
+    and plan.returns <= day.shift.ends
+    and (every i, stop in plan.stops {
+      stop.zone < day.zones.size
+        and drives(day, plan, i, stop.route, day.zones[stop.zone].place, stop.parks)
+    })
+    and drives(day, plan, plan.stops.size, plan.way_home, day.depot, plan.returns)
+}
+
+// Whether the van, having made `done` of its stops, can drive this route to `to` in time.
+pub spec fn drives(day: Day, plan: Plan, done: Int, route: [Size], to: Place, by: Int) -> Bool {
+  if 1 <= done <= plan.stops.size {
+    last = plan.stops[done - 1]
+    last.zone < day.zones.size
+      and is_trip(day.drive, route, day.zones[last.zone].place, to, by - last.leaves)
+  } else {
+    is_trip(day.drive, route, day.depot, to, by - plan.departs)
+  }
+}
+
+// Whether the route's links join up, lead from one place to the other, and take at most this long.
+pub spec fn is_trip(network: Network, route: [Size], from: Place, to: Place, seconds: Int) -> Bool {
+  (every i, link in route {
+    link < network.links.size and network.links[link].from == place_after(network, route, from, i)
+  })
+    and place_after(network, route, from, route.size) == to
+    and route.sum(link => link_seconds(network, link)) <= seconds
+}
+
+pub spec fn place_after(network: Network, route: [Size], from: Place, steps: Int) -> Place {
+  if 1 <= steps <= route.size and route[steps - 1] < network.links.size {
+    network.links[route[steps - 1]].to
+  } else {
+    from
+  }
+}
+
+pub spec fn link_seconds(network: Network, link: Size) -> Int {
+  if link < network.links.size { network.links[link].seconds } else { 0 }
+}
+
+// Rule 6, for the reasons that a parcel shows by itself. The tests cover those that take a search.
+pub spec fn has_true_reason(day: Day, left: Undeliverable) -> Bool {
+  left.parcel < day.parcels.size
+    and (left.reason is :too_heavy) == (day.parcels[left.parcel].weight > day.shift.capacity)
+    and if left.reason is not :too_heavy {
+      (left.reason is :unknown_address) == (day.parcels[left.parcel].place is none)
+    }
+}
