@@ -1,0 +1,44 @@
+import ./input { Files }
+import ./samples { at, day_of, shift, street }
+
+fn reasons(today: Day) -> List<Reason> { Problem(today).undeliverable.map(left => left.reason) }
+
+test "an address has its parcels, its zones and its walks" {
+  problem = Problem(day_of(street(parcels: "c1,C,30\nb,B,5\nc2,C,10")))
+  expect problem.addresses[0].items.map(item => item.parcel) == [2, 0]
+  expect problem.addresses[0].zones == [1, 0] and problem.addresses[1].zones == [0, 1]
+  expect problem.addresses[0].to_zones == [720, 60]
+  expect problem.addresses[0].to_addresses == [0, 600]
+  expect problem.drive(0, 1) == 120 and problem.drive(1, 0) == 1200
+  expect problem.drive(problem.depot(), 1) == 600
+}
+
+test "an address that can't be served is left out of the tables" {
+  problem = Problem(day_of(street(zones: "W,West,07:00,19:00,15", parcels: "c,C,1\na,A,1\nb,B,1")))
+  expect problem.undeliverable == [Undeliverable { parcel: 0, reason: :no_legal_stay }]
+  expect problem.addresses.map(address => address.to_addresses) == [[0, 60], [60, 0]]
+  expect problem.addresses[1].items == [Item { parcel: 2, address: 1, weight: 1 }]
+}
+
+test "a parcel may weigh just what the hand truck holds" {
+  expect reasons(day_of(street(parcels: "a,A,50\nb,B,50.001\nc,Nowhere,1")))
+    == [:too_heavy, :unknown_address]
+}
+
+test "a parcel needs a walk from a zone that the van can get to and from" {
+  files = street(zones: "W,West,07:00,19:00,30", parcels: "a,A,1")
+  expect reasons(day_of(street(zones: "", parcels: "a,A,1"))) == [:no_walk]
+  expect reasons(day_of(Files { ..files, walk: "from,to,seconds\nWest,B,1\nA,C,1" })) == [:no_walk]
+
+  drive = "from,to,seconds,one_way\n" + each("Depot,West,60,yes", "West,Depot,60,yes")
+  expect reasons(day_of(Files { ..files, drive })) == [:no_drive]
+}
+
+// It takes 10 minutes to drive each way, and 8 to serve A.
+test "the stay has to fit the zone's hours, its limit and the shift" {
+  expect reasons(day_of(street(zones: "W,West,08:10,08:18,8", parcels: "a,A,1"))).is_empty()
+  expect reasons(day_of(street(zones: "W,West,17:42,19:00,", parcels: "a,A,1"))).is_empty()
+
+  sign = each("07:00,19:00,7", "07:00,08:17,", "12:00,12:07,", "17:43,19:00,")
+  expect reasons(day_of(street(zones: "W,West,{sign}", parcels: "a,A,1"))) == [:no_legal_stay]
+}
