@@ -1,0 +1,123 @@
+// When the van is in each zone, given the order of its stays and their lengths.
+//
+// Each stay begins as early as it legally can. Starting later never makes a later stay possible,
+// so no other timing of the same stays is back sooner. For the same reason, shortening a stay or
+// dropping one always leaves a timetable that works.
+import ./day { ZoneId }
+import ./problem { Problem, Spot }
+import ./zones
+
+pub data Stay {
+  zone: ZoneId,
+  seconds: Int,
+  parks: Int = 0,
+  waited: Int = 0,  // the time spent waiting for zones so far, including this one
+}
+
+pub fn Stay.leaves(self) -> Int { @parks + @seconds }
+
+// One that obeys every sign, and is back at the depot by the end of the shift.
+pub type Timetable { pub readonly stays: List<Stay>, pub readonly returns: Int }
+
+// In the search's cost, a second of work counts once and a second of finishing later counts this
+// many times. Counting work too lets the search save time that a wait would otherwise hide.
+pub const finish_weight = 3
+
+pub fn Timetable.empty(problem: Problem) -> Timetable {
+  Timetable { stays: [], returns: problem.shift.starts }
+}
+
+// Works out the times of these stays, or returns none if they don't fit in the day.
+pub fn Timetable.of(problem: Problem, take stays: List<Stay>) -> Timetable? {
+  retimed(problem, stays, 0)
+}
+
+// Keeps the times of the stays before `first`, and works out the rest.
+fn retimed(problem: Problem, take stays: List<Stay>, first: Size) -> Timetable? {
+  var here = spot_before(problem, stays, first), waited = waited_before(stays, first)
+  var now = if first == 0 { problem.shift.starts } else { stays[first - 1].leaves() }
+  for at in first..stays.size {
+    Stay { zone, seconds, .. } = stays[at]
+    arrives = now + problem.drive(here, zone)
+    ready = ready_to_return(stays[..at], zone, arrives, problem.shift.away)
+    parks = try zones.earliest_start(problem.windows[zone], ready, seconds)
+    waited += parks - arrives
+    stays[at] = Stay { zone, seconds, parks, waited }
+    here = zone
+    now = parks + seconds
+  }
+
+  returns = now + problem.drive(here, problem.depot())
+  if returns > problem.shift.ends { return none }
+  Timetable { stays, returns }
+}
+
+// The first time, from `arrives` on, at which the van has been gone from the zone for long enough.
+fn ready_to_return(earlier: [Stay], zone: ZoneId, arrives: Int, away: Int) -> Int {
+  for stay in reverse earlier {
+    if stay.leaves() + away <= arrives { break }
+    if stay.zone == zone { return stay.leaves() + away }
+  }
+
+  arrives
+}
+
+fn spot_before(problem: Problem, stays: [Stay], at: Size) -> Spot {
+  if at == 0 { problem.depot() } else { stays[at - 1].zone }
+}
+
+fn waited_before(stays: [Stay], at: Size) -> Int {
+  if at == 0 { 0 } else { stays[at - 1].waited }
+}
+
+// The time that the driver spends waiting for zones.
+pub fn Timetable.waited(self) -> Int { waited_before(@stays, @stays.size) }
+
+pub fn Timetable.cost(self) -> Int { finish_weight * @returns + (@returns - @waited()) }
+
+// Whether adding this much work at a position could fit in the shift and cost less than `to_beat`.
+// At best, the work takes the place of the waits from there on.
+pub fn Timetable.might_afford(self, problem: Problem, at: Size, work: Int, to_beat: Int) -> Bool {
+  delay = max(work - (@waited() - waited_before(@stays, at)), 0)
+  @returns + delay <= problem.shift.ends and @cost() + work + finish_weight * delay < to_beat
+}
+
+// The timetable with one stay made longer, if that works and costs less than `to_beat`.
+pub fn Timetable.lengthened(
+  self,
+  problem: Problem,
+  at: Size,
+  work: Int,
+  to_beat: Int,
+) -> Timetable? {
+  if not @might_afford(problem, at, work, to_beat) { return none }
+  var stays = copy @stays
+  stays[at].seconds += work
+  longer = try retimed(problem, stays, at)
+  if longer.cost() < to_beat { longer } else { none }
+}
+
+// Finds the cheapest position for a run of stays, if any works and costs less than `to_beat`.
+pub fn Timetable.with_run(self, problem: Problem, run: [Stay], to_beat: Int) -> (Size, Timetable)? {
+  require run.size > 0
+
+  var run_seconds = run.sum(stay => stay.seconds)
+  for at in 1..run.size { run_seconds += problem.drive(run[at - 1].zone, run[at].zone) }
+
+  var best: (Size, Timetable)? = none, best_cost = to_beat
+  for at in 0..=@stays.size {
+    before = spot_before(problem, @stays, at)
+    after = if at < @stays.size { @stays[at].zone } else { problem.depot() }
+    detour = problem.drive(before, run[0].zone)
+      + problem.drive(run[run.size - 1].zone, after)
+      - problem.drive(before, after)
+    if not @might_afford(problem, at, run_seconds + detour, best_cost) { continue }
+    fuller = retimed(problem, @stays[..at] + run + @stays[at..], at) else continue
+    if fuller.cost() < best_cost {
+      best_cost = fuller.cost()
+      best = (at, fuller)
+    }
+  }
+
+  best
+}
