@@ -33,8 +33,12 @@ pub fn Problem.depot(self) -> Spot { @windows.size }
 pub fn Problem.drive(self, from: Spot, to: Spot) -> Int { @drives[from][to] }
 
 // How long a loop takes if it goes to one address, which is this far from the van.
-pub fn lone_loop_seconds(shift: Shift, walk: TravelTime) -> Int {
+fn out_and_back(shift: Shift, walk: TravelTime) -> Int {
   shift.load + 2 * Int(walk) + shift.handover
+}
+
+pub fn Problem.lone_loop_seconds(self, address: AddressId, zone: ZoneId) -> Int {
+  out_and_back(@shift, @addresses[address].to_zones[zone])
 }
 
 // The drives between the depot and each zone.
@@ -47,7 +51,7 @@ fn DepotDrives.reaches(self, zone: ZoneId) -> Bool {
 // Whether an address that's this far from the zone could be served if the van had nothing else to
 // do. If it couldn't, then no plan serves it from there.
 fn can_serve_alone(day: Day, depot: DepotDrives, zone: ZoneId, walk: TravelTime) -> Bool {
-  stay = day.shift.park + lone_loop_seconds(day.shift, walk)
+  stay = day.shift.park + out_and_back(day.shift, walk)
   ready = day.shift.starts + Int(depot.out[zone])
   parks = zones.earliest_start(day.zones[zone].windows, ready, stay) else return false
   parks + stay + Int(depot.back[zone]) <= day.shift.ends

@@ -1,0 +1,42 @@
+import ./input { Files }
+import ./samples { at, day_of, street }
+
+fn filled(files: Files) -> Draft {
+  problem = Problem(day_of(files))
+  var draft = Draft.empty(problem)
+  draft.fill(problem)
+  draft
+}
+
+// The parcels of each loop, for each stop.
+fn Draft.layout(self) -> Text {
+  "{@loads.map(loads => loads.map(load => load.items.map(item => item.parcel).sorted()))}"
+}
+
+test "neighbors share a loop, and a distant address gets its own stop" {
+  draft = filled(street())
+  expect draft.layout() == "[[[0, 1]], [[2]]]"
+  expect draft.timetable.stays.map(stay => stay.zone) == [0, 1]
+  expect draft.timetable.returns == at("08:42")
+}
+
+test "the driver reloads if the hand truck is full" {
+  expect filled(street(parcels: "a,A,20\nb,B,30")).layout() == "[[[0, 1]]]"
+  expect filled(street(parcels: "a,A,20\nb,B,30.001")).layout() == "[[[0], [1]]]"
+}
+
+test "a second parcel for an address takes no more time" {
+  expect filled(street(parcels: "a,A,1\nb,B,1\na2,A,1")).timetable
+    == filled(street(parcels: "a,A,1\nb,B,1")).timetable
+}
+
+test "the van comes back later if a reload would break the time limit" {
+  draft = filled(street(zones: "W,West,07:00,19:00,12", parcels: "a,A,50\na2,A,50"))
+  expect draft.timetable.stays.map(stay => stay.parks) == [at("08:10"), at("08:48")]
+}
+
+test "a parcel is left out if there's no room for it" {
+  files = street(zones: "W,West,08:00,08:20,", parcels: "a,A,40\na2,A,40\na3,A,10")
+  expect filled(files).delivered() == 2
+  expect filled(files).left_out(Problem(day_of(files))).map(item => item.parcel) == [1]
+}
