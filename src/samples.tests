@@ -1,4 +1,5 @@
 // Days for the tests to share.
+import random
 import ./clock { Time }
 import ./day { Day, Shift }
 import ./input { Files }
@@ -34,4 +35,52 @@ pub fn street(
 
 pub fn day_of(files: Files, with_shift: Shift = shift()) -> Day {
   input.read_day(files, "Depot", with_shift) catch _ { panic("a sample is well formed") }
+}
+
+// A small town that a seed picks, with one-way streets, missing sidewalks, awkward signs and a
+// short shift. Addresses repeat, and some parcels are too heavy or have an unknown address.
+pub fn random_day(seed: Int, corners: Int, zone_count: Int, parcel_count: Int) -> Day {
+  var rng = random.new(seed)
+  var drive = "from,to,seconds,one_way\nDepot,0,{rng.below(600)},no\n", walk = "from,to,seconds\n"
+  for corner in 0..corners {
+    for other in [(corner + 1) % corners, rng.below(corners)] {
+      one_way = if rng.chance(0.5) { "yes" } else { "no" }
+      if not rng.chance(0.1) { drive.add("{corner},{other},{rng.below(200)},{one_way}\n") }
+      if not rng.chance(0.25) { walk.add("{corner},{other},{rng.below(400)}\n") }
+    }
+
+    // These put the corner on both networks, even if nothing leads to it.
+    drive.add("{corner},{corner},0,no\n")
+    walk.add("{corner},{corner},0\n")
+  }
+
+  var zones = "zone,place,opens,closes,limit_minutes\n"
+  for zone in 0..zone_count {
+    place = rng.below(corners)
+    var opens = at("07:30") + 60 * rng.below(60)
+    for _ in 0..rng.between(1, 2) {
+      closes = opens + 60 * rng.between(10, 120)
+      limit = if rng.chance(0.2) { "" } else { "{rng.between(5, 40)}" }
+      zones.add("Z{zone},{place},{clock.text(opens)},{clock.text(closes)},{limit}\n")
+      opens = closes + 600 * rng.below(4)
+    }
+  }
+
+  var parcels = "parcel,address,kg\n"
+  for parcel in 0..parcel_count {
+    address = if rng.chance(0.03) { "Nowhere" } else { "{rng.below(corners)}" }
+    parcels.add("P{parcel},{address},{5 * rng.below(12)}\n")
+  }
+
+  day_of(
+    Files { drive, walk, zones, parcels },
+    Shift {
+      ..shift(),
+      ends: at("08:30") + 60 * rng.below(210),
+      park: 100 * rng.below(4),
+      load: 60 * rng.below(3),
+      handover: 60 * rng.below(4),
+      away: 60 * rng.between(1, 40),
+    },
+  )
 }

@@ -1,0 +1,42 @@
+import ./samples { at, day_of, random_day, street }
+
+test "a plan has the time of every call" {
+  planned = plan_day(day_of(street(parcels: "a,A,10\nc,C,10\nc2,C,10")))
+  expect (planned.departs, planned.returns) == (at("08:00"), at("08:38"))
+  expect planned.stops.map(stop => (stop.parks, stop.leaves))
+    == [(at("08:10"), at("08:18")), (at("08:20"), at("08:28"))]
+  expect planned.stops[1].loops[0].calls.map(call => (call.arrives, call.parcels))
+    == [(at("08:25"), [1, 2])]
+}
+
+test "the van waits at the depot for the first zone to open" {
+  planned = plan_day(day_of(street(zones: "W,West,10:00,11:00,", parcels: "a,A,10")))
+  expect planned.departs == at("09:50") and planned.stops[0].parks == at("10:00")
+}
+
+test "with no parcels, the van stays at the depot" {
+  expect plan_day(day_of(street(parcels: ""))) == Plan {
+    departs: at("08:00"),
+    stops: [],
+    way_home: [],
+    returns: at("08:00"),
+    undeliverable: [],
+  }
+}
+
+type Few = Int where 1 <= it <= 8
+type Parcels = Int where 0 <= it <= 25
+
+test "any town gets a sound plan, with no empty stop or loop" (
+  seed: u32,
+  corners: Few,
+  zone_count: Few,
+  parcel_count: Parcels,
+) {
+  today = random_day(seed, corners, zone_count, parcel_count)
+  planned = plan_day(today)
+  expect check.is_sound(today, planned)
+  expect planned.stops.all(
+    stop => stop.loops.size > 0 and stop.loops.all(walk => walk.calls.size > 0)
+  )
+}
