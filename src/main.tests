@@ -1,0 +1,142 @@
+// These tests run the real main on a simulated machine.
+import server/scenarios { CommandResult, run_command, write_file }
+import ./input { Files }
+import ./samples { street }
+
+fn with_files(files: Files, scene: fn()) {
+  scenarios.run(
+    main,
+    autostart: false,
+    files: [
+      ("city/drive.csv", files.drive.bytes),
+      ("city/walk.csv", files.walk.bytes),
+      ("city/zones.csv", files.zones.bytes),
+      ("today.csv", files.parcels.bytes),
+    ],
+    scene,
+  )
+}
+
+const usual = "city today.csv --depot Depot --capacity 50"
+
+fn refusal(arguments: Str) -> Text {
+  outcome = run_command(arguments)
+  expect outcome.exit_code == 2 and outcome.stdout == ""
+  outcome.stderr.lines()[0]
+}
+
+test "a plan with a reload, a wait and undeliverable parcels" with scenarios {
+  files = street(
+    zones: "W,West,07:00,09:00,30\nE,East,09:00,19:00,",
+    parcels: "anvil,A,70\na,A,30\na2,A,0.25\nc,C,50\nc2,C,50\nlost,9 Elm St,1",
+  )
+  with_files(files, () => {
+    stdout = """
+      4 of 6 parcels to deliver, in 2 stops and 3 loops.
+      1 h 23 min in all: 22 min driving, 21 min parked, 40 min waiting.
+
+      08:00  Start at Depot
+      08:00  Drive to West
+
+      08:10  Stop 1: park in zone W at West (07:00-09:00, 30 min limit)
+      08:13    Loop 1: take a, a2 (30.25 kg)
+      08:15      A: a, a2
+      08:18      Back at the van
+      08:18  Drive to East
+             Wait 40 min, outside any loading zone
+
+      09:00  Stop 2: park in zone E at East (09:00-19:00, no limit)
+      09:03    Loop 1: take c (50 kg)
+      09:05      C: c
+      09:08      Back at the van
+      09:08    Loop 2: take c2 (50 kg)
+      09:10      C: c2
+      09:13      Back at the van
+      09:13  Drive to Depot
+
+      09:23  Finish at Depot
+
+      Undeliverable:
+        anvil (A, 70 kg): too heavy for the hand truck
+        lost (9 Elm St, 1 kg): the address isn't on the walking network
+
+      """
+    expect run_command(usual) == CommandResult { exit_code: 1, stdout }
+  })
+}
+
+test "the options set the shift and the pace, and parcels can come on standard input"
+    with scenarios {
+  with_files(street(), () => {
+    pace = "--start 9:30 --end 10:30 --park 1m --load 0s --handover 10m"
+    outcome =
+      run_command("city - --depot Depot --capacity 1.5 {pace}", input: "parcel,address,kg\nb,B,1.5")
+    stdout = """
+      1 of 1 parcel to deliver, in 1 stop and 1 loop.
+      35 min in all: 20 min driving, 15 min parked.
+
+      09:30  Start at Depot
+      09:30  Drive to West
+
+      09:40  Stop 1: park in zone W at West (07:00-19:00, 30 min limit)
+      09:41    Loop 1: take b (1.5 kg)
+      09:43      B: b
+      09:55      Back at the van
+      09:55  Drive to Depot
+
+      10:05  Finish at Depot
+
+      """
+    expect outcome == CommandResult { stdout }
+  })
+}
+
+test "--away sets how soon the van can use a zone again" with scenarios {
+  with_files(street(zones: "W,West,07:00,19:00,10", parcels: "a,A,50\na2,A,50"), () => {
+    expect run_command("{usual} --away 5m").stdout
+      .contains("08:18  Pull out\n       Wait 5 min, outside any loading zone\n\n08:23  Stop 2")
+  })
+}
+
+test "with no parcels there's nothing to do" with scenarios {
+  with_files(street(parcels: ""), () => {
+    expect run_command(usual)
+      == CommandResult { stdout: "0 of 0 parcels to deliver, so the van stays at the depot.\n" }
+  })
+}
+
+test "a name can't forge a line of the plan" with scenarios {
+  with_files(street(parcels: "\"a\n08:00  Stop 9\u{1b}[2J\",A,1"), () => {
+    expect run_command(usual).stdout.contains("A: a\u{FFFD}08:00  Stop 9\u{FFFD}[2J\n")
+  })
+}
+
+test "bad options are refused" with scenarios {
+  with_files(street(), () => {
+    expect refusal("city today.csv --depot Depot") == "parkwalk: --capacity is needed (see --help)"
+    expect refusal("city today.csv --depot Depot --capacity 0")
+      == "parkwalk: --capacity: must be more than 0 (see --help)"
+    expect refusal("{usual} --start 8")
+      == "parkwalk: --start must be a time from 00:00 to 24:00 (see --help)"
+    expect refusal("{usual} --start 18:00")
+      == "parkwalk: --end has to be after --start (see --help)"
+    expect refusal("{usual} --park {each("1.5s", "25h")}")
+      == "parkwalk: --park: must be whole seconds, from 0s to 24h (see --help)"
+    expect refusal("{usual} --away 0s")
+      == "parkwalk: --away: can't be 0, or a zone's time limit would mean nothing (see --help)"
+    expect refusal("city today.csv --depot A --capacity 50")
+      == `parkwalk: the depot "A" isn't a place in drive.csv`
+  })
+}
+
+test "bad files are refused" with scenarios {
+  with_files(street(), () => {
+    expect refusal("town today.csv --depot Depot --capacity 50")
+      == "parkwalk: town/drive.csv: no such file or folder"
+    write_file("today.csv", "parcel,address,kg\na,A,heavy")
+    expect refusal(usual)
+      == "parkwalk: the parcels file: kg: must be a number with at most 3 decimal places, on line 2"
+    write_file("city/walk.csv", "from,to,seconds\nA,B,-1")
+    expect refusal(usual) == "parkwalk: walk.csv: seconds: must be 0 to 86400, on line 2"
+  })
+}
