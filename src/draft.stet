@@ -149,3 +149,29 @@ pub fn Draft.add(edit self, problem: Problem, batch: [Item]) -> Bool {
 pub fn Draft.fill(edit self, problem: Problem) {
   for item in @left_out(problem) { _ = @add(problem, [item]) }
 }
+
+fn stay_for(problem: Problem, zone: ZoneId, loads: [Load]) -> Stay {
+  Stay { zone, seconds: problem.shift.park + loads.sum(load => load.seconds) }
+}
+
+// Takes out every parcel for these addresses, and then any loop or stay that has nothing to do.
+pub fn Draft.withdraw(edit self, problem: Problem, addresses: [AddressId]) {
+  var is_withdrawn = List.filled(problem.addresses.size, false)
+  for id in addresses { is_withdrawn[id] = true }
+
+  var stays = List<Stay>()
+  for at, edit loads in @loads {
+    zone = @timetable.stays[at].zone
+    for edit load in loads {
+      if not load.items.any(item => is_withdrawn[item.address]) { continue }
+      load.items.retain(item => not is_withdrawn[item.address])
+      if not load.items.is_empty() { load = Load(problem, zone, load.items) }
+    }
+
+    loads.retain(load => not load.items.is_empty())
+    if not loads.is_empty() { stays.push(stay_for(problem, zone, loads)) }
+  }
+
+  @loads.retain(loads => not loads.is_empty())
+  @timetable = Timetable.of(problem, stays) else panic("doing less never takes longer")
+}

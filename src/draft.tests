@@ -40,3 +40,11 @@ test "a parcel is left out if there's no room for it" {
   expect filled(files).delivered() == 2
   expect filled(files).left_out(Problem(day_of(files))).map(item => item.parcel) == [1]
 }
+
+test "withdrawing an address takes all its parcels, and the loops and stops that they needed" {
+  files = street(parcels: "a,A,30\nb,B,10\nc,C,10\na2,A,30")
+  var draft = filled(files)
+  draft.withdraw(Problem(day_of(files)), [0, 2])
+  expect draft.layout() == "[[[1]]]"
+  expect draft.timetable == filled(street(parcels: "b,B,10")).timetable
+}

@@ -7,6 +7,7 @@ import ./day { Day, Kilograms, Shift }
 import ./input
 import ./planner
 import ./report
+import ./search
 
 // Chooses where a parcel van should park, and which parcels to walk from each spot.
 data Options {
@@ -20,6 +21,7 @@ data Options {
   load: Span = 1m,  // time to load the hand truck, for each loop
   handover: Span = 2m,  // time at each address
   away: Away = 30m,  // time that the van stays out of a zone before using it again
+  effort: u16 = search.usual_effort,  // how long to look for a better plan
 } where start.time < end.time, "--end has to be after --start"
 
 Options is cli.Cli {
@@ -93,7 +95,7 @@ fn main() -> u8 {
     return io.report(2, "parkwalk: {system.unquoted_line(e.message)}")
   }
 
-  plan = planner.plan_day(today)
+  plan = planner.plan_day(today, options.effort)
   io.write_stdout(report.sheet(today, plan)) catch e {
     return io.report(3, "parkwalk: the plan is incomplete: {e}")
   }

@@ -6,14 +6,13 @@ import ./network { Network, Place, Route }
 import ./plan { Call, Loop, Plan, Stop, Undeliverable }
 import ./problem { Problem }
 import ./rules
+import ./search
 
-pub fn plan_day(day: Day) -> Plan {
+pub fn plan_day(day: Day, effort: Size = search.usual_effort) -> Plan {
   claim rules.is_sound(day, result)
 
   problem = Problem(day)
-  var draft = Draft.empty(problem)
-  draft.fill(problem)
-  plan = spell_out(day, problem, draft)
+  plan = spell_out(day, problem, search.best_draft(problem, effort))
   if not check.is_sound(day, plan) { panic("the search made a plan that breaks a rule") }
   plan
 }
@@ -37,12 +36,18 @@ fn spell_out_loop(day: Day, problem: Problem, van: Place, starts: Int, load: Loa
   Loop { starts, calls, way_back, ends: now + day.walk.seconds(way_back) }
 }
 
+fn first_parcel(load: Load) -> Size {
+  load.items.map(item => item.parcel).min() else panic("a loop has a parcel")
+}
+
 fn spell_out(day: Day, problem: Problem, draft: Draft) -> Plan {
   var stops = List<Stop>(), here = day.depot
   for at, stay in draft.timetable.stays {
     van = day.zones[stay.zone].place
     var loops = List<Loop>(), now: Int = stay.parks + day.shift.park
-    for load in draft.loads[at] {
+
+    // The order of a stop's loops makes no difference, so it follows the parcels file.
+    for load in draft.loads[at].sorted_by(each => first_parcel(each)) {
       loops.push(spell_out_loop(day, problem, van, now, load))
       now += load.seconds
     }

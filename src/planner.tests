@@ -34,7 +34,7 @@ test "any town gets a sound plan, with no empty stop or loop" (
   parcel_count: Parcels,
 ) {
   today = random_day(seed, corners, zone_count, parcel_count)
-  planned = plan_day(today)
+  planned = plan_day(today, effort: 1)
   expect check.is_sound(today, planned)
   expect planned.stops.all(
     stop => stop.loops.size > 0 and stop.loops.all(walk => walk.calls.size > 0)

@@ -1,0 +1,137 @@
+// Looks for a good draft by simulated annealing. Each round takes a few addresses out and puts them
+// back, and a slightly worse draft is sometimes kept, less often as the search goes on.
+//
+// The seeds and the number of rounds are fixed, so the same day always gets the same plan.
+import parallel
+import random { Rng }
+import ./day { Weight }
+import ./draft { Draft }
+import ./problem { AddressId, Item, Problem }
+import ./timetable
+
+pub const usual_effort = 5
+
+// The number of searches. They run side by side, and the best result wins.
+const chain_count = 4
+
+// A round takes out at most this many neighbors.
+const max_neighbors = 16
+
+// About how many seconds worse a draft can be and still be kept, at the start and at the end.
+const first_temperature = 90.0
+const last_temperature = 3.0
+
+// Rounds get slower as the day grows, so a very large day doesn't get more of them.
+fn round_count(problem: Problem, effort: Size) -> Int {
+  effort * 40 * min(problem.addresses.size, 200)
+}
+
+// Each address's nearest addresses on foot, beginning with itself.
+fn neighborhoods(problem: Problem) -> List<List<AddressId>> {
+  parallel.filled_by(problem.addresses.size, id => {
+    walks = problem.addresses[id].to_addresses
+    var nearest = List.filled_by(walks.size, other => AddressId(other))
+    nearest.sort_by_int(other => if other == id { -1 } else { Int(walks[other]) })
+    copy nearest.first_items(max_neighbors)
+  })
+}
+
+// Packs an address's parcels into few hand truck loads, placing the heaviest first.
+fn packed(items: [Item], capacity: Weight) -> List<List<Item>> {
+  var batches = List<List<Item>>(), room = List<Weight>()
+  for item in reverse items {
+    at = room.find_where(left => item.weight <= left) else batches.size
+    if at == batches.size {
+      batches.push([])
+      room.push(capacity)
+    }
+
+    batches[at].push(item)
+    room[at] -= item.weight
+  }
+
+  batches
+}
+
+// Adds as many of an address's parcels as there's room for. It's usually best to keep them
+// together, but apart they can fill the gaps in other loops.
+fn serve(problem: Problem, edit draft: Draft, id: AddressId, edit rng: Rng) {
+  items = problem.addresses[id].items
+  var batches = List<List<Item>>(), singles = List<Item>()
+  match rng.below(10) {
+    0 => singles = copy items
+    1 => {
+      batches = items.map(item => List.filled(1, item))
+      rng.shuffle(edit batches)
+    }
+    else => batches = packed(items, problem.shift.capacity)
+  }
+
+  for batch in batches {
+    if not draft.add(problem, batch) and batch.size > 1 { singles.extend(batch) }
+  }
+
+  // If there's no room for one, there's none for a heavier one.
+  for item in singles.sorted_by(each => each.weight) {
+    if not draft.add(problem, [item]) { break }
+  }
+}
+
+fn serve_all(problem: Problem, edit draft: Draft, take addresses: List<AddressId>, edit rng: Rng) {
+  rng.shuffle(edit addresses)
+  for id in addresses { serve(problem, edit draft, id, edit rng) }
+}
+
+// Picks some addresses to place again: a neighborhood, and sometimes a whole stop. Giving up a stop
+// elsewhere is how a full day finds time for an address that's been left out.
+fn pick_addresses(draft: Draft, neighborhood: [AddressId], edit rng: Rng) -> List<AddressId> {
+  var picked = copy neighborhood[..rng.between(1, neighborhood.size)]
+  if not draft.loads.is_empty() and rng.chance(0.2) {
+    for load in draft.loads[rng.below(draft.loads.size)] {
+      for item in load.items { _ = picked.push_unique(item.address) }
+    }
+  }
+
+  picked
+}
+
+fn rebuilt(problem: Problem, draft: Draft, neighborhood: [AddressId], edit rng: Rng) -> Draft {
+  addresses = pick_addresses(draft, neighborhood, edit rng)
+  var next = copy draft
+  next.withdraw(problem, addresses)
+  serve_all(problem, edit next, addresses, edit rng)
+  next
+}
+
+// Lower is better: the most parcels, then the earliest finish, then the least work.
+fn rank(draft: Draft) -> (Int, Int, Int) {
+  (-draft.delivered(), draft.timetable.returns, draft.timetable.cost())
+}
+
+fn anneal(problem: Problem, nearby: [List<AddressId>], rounds: Int, chain: Int) -> Draft {
+  var rng = random.stream(0, chain), current = Draft.empty(problem)
+  serve_all(problem, edit current, List.filled_by(nearby.size, id => AddressId(id)), edit rng)
+  var best = copy current
+  for round in 0..rounds {
+    progress = F64(round) / F64(rounds)
+    temperature = first_temperature * (last_temperature / first_temperature).pow(progress)
+    tolerance = -temperature * F64(timetable.finish_weight + 1) * (1.0 - rng.float()).ln()
+
+    next = rebuilt(problem, current, nearby[rng.below(nearby.size)], edit rng)
+    if rank(next) < rank(best) { best = copy next }
+    gained = next.delivered() - current.delivered()
+    added_cost = next.timetable.cost() - current.timetable.cost()
+    if gained > 0 or (gained == 0 and F64(added_cost) <= tolerance) { current = next }
+  }
+
+  best.fill(problem)
+  best
+}
+
+pub fn best_draft(problem: Problem, effort: Size) -> Draft {
+  nearby = neighborhoods(problem)
+  rounds = round_count(problem, effort)
+  drafts = parallel.filled_by(chain_count, chain => anneal(problem, nearby, rounds, chain))
+
+  drafts.min_by(draft => rank(draft)) else panic("there's at least one chain")
+}
