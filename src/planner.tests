@@ -1,3 +1,4 @@
+import ./model { Model }
 import ./samples { at, day_of, random_day, street }
 
 test "a plan has the time of every call" {
@@ -39,4 +40,12 @@ test "any town gets a sound plan, with no empty stop or loop" (
   expect planned.stops.all(
     stop => stop.loops.size > 0 and stop.loops.all(walk => walk.calls.size > 0)
   )
+}
+
+test "each undeliverable parcel has the model's reason" (seed: u32, zone_count: Few) {
+  today = random_day(seed, 8, zone_count, 12)
+  model = Model(today)
+  for left in plan_day(today, effort: 0).undeliverable {
+    expect left.reason == model.reason(left.parcel)
+  }
 }
