@@ -175,3 +175,58 @@ pub fn Draft.withdraw(edit self, problem: Problem, addresses: [AddressId]) {
   @loads.retain(loads => not loads.is_empty())
   @timetable = Timetable.of(problem, stays) else panic("doing less never takes longer")
 }
+
+// Adds a stay with nothing to do yet, if there's room for it. No one address may be worth a new
+// stop, but once the parking is paid for, several may move to it. `withdraw` drops it if none do.
+pub fn Draft.open_stay(edit self, problem: Problem, zone: ZoneId) {
+  (at, timetable) =
+    @timetable.with_run(problem, [stay_for(problem, zone, [])], any_cost) else return
+  @timetable = timetable
+  @loads.insert(at, [])
+}
+
+// The draft with the stays in `from..to` replaced by a run of others, at their cheapest position.
+fn Draft.with_replaced(
+  self,
+  problem: Problem,
+  from: Size,
+  to: Size,
+  run: [Stay],
+  loads: [List<Load>],
+) -> Draft? {
+  rest = Timetable.of(problem, @timetable.stays[..from] + @timetable.stays[to..])
+    else panic("doing less never takes longer")
+  (at, timetable) = try rest.with_run(problem, run, any_cost)
+  var all_loads = @loads[..from] + @loads[to..]
+  for offset, each in loads { all_loads.insert(at + offset, each) }
+  Draft { timetable, loads: all_loads }
+}
+
+// Moves the stays in `from..to`, as they are or in reverse, to their cheapest position.
+pub fn Draft.reordered(self, problem: Problem, from: Size, to: Size, is_reversed: Bool) -> Draft? {
+  var run = copy @timetable.stays[from..to], loads = copy @loads[from..to]
+  if is_reversed {
+    run.reverse()
+    loads.reverse()
+  }
+
+  @with_replaced(problem, from, to, run, loads)
+}
+
+// The same circuit of addresses, entered wherever is quickest from this zone.
+fn Load.from_zone(self, problem: Problem, zone: ZoneId) -> Load {
+  var best = Load(problem, zone, @items)
+  for at in 1..@items.size {
+    if @items[at].address == @items[at - 1].address { continue }
+    turned = Load(problem, zone, @items[at..] + @items[..at])
+    if turned.seconds < best.seconds { best = turned }
+  }
+
+  best
+}
+
+// Walks one stay's loops from another zone, and moves the stay to its cheapest position.
+pub fn Draft.reparked(self, problem: Problem, at: Size, zone: ZoneId) -> Draft? {
+  loads = @loads[at].map(load => load.from_zone(problem, zone))
+  @with_replaced(problem, at, at + 1, [stay_for(problem, zone, loads)], [loads])
+}

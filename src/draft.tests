@@ -48,3 +48,29 @@ test "withdrawing an address takes all its parcels, and the loops and stops that
   expect draft.layout() == "[[[1]]]"
   expect draft.timetable == filled(street(parcels: "b,B,10")).timetable
 }
+
+fn Draft.zones(self) -> List<ZoneId> { @timetable.stays.map(stay => stay.zone) }
+
+test "a stay that was opened attracts parcels, and is dropped if it gets none" {
+  problem = Problem(day_of(street(parcels: "b,B,10")))
+  var draft = Draft.empty(problem)
+  draft.open_stay(problem, 0)
+  draft.open_stay(problem, 1)
+  draft.fill(problem)
+  expect draft.zones() == [0, 1] and draft.layout() == "[[[0]], []]"
+  draft.withdraw(problem, [])
+  expect draft.zones() == [0]
+}
+
+test "stays keep their loops when they're reversed" {
+  reversed = filled(street()).reordered(Problem(day_of(street())), 0, 2, is_reversed: true)
+  expect reversed?.zones() == [1, 0] and reversed?.layout() == "[[[2]], [[0, 1]]]"
+}
+
+test "a stay can move to another zone, if its loops fit that zone's limit" {
+  files = street(zones: "W,West,07:00,19:00,15\nE,East,07:00,19:00,")
+  problem = Problem(day_of(files))
+  moved = filled(files).reparked(problem, 0, 1) else panic("East has no limit")
+  expect moved.zones() == [1, 1] and moved.delivered() == 3
+  expect filled(files).reparked(problem, 1, 0) is none
+}

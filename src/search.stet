@@ -4,7 +4,7 @@
 // The seeds and the number of rounds are fixed, so the same day always gets the same plan.
 import parallel
 import random { Rng }
-import ./day { Weight }
+import ./day { Weight, ZoneId }
 import ./draft { Draft }
 import ./problem { AddressId, Item, Problem }
 import ./timetable
@@ -18,8 +18,8 @@ const chain_count = 4
 const max_neighbors = 16
 
 // About how many seconds worse a draft can be and still be kept, at the start and at the end.
-const first_temperature = 90.0
-const last_temperature = 3.0
+const first_temperature = 400.0
+const last_temperature = 6.0
 
 // Rounds get slower as the day grows, so a very large day doesn't get more of them.
 fn round_count(problem: Problem, effort: Size) -> Int {
@@ -99,8 +99,39 @@ fn rebuilt(problem: Problem, draft: Draft, neighborhood: [AddressId], edit rng: 
   addresses = pick_addresses(draft, neighborhood, edit rng)
   var next = copy draft
   next.withdraw(problem, addresses)
+  is_opening = rng.chance(0.3)
+  if is_opening {
+    next.open_stay(problem, zone_near(problem, neighborhood[0], edit rng))
+  }
+
   serve_all(problem, edit next, addresses, edit rng)
+  if is_opening { next.withdraw(problem, []) }
   next
+}
+
+// One of the zones that could serve an address. A nearer one is likelier.
+fn zone_near(problem: Problem, id: AddressId, edit rng: Rng) -> ZoneId {
+  zones = problem.addresses[id].zones
+  var at = 0
+  while rng.chance(0.7) { at += 1 }
+  zones[at % zones.size]
+}
+
+// A draft that differs a little from this one, or none if the change that was tried doesn't fit.
+fn varied(problem: Problem, draft: Draft, nearby: [List<AddressId>], edit rng: Rng) -> Draft? {
+  stay_count = draft.loads.size
+  if stay_count == 0 or rng.chance(0.7) {
+    return rebuilt(problem, draft, nearby[rng.below(nearby.size)], edit rng)
+  }
+
+  at = rng.below(stay_count)
+  if rng.chance(0.5) {
+    to = rng.between(at + 1, stay_count)
+    return draft.reordered(problem, at, to, is_reversed: rng.chance(0.5))
+  }
+
+  items = draft.loads[at][rng.below(draft.loads[at].size)].items
+  draft.reparked(problem, at, zone_near(problem, items[rng.below(items.size)].address, edit rng))
 }
 
 // Lower is better: the most parcels, then the earliest finish, then the least work.
@@ -117,7 +148,7 @@ fn anneal(problem: Problem, nearby: [List<AddressId>], rounds: Int, chain: Int) 
     temperature = first_temperature * (last_temperature / first_temperature).pow(progress)
     tolerance = -temperature * F64(timetable.finish_weight + 1) * (1.0 - rng.float()).ln()
 
-    next = rebuilt(problem, current, nearby[rng.below(nearby.size)], edit rng)
+    next = varied(problem, current, nearby, edit rng) else continue
     if rank(next) < rank(best) { best = copy next }
     gained = next.delivered() - current.delivered()
     added_cost = next.timetable.cost() - current.timetable.cost()
