@@ -87,12 +87,13 @@ fn Draft.cheapest_slot(
   stay: Size,
   id: AddressId,
   weight: Weight,
+  overlooks: fn() -> Bool,
 ) -> (Slot, Int) {
   zone = @timetable.stays[stay].zone
   lone = problem.lone_loop_seconds(id, zone)
   var slot = Slot.new_loop(stay), work = lone
   for at, load in @loads[stay] {
-    if weight > problem.shift.capacity - load.weight { continue }
+    if weight > problem.shift.capacity - load.weight or overlooks() { continue }
     (position, extra) = load.cheapest_call(problem, zone, id)
     if extra <= work { (slot, work) = (:in_loop(stay, at, position), extra) }
   }
@@ -100,13 +101,19 @@ fn Draft.cheapest_slot(
   (slot, work)
 }
 
-fn Draft.cheapest_placement(self, problem: Problem, id: AddressId, weight: Weight) -> Placement? {
+fn Draft.cheapest_placement(
+  self,
+  problem: Problem,
+  id: AddressId,
+  weight: Weight,
+  overlooks: fn() -> Bool,
+) -> Placement? {
   var best: Placement? = none, to_beat = any_cost
   for at, stay in @timetable.stays {
     // However the address is added, the stay takes at least as long as one for it alone.
     least = problem.shift.park + problem.lone_loop_seconds(id, stay.zone) - stay.seconds
-    if not @timetable.might_afford(problem, at, least, to_beat) { continue }
-    (slot, work) = @cheapest_slot(problem, at, id, weight)
+    if not @timetable.might_afford(problem, at, least, to_beat) or overlooks() { continue }
+    (slot, work) = @cheapest_slot(problem, at, id, weight, overlooks)
     timetable = @timetable.lengthened(problem, at, work, to_beat) else continue
     to_beat = timetable.cost()
     best = Placement { slot, timetable }
@@ -115,6 +122,7 @@ fn Draft.cheapest_placement(self, problem: Problem, id: AddressId, weight: Weigh
   for zone in problem.addresses[id].zones {
     seconds = problem.shift.park + problem.lone_loop_seconds(id, zone)
     if not @timetable.might_afford(problem, 0, seconds, to_beat) { break }  // The rest are farther.
+    if overlooks() { continue }
     (at, timetable) = @timetable.with_run(problem, [Stay { zone, seconds }], to_beat) else continue
     to_beat = timetable.cost()
     best = Placement { slot: :new_stay(at), timetable }
@@ -125,12 +133,13 @@ fn Draft.cheapest_placement(self, problem: Problem, id: AddressId, weight: Weigh
 
 // Adds some parcels for one address wherever that costs least: to a loop, as a reload, or at a new
 // stop. They go together, so they have to fit on the hand truck. Returns false if there's no room.
-pub fn Draft.add(edit self, problem: Problem, batch: [Item]) -> Bool {
+// `overlooks` is asked about each loop, stay and zone, which is passed over if it says so.
+pub fn Draft.add(edit self, problem: Problem, batch: [Item], overlooks: fn() -> Bool) -> Bool {
   require batch.size > 0
 
   weight: Weight = batch.sum(item => item.weight)
   Placement { slot, timetable } =
-    @cheapest_placement(problem, batch[0].address, weight) else return false
+    @cheapest_placement(problem, batch[0].address, weight, overlooks) else return false
   @timetable = timetable
   match slot {
     :in_loop(stay, at, position) => {
@@ -147,7 +156,7 @@ pub fn Draft.add(edit self, problem: Problem, batch: [Item]) -> Bool {
 // Adds each parcel that's been left out, if there's room for it. One pass is enough, since a
 // parcel that doesn't fit won't fit once there are more.
 pub fn Draft.fill(edit self, problem: Problem) {
-  for item in @left_out(problem) { _ = @add(problem, [item]) }
+  for item in @left_out(problem) { _ = @add(problem, [item], () => false) }
 }
 
 fn stay_for(problem: Problem, zone: ZoneId, loads: [Load]) -> Stay {

@@ -1,4 +1,4 @@
-import ./model { Model }
+import ./model { Model, Score }
 import ./samples { at, day_of, random_day, street }
 
 test "a plan has the time of every call" {
@@ -48,4 +48,20 @@ test "each undeliverable parcel has the model's reason" (seed: u32, zone_count: 
   for left in plan_day(today, effort: 0).undeliverable {
     expect left.reason == model.reason(left.parcel)
   }
+}
+
+// The search doesn't promise the best plan, so these days are fixed and not generated. The last
+// three need it to pass over the cheapest place for a parcel, or to try for longer.
+test "on tiny days, no plan is better than the one that's found" {
+  set_time_limit(120s)
+  var reasons = Set<plan.Reason>()
+  for seed in List.filled_by(150, i => i) + [306, 463, 661] {
+    today = random_day(seed, 5, 3, 5)
+    planned = plan_day(today)
+    score = Score { undelivered: planned.undeliverable.size, returns: planned.returns }
+    expect (seed, score) == (seed, Model(today).best())
+    reasons.extend(planned.undeliverable.map(left => left.reason))
+  }
+
+  expect reasons.size == plan.Reason.all.size
 }

@@ -17,13 +17,18 @@ const chain_count = 4
 // A round takes out at most this many neighbors.
 const max_neighbors = 16
 
+// How often a possible place for a parcel is passed over. Some good plans can't be reached by
+// always taking the cheapest place, in any order.
+const overlook_chance = 0.03
+
 // About how many seconds worse a draft can be and still be kept, at the start and at the end.
 const first_temperature = 400.0
 const last_temperature = 6.0
 
-// Rounds get slower as the day grows, so a very large day doesn't get more of them.
+// Rounds are cheap on a tiny day, so it gets some extra. They get slower as the day grows, so a
+// very large one doesn't get more of them.
 fn round_count(problem: Problem, effort: Size) -> Int {
-  effort * 40 * min(problem.addresses.size, 200)
+  if problem.addresses.is_empty() { 0 } else { effort * 80 * min(problem.addresses.size + 5, 200) }
 }
 
 // Each address's nearest addresses on foot, beginning with itself.
@@ -68,12 +73,14 @@ fn serve(problem: Problem, edit draft: Draft, id: AddressId, edit rng: Rng) {
   }
 
   for batch in batches {
-    if not draft.add(problem, batch) and batch.size > 1 { singles.extend(batch) }
+    if not draft.add(problem, batch, () => rng.chance(overlook_chance)) and batch.size > 1 {
+      singles.extend(batch)
+    }
   }
 
   // If there's no room for one, there's none for a heavier one.
   for item in singles.sorted_by(each => each.weight) {
-    if not draft.add(problem, [item]) { break }
+    if not draft.add(problem, [item], () => false) { break }
   }
 }
 

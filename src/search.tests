@@ -30,5 +30,5 @@ test "when there's only time for one load, it has as many parcels as it can" {
 test "no parcel is left out if it could still be added" (seed: u32) {
   problem = Problem(random_day(seed, 8, 3, 25))
   var draft = best_draft(problem, 1)
-  for item in draft.left_out(problem) { expect not draft.add(problem, [item]) }
+  for item in draft.left_out(problem) { expect not draft.add(problem, [item], () => false) }
 }
