@@ -12,6 +12,7 @@ pub data Stay {
   seconds: Int,
   parks: Int = 0,
   waited: Int = 0,  // the time spent waiting for zones so far, including this one
+  latest: Int = 0,  // parking any later than this would break a sign, or outlast the shift
 }
 
 pub fn Stay.leaves(self) -> Int { @parks + @seconds }
@@ -35,7 +36,7 @@ pub fn Timetable.of(problem: Problem, take stays: List<Stay>) -> Timetable? {
 // Keeps the times of the stays before `first`, and works out the rest.
 fn retimed(problem: Problem, take stays: List<Stay>, first: Size) -> Timetable? {
   var here = spot_before(problem, stays, first), waited = waited_before(stays, first)
-  var now = if first == 0 { problem.shift.starts } else { stays[first - 1].leaves() }
+  var now = free_before(problem, stays, first)
   for at in first..stays.size {
     Stay { zone, seconds, .. } = stays[at]
     arrives = now + problem.drive(here, zone)
@@ -49,7 +50,20 @@ fn retimed(problem: Problem, take stays: List<Stay>, first: Size) -> Timetable? 
 
   returns = now + problem.drive(here, problem.depot())
   if returns > problem.shift.ends { return none }
+  set_latest(problem, edit stays)
   Timetable { stays, returns }
+}
+
+// This leaves out the time that the van has to stay away, so `latest` errs on the late side.
+fn set_latest(problem: Problem, edit stays: [Stay]) {
+  var next = problem.depot(), due: Int = problem.shift.ends
+  for at in reverse 0..stays.size {
+    edit stay = stays[at]
+    deadline = due - problem.drive(stay.zone, next)
+    stay.latest = zones.latest_start(problem.windows[stay.zone], deadline, stay.seconds)
+      else panic("the stay can at least begin when it does now")
+    (next, due) = (stay.zone, stay.latest)
+  }
 }
 
 // The first time, from `arrives` on, at which the van has been gone from the zone for long enough.
@@ -64,6 +78,14 @@ fn ready_to_return(earlier: [Stay], zone: ZoneId, arrives: Int, away: Int) -> In
 
 fn spot_before(problem: Problem, stays: [Stay], at: Size) -> Spot {
   if at == 0 { problem.depot() } else { stays[at - 1].zone }
+}
+
+fn spot_at(problem: Problem, stays: [Stay], at: Size) -> Spot {
+  if at < stays.size { stays[at].zone } else { problem.depot() }
+}
+
+fn free_before(problem: Problem, stays: [Stay], at: Size) -> Int {
+  if at == 0 { problem.shift.starts } else { stays[at - 1].leaves() }
 }
 
 fn waited_before(stays: [Stay], at: Size) -> Int {
@@ -82,6 +104,25 @@ pub fn Timetable.might_afford(self, problem: Problem, at: Size, work: Int, to_be
   @returns + delay <= problem.shift.ends and @cost() + work + finish_weight * delay < to_beat
 }
 
+// Whether the stays from `at` on could still fit, and cost less than `to_beat`, if added work meant
+// that the van only got there at `arrives`. This rules out most changes without timing every stay.
+fn Timetable.might_resume(
+  self,
+  problem: Problem,
+  at: Size,
+  arrives: Int,
+  work: Int,
+  to_beat: Int,
+) -> Bool {
+  (latest, delay) = if @stays.get(at) is some(next) {
+    (next.latest, arrives - next.parks - (@waited() - next.waited))
+  } else {
+    (Int(problem.shift.ends), arrives - @returns)
+  }
+
+  arrives <= latest and @cost() + work + finish_weight * max(delay, 0) < to_beat
+}
+
 // The timetable with one stay made longer, if that works and costs less than `to_beat`.
 pub fn Timetable.lengthened(
   self,
@@ -90,7 +131,12 @@ pub fn Timetable.lengthened(
   work: Int,
   to_beat: Int,
 ) -> Timetable? {
-  if not @might_afford(problem, at, work, to_beat) { return none }
+  stay = @stays[at]
+  parks = try zones.earliest_start(problem.windows[stay.zone], stay.parks, stay.seconds + work)
+  onward = problem.drive(stay.zone, spot_at(problem, @stays, at + 1))
+  arrives = parks + stay.seconds + work + onward
+  if not @might_resume(problem, at + 1, arrives, work, to_beat) { return none }
+
   var stays = copy @stays
   stays[at].seconds += work
   longer = try retimed(problem, stays, at)
@@ -107,11 +153,15 @@ pub fn Timetable.with_run(self, problem: Problem, run: [Stay], to_beat: Int) -> 
   var best: (Size, Timetable)? = none, best_cost = to_beat
   for at in 0..=@stays.size {
     before = spot_before(problem, @stays, at)
-    after = if at < @stays.size { @stays[at].zone } else { problem.depot() }
-    detour = problem.drive(before, run[0].zone)
-      + problem.drive(run[run.size - 1].zone, after)
-      - problem.drive(before, after)
-    if not @might_afford(problem, at, run_seconds + detour, best_cost) { continue }
+    after = spot_at(problem, @stays, at)
+    inward = problem.drive(before, run[0].zone)
+    onward = problem.drive(run[run.size - 1].zone, after)
+    work = inward + run_seconds + onward - problem.drive(before, after)
+    if not @might_afford(problem, at, work, best_cost) { continue }
+
+    ready = free_before(problem, @stays, at) + inward
+    parks = zones.earliest_start(problem.windows[run[0].zone], ready, run[0].seconds) else continue
+    if not @might_resume(problem, at, parks + run_seconds + onward, work, best_cost) { continue }
     fuller = retimed(problem, @stays[..at] + run + @stays[at..], at) else continue
     if fuller.cost() < best_cost {
       best_cost = fuller.cost()

@@ -40,6 +40,32 @@ pub fn earliest_start(windows: [Window], ready: Int, length: Int) -> Time? {
   earliest
 }
 
+// The last time at which a stay of this length can begin, if it has to be over by `deadline`.
+pub fn latest_start(windows: [Window], deadline: Int, length: Int) -> Time? {
+  require length >= 0
+
+  claim every parks: Time {
+    every window in windows {
+      if parks + length <= deadline
+          and length <= clock.day_seconds
+          and window.allows(parks, parks + length) {
+        result is some(start) and start >= parks
+      }
+    }
+  }
+
+  var latest: Time? = none
+  for window in windows {
+    leaves = min(deadline, window.closes)
+    if leaves < length or not window.allows(leaves - length, leaves) { continue }
+    if latest is none or (latest is some(other) and leaves - length > other) {
+      latest = leaves - length
+    }
+  }
+
+  latest
+}
+
 // The windows for a sign's hours. Hours that run past midnight, such as 22:00 to 06:00, cover both
 // ends of the day.
 pub fn windows_between(opens: Time, closes: Time, limit: Seconds?) -> List<Window> {

@@ -23,6 +23,13 @@ test "a stay waits for the first window that can hold it" {
   expect earliest_start([], 0, 0) is none
 }
 
+test "the latest start is in the last window that can hold the stay" {
+  windows = [window(13, 16, limit: 1800), window(7, 10, limit: 3600)]
+  expect latest_start(windows, 14 * hour, 1800) == 14 * hour - 1800
+  expect latest_start(windows, 18 * hour, 3600) == 9 * hour
+  expect latest_start(windows, 7 * hour + 59, 60) is none
+}
+
 test "overnight hours cover both ends of the day" {
   expect windows_between(22 * hour, 6 * hour, none) == [window(0, 6), window(22, 24)]
   expect windows_between(22 * hour, 0, none) == [window(22, 24)]
