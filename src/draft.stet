@@ -106,6 +106,7 @@ fn Draft.cheapest_placement(
   problem: Problem,
   id: AddressId,
   weight: Weight,
+  zones: [ZoneId],
   overlooks: fn() -> Bool,
 ) -> Placement? {
   var best: Placement? = none, to_beat = any_cost
@@ -119,7 +120,7 @@ fn Draft.cheapest_placement(
     best = Placement { slot, timetable }
   }
 
-  for zone in problem.addresses[id].zones {
+  for zone in zones {
     seconds = problem.shift.park + problem.lone_loop_seconds(id, zone)
     if not @timetable.might_afford(problem, 0, seconds, to_beat) { break }  // The rest are farther.
     if overlooks() { continue }
@@ -133,13 +134,21 @@ fn Draft.cheapest_placement(
 
 // Adds some parcels for one address wherever that costs least: to a loop, as a reload, or at a new
 // stop. They go together, so they have to fit on the hand truck. Returns false if there's no room.
-// `overlooks` is asked about each loop, stay and zone, which is passed over if it says so.
-pub fn Draft.add(edit self, problem: Problem, batch: [Item], overlooks: fn() -> Bool) -> Bool {
+//
+// A new stop can be at any of `zones`, which have to be nearest first. `overlooks` is asked about
+// each loop, stay and zone, which is passed over if it says so.
+pub fn Draft.add(
+  edit self,
+  problem: Problem,
+  batch: [Item],
+  zones: [ZoneId],
+  overlooks: fn() -> Bool,
+) -> Bool {
   require batch.size > 0
 
   weight: Weight = batch.sum(item => item.weight)
   Placement { slot, timetable } =
-    @cheapest_placement(problem, batch[0].address, weight, overlooks) else return false
+    @cheapest_placement(problem, batch[0].address, weight, zones, overlooks) else return false
   @timetable = timetable
   match slot {
     :in_loop(stay, at, position) => {
@@ -154,9 +163,15 @@ pub fn Draft.add(edit self, problem: Problem, batch: [Item], overlooks: fn() -> 
 }
 
 // Adds each parcel that's been left out, if there's room for it. One pass is enough, since a
-// parcel that doesn't fit won't fit once there are more.
+// parcel that doesn't fit won't fit once there are more, and nor will a heavier one for its
+// address.
 pub fn Draft.fill(edit self, problem: Problem) {
-  for item in @left_out(problem) { _ = @add(problem, [item], () => false) }
+  for items in @left_out(problem).chunks_by(item => item.address) {
+    zones = problem.addresses[items[0].address].zones
+    for item in items {
+      if not @add(problem, [item], zones, () => false) { break }
+    }
+  }
 }
 
 fn stay_for(problem: Problem, zone: ZoneId, loads: [Load]) -> Stay {

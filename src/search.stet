@@ -6,7 +6,7 @@ import parallel
 import random { Rng }
 import ./day { Weight, ZoneId }
 import ./draft { Draft }
-import ./problem { AddressId, Item, Problem }
+import ./problem { Address, AddressId, Item, Problem }
 import ./timetable
 
 pub const usual_effort = 5
@@ -16,6 +16,10 @@ const chain_count = 4
 
 // A round takes out at most this many neighbors.
 const max_neighbors = 16
+
+// A new stop is usually tried at just this many of the nearest zones. On a full day, most of the
+// time would otherwise go on finding that the far ones don't fit either.
+const usual_zone_count = 10
 
 // How often a possible place for a parcel is passed over. Some good plans can't be reached by
 // always taking the cheapest place, in any order.
@@ -61,7 +65,8 @@ fn packed(items: [Item], capacity: Weight) -> List<List<Item>> {
 // Adds as many of an address's parcels as there's room for. It's usually best to keep them
 // together, but apart they can fill the gaps in other loops.
 fn serve(problem: Problem, edit draft: Draft, id: AddressId, edit rng: Rng) {
-  items = problem.addresses[id].items
+  Address { items, zones: all_zones, .. } = problem.addresses[id]
+  zones = all_zones.first_items(if rng.chance(0.02) { all_zones.size } else { usual_zone_count })
   var batches = List<List<Item>>(), singles = List<Item>()
   match rng.below(10) {
     0 => singles = copy items
@@ -73,14 +78,14 @@ fn serve(problem: Problem, edit draft: Draft, id: AddressId, edit rng: Rng) {
   }
 
   for batch in batches {
-    if not draft.add(problem, batch, () => rng.chance(overlook_chance)) and batch.size > 1 {
+    if not draft.add(problem, batch, zones, () => rng.chance(overlook_chance)) and batch.size > 1 {
       singles.extend(batch)
     }
   }
 
   // If there's no room for one, there's none for a heavier one.
   for item in singles.sorted_by(each => each.weight) {
-    if not draft.add(problem, [item], () => false) { break }
+    if not draft.add(problem, [item], zones, () => false) { break }
   }
 }
 

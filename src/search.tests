@@ -27,8 +27,16 @@ test "when there's only time for one load, it has as many parcels as it can" {
   expect draft.delivered() == 3
 }
 
+test "a far zone is used when all the near ones are closed" {
+  near = List.filled_by(15, i => "W{i},West,08:00,08:20,").join("\n")
+  draft = best(street(zones: "{near}\nE,East,07:00,19:00,", parcels: "a,A,50\na2,A,50"))
+  expect draft.delivered() == 2 and zones_used(draft)[1] == 15
+}
+
 test "no parcel is left out if it could still be added" (seed: u32) {
   problem = Problem(random_day(seed, 8, 3, 25))
   var draft = best_draft(problem, 1)
-  for item in draft.left_out(problem) { expect not draft.add(problem, [item], () => false) }
+  for item in draft.left_out(problem) {
+    expect not draft.add(problem, [item], problem.addresses[item.address].zones, () => false)
+  }
 }
