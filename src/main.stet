@@ -22,6 +22,7 @@ data Options {
   handover: Span = 2m,  // time at each address
   away: Away = 30m,  // time that the van stays out of a zone before using it again
   effort: u16 = search.usual_effort,  // how long to look for a better plan
+  directions: Bool,  // list the places along each drive and walk
 } where start.time < end.time, "--end has to be after --start"
 
 Options is cli.Cli {
@@ -96,7 +97,8 @@ fn main() -> u8 {
   }
 
   plan = planner.plan_day(today, options.effort)
-  io.write_stdout(report.sheet(today, plan)) catch e {
+  sheet = report.sheet(today, plan, options.directions)
+  io.with_stdout(add => add(sheet)) catch e {
     return io.report(3, "parkwalk: the plan is incomplete: {e}")
   }
 

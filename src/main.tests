@@ -98,6 +98,30 @@ test "--away sets how soon the van can use a zone again" with scenarios {
   })
 }
 
+test "--directions lists the places along the way" with scenarios {
+  with_files(street(zones: "W,West,07:00,19:00,15\nE,East,07:00,08:20,15"), () => {
+    directions = """
+      08:18  Drive to West
+               via Depot
+
+      """
+    expect run_command("{usual} --directions").stdout.contains(directions)
+  })
+}
+
+test "--directions covers the walks too" with scenarios {
+  with_files(street(parcels: "b,B,1"), () => {
+    directions = """
+      08:13    Loop 1: take b (1 kg)
+                   via A
+      08:16      B: b
+                   via A
+      08:20      Back at the van
+      """
+    expect run_command("{usual} --directions").stdout.contains(directions)
+  })
+}
+
 test "with no parcels there's nothing to do" with scenarios {
   with_files(street(parcels: ""), () => {
     expect run_command(usual)

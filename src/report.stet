@@ -2,10 +2,11 @@
 import printf
 import ./clock { Time }
 import ./day { Day, Kilograms, ParcelId, Zone }
+import ./network { Network }
 import ./plan { Loop, Plan, Stop }
 import ./rules
 
-type Sheet { text: Text = "" }
+type Sheet { has_directions: Bool, text: Text = "" }
 
 // Names come from other people's files, so they mustn't be able to add a line or move the cursor.
 fn Sheet.line(edit self, line: Str) { @text.add("{printf.replace_control_chars(line)}\n") }
@@ -13,6 +14,13 @@ fn Sheet.line(edit self, line: Str) { @text.add("{printf.replace_control_chars(l
 fn Sheet.timed(edit self, time: Time, line: Str) { @line("{clock.text(time)}  {line}") }
 
 fn Sheet.untimed(edit self, line: Str) { @line("       {line}") }
+
+// Lists the places that a route passes through, if the sheet has directions and there are any.
+fn Sheet.add_directions(edit self, day: Day, network: Network, route: [Size], indent: Str) {
+  if not @has_directions or route.size < 2 { return }
+  places = route[1..].map(link => day.place_names[network.links[link].from])
+  @untimed("{indent}via {places.join(", ")}")
+}
 
 fn weight_text(weight: Kilograms) -> Text { "{weight.text().without_trailing_zeros()} kg" }
 
@@ -33,9 +41,11 @@ fn Sheet.add_loop(edit self, day: Day, number: Int, walk: Loop) {
   weight = weight_text(parcels.sum(parcel => day.parcels[parcel].weight))
   @timed(walk.starts, "  Loop {number}: take {names(day, parcels)} ({weight})")
   for call in walk.calls {
+    @add_directions(day, day.walk, call.route, "      ")
     @timed(call.arrives, "    {day.place_names[call.place]}: {names(day, call.parcels)}")
   }
 
+  @add_directions(day, day.walk, walk.way_back, "      ")
   @timed(walk.ends, "    Back at the van")
 }
 
@@ -50,6 +60,7 @@ fn Sheet.add_stop(edit self, day: Day, number: Int, stop: Stop) {
 // Any wait comes before `arrives`.
 fn Sheet.add_drive(edit self, day: Day, leaves: Time, route: [Size], to: Str, arrives: Time) {
   @timed(leaves, if route.is_empty() { "Pull out" } else { "Drive to {to}" })
+  @add_directions(day, day.drive, route, "  ")
   wait = arrives - leaves - day.drive.seconds(route)
   if wait > 0 {
     @untimed("Wait {clock.span_text(wait)}, outside any loading zone")
@@ -93,10 +104,10 @@ fn Sheet.add_summary(edit self, day: Day, plan: Plan) {
   @line("{clock.span_text(total)} in all: {parts.join(", ")}.")
 }
 
-pub fn sheet(day: Day, plan: Plan) -> Text {
+pub fn sheet(day: Day, plan: Plan, has_directions: Bool = false) -> Text {
   proved require rules.is_sound(day, plan)
 
-  var page = Sheet {}
+  var page = Sheet { has_directions }
   page.add_summary(day, plan)
   if not plan.stops.is_empty() {
     page.line("")
