@@ -1,0 +1,46 @@
+# Makes up a downtown and a day's parcels, in the current folder. The streets form a grid of `side`
+# by `side` corners and are one way in turn, and there's a door halfway along each block.
+#
+#     awk -v side=20 -v zones=80 -v doors=150 -v parcels=300 -v seed=1 -f city.awk
+
+# Every awk has its own rand(), so this stands in for it.
+function below(n) {
+  seed = (seed * 16807) % 2147483647
+  return seed % n
+}
+
+function corner(x, y) { return "c" x "_" y }
+
+function block(from, to, is_forward, is_edge, door) {
+  door = "d" door_count++
+  print (is_forward ? from "," to : to "," from) "," 25 + below(35) "," (is_edge ? "no" : "yes") > "drive.csv"
+  print from "," door "," 20 + below(50) > "walk.csv"
+  print door "," to "," 20 + below(50) > "walk.csv"
+}
+
+BEGIN {
+  print "from,to,seconds,one_way\nDepot,c0_0,600,no" > "drive.csv"
+  print "from,to,seconds" > "walk.csv"
+  for (x = 0; x < side; x++) for (y = 0; y < side; y++) {
+    if (x + 1 < side) block(corner(x, y), corner(x + 1, y), y % 2, y == 0 || y == side - 1)
+    if (y + 1 < side) block(corner(x, y), corner(x, y + 1), x % 2, x == 0 || x == side - 1)
+  }
+
+  split("06:00,20:00 07:00,19:00 07:00,11:00 10:00,16:00 13:00,19:00", hours, " ")
+  split("15 20 30 30 60", limits, " ")
+  print "zone,place,opens,closes,limit_minutes" > "zones.csv"
+  for (i = 0; i < zones; i++) {
+    x = below(side)
+    y = below(side)
+    sign = hours[1 + below(5)]
+    print "Z" i "," corner(x, y) "," sign "," limits[1 + below(5)] > "zones.csv"
+  }
+
+  for (i = 0; i < doors; i++) customers[i] = below(door_count)
+  print "parcel,address,kg" > "parcels.csv"
+  for (i = 0; i < parcels; i++) {
+    door = customers[i < doors ? i : below(doors)]
+    heaviest = below(4) ? 80 : 300
+    print "P" i ",d" door "," (1 + below(heaviest)) / 10 > "parcels.csv"
+  }
+}
