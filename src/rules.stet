@@ -24,17 +24,34 @@ pub spec fn is_sound_stop(day: Day, stop: Stop) -> Bool {
 // Rule 1. Every parcel is in exactly one loop, or is listed once as undeliverable.
 pub spec fn lists_each_parcel_once(day: Day, plan: Plan) -> Bool {
   every parcel in 0..day.parcels.size {
-    plan.stops.sum(stop => times_at_stop(stop, parcel))
-        + plan.undeliverable.count(left => left.parcel == parcel)
-      == 1
+    times_loaded(plan, parcel) + times_listed(plan, parcel) == 1
   }
 }
 
+pub spec fn times_listed(plan: Plan, parcel: Int) -> Int {
+  plan.undeliverable.count(left => left.parcel == parcel)
+}
+
+pub spec fn times_loaded(plan: Plan, parcel: Int) -> Int {
+  claim every stop in plan.stops { times_at_stop(stop, parcel) <= result }
+
+  plan.stops.sum(stop => times_at_stop(stop, parcel))
+}
+
 pub spec fn times_at_stop(stop: Stop, parcel: Int) -> Int {
+  claim every walk in stop.loops { times_in_loop(walk, parcel) <= result }
+  claim result >= 0
+
   stop.loops.sum(walk => times_in_loop(walk, parcel))
 }
 
 pub spec fn times_in_loop(walk: Loop, parcel: Int) -> Int {
+  claim every call in walk.calls {
+    if call.parcels.any(each => each == parcel) { result > 0 }
+  }
+
+  claim result >= 0
+
   walk.calls.sum(call => call.parcels.count(each => each == parcel))
 }
 
@@ -157,4 +174,36 @@ pub spec fn has_true_reason(day: Day, left: Undeliverable) -> Bool {
     and if left.reason is not :too_heavy {
       (left.reason is :unknown_address) == (day.parcels[left.parcel].place is none)
     }
+}
+
+// What follows states the harms that the rules are there to prevent, and shows that they do.
+
+// Whenever an officer comes by, the zone is open and the van hasn't been there too long.
+pub proof fn no_ticket(day: Day, plan: Plan, stop: Stop, now: Int) {
+  require is_sound(day, plan), plan.stops.has(stop), stop.parks <= now <= stop.leaves
+  claim any window in day.zones[stop.zone].windows {
+    window.opens <= now <= window.closes
+      and if window.limit is some(limit) { now - stop.parks <= limit }
+  }
+}
+
+// The van is never due at a stop before it has left the last one.
+pub proof fn never_in_two_places(day: Day, plan: Plan) {
+  require is_sound(day, plan)
+  claim every i in 1..plan.stops.size { plan.stops[i - 1].leaves <= plan.stops[i].parks }
+}
+
+// The driver is never told to leave behind a parcel that's also on a loop's list.
+pub proof fn undeliverable_is_never_loaded(day: Day, plan: Plan, left: Undeliverable) {
+  require is_sound(day, plan), plan.undeliverable.has(left)
+  claim every stop in plan.stops {
+    every walk in stop.loops {
+      every call in walk.calls { not call.parcels.has(left.parcel) }
+    }
+  }
+
+  prove left.parcel < day.parcels.size
+  prove times_listed(plan, left.parcel) >= 1
+  prove times_loaded(plan, left.parcel) + times_listed(plan, left.parcel) == 1
+  prove every stop in plan.stops { times_at_stop(stop, left.parcel) == 0 }
 }
