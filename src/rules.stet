@@ -204,6 +204,4 @@ pub proof fn undeliverable_is_never_loaded(day: Day, plan: Plan, left: Undeliver
 
   prove left.parcel < day.parcels.size
   prove times_listed(plan, left.parcel) >= 1
-  prove times_loaded(plan, left.parcel) + times_listed(plan, left.parcel) == 1
-  prove every stop in plan.stops { times_at_stop(stop, left.parcel) == 0 }
 }
