@@ -20,3 +20,21 @@
 5. I can keep to the times: every drive and walk follows the networks, nothing is given less time
    than it takes, and I'm back at the depot by the end of my shift.
 6. A parcel is only called undeliverable for a reason that's true.
+
+## Other rules
+
+- A plan covers one day, so a shift can't cross midnight. Zone hours that do, such as 22:00 to
+  06:00, apply at both ends of the day.
+- A zone's rows can't overlap. If two touch and have the same limit, a stay can run from one into
+  the next. If their limits differ, it has to fit within one.
+- Zones are told apart by name. Two at the same place each have their own limit, and the van may go
+  straight from one to the other.
+- A stay may use its whole limit, and end just as the zone closes. For a margin, give shorter limits
+  or slower times.
+- The van can hold all the day's parcels, and only ever parks in a loading zone or at the depot.
+- An address's parcels may be split among loops or stops, and each visit takes the handover time.
+- Names have to match exactly, including their case, apart from spaces around a cell.
+- An unknown address only makes its parcel undeliverable. A zone at an unknown place, a repeated
+  parcel name or a malformed cell stops the run.
+- A drive or a walk of more than 24 hours counts as no route at all.
+- Plans are worked out to the second. Times of day are printed with the seconds dropped.
