@@ -18,7 +18,7 @@ fn is_sound_stop(day: Day, stop: Stop) -> Bool {
   claim result == rules.is_sound_stop(day, stop)
 
   zone = day.zones.get(stop.zone) else return false
-  zone.windows.any(window => window.allows(stop.parks, stop.leaves))
+  zone.sign.windows.any(window => window.allows(stop.parks, stop.leaves))
     and holds_its_loops(day, stop)
     and stop.loops.all(walk => is_round_trip(day, zone.place, walk) and fits_hand_truck(day, walk))
 }

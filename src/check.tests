@@ -1,5 +1,6 @@
 import ./network { Route }
 import ./samples { at, day_of, street }
+import ./sign { Row, Sign }
 
 fn place(today: Day, name: Str) -> Place {
   today.place_names.find_where(each => each == name) else panic("the street has that place")
@@ -78,6 +79,12 @@ test "a plan that uses every gram and every second is sound" {
   expect is_sound(tight_day(), tight_plan(tight_day()))
 }
 
+fn sign_of(row: Row) -> Sign {
+  var only = Sign()
+  expect only.add(row)
+  only
+}
+
 type Tightening =
   | lighter_truck
   | shorter_limit
@@ -93,11 +100,12 @@ type Tightening =
 test "it's unsound if the day is any tighter" {
   var today = tight_day()
   planned = tight_plan(today)
+  (west, east) = (today.zones[0].sign.rows[0], today.zones[1].sign.rows[0])
   match each(Tightening.all) {
     :lighter_truck => today.shift.capacity = 49.999
-    :shorter_limit => today.zones[0].windows[0].limit = 719
-    :opens_later => today.zones[1].windows[0].opens += 1
-    :closes_earlier => today.zones[1].windows[0].closes -= 1
+    :shorter_limit => today.zones[0].sign = sign_of(Row { ..west, limit: 719 })
+    :opens_later => today.zones[1].sign = sign_of(Row { ..east, opens: east.opens + 1 })
+    :closes_earlier => today.zones[1].sign = sign_of(Row { ..east, closes: east.closes - 1 })
     :starts_later => today.shift.starts += 1
     :ends_earlier => today.shift.ends -= 1
     :slower_parking => today.shift.park += 1

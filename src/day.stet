@@ -1,7 +1,7 @@
 // Everything that a plan is made from.
 import ./clock { Seconds, Time }
 import ./network { Network, Place }
-import ./zones { Window }
+import ./sign { Sign }
 
 pub type Kilograms = Decimal(3)
 pub type Weight = Kilograms where it >= 0
@@ -13,7 +13,7 @@ pub type ZoneId = Size
 // `place` is none if the address isn't on the walking network.
 pub data Parcel { name: Text, address: Text, place: Place?, weight: Weight }
 
-pub data Zone { name: Text, place: Place, windows: List<Window> }
+pub data Zone { name: Text, place: Place, sign: Sign }
 
 // The driver's hours and hand truck, and how long each part of the job takes.
 pub data Shift {

@@ -3,7 +3,7 @@ import csv
 import ./clock { Seconds }
 import ./day { Day, Parcel, Shift, Weight, Zone }
 import ./network { Link, Network, Place }
-import ./zones
+import ./sign { Row, Sign }
 
 // The text of each file.
 pub data Files { drive: Text, walk: Text, zones: Text, parcels: Text }
@@ -106,14 +106,14 @@ fn read_walk(text: Str, edit places: Places) -> List<Link> {
   links
 }
 
-fn ZoneRow.windows(self) -> List<zones.Window> {
+fn ZoneRow.sign_row(self) -> Row {
   opens = clock.parse(@opens) else fail BadRow { message: "opens must be a time such as 07:00" }
   closes = clock.parse(@closes) else fail BadRow { message: "closes must be a time such as 18:00" }
   if opens == closes or opens - closes == clock.day_seconds {
     fail BadRow { message: "opens and closes are the same (all day is 00:00 to 24:00)" }
   }
 
-  zones.windows_between(opens, closes, @limit_minutes.map(minutes => Seconds(minutes * 60)))
+  Row { opens, closes, limit: @limit_minutes.map(minutes => Seconds(minutes * 60)) }
 }
 
 // A zone has a row for each line of its sign.
@@ -126,21 +126,17 @@ fn read_zones(text: Str, places: Places) -> List<Zone> {
       fail BadRow { message: "\"{row.place}\" isn't on the walking network" }
     }
 
-    edit zone = by_name.get_or_insert(row.zone, Zone { name: row.zone, place, windows: [] })
+    edit zone = by_name.get_or_insert(row.zone, Zone { name: row.zone, place, sign: Sign() })
     if zone.place != place {
       fail BadRow { message: "zone \"{row.zone}\" is at another place in an earlier row" }
     }
 
-    for window in row.windows() {
-      if zone.windows.any(earlier => earlier.overlaps(window)) {
-        fail BadRow { message: "these hours overlap an earlier row of zone \"{row.zone}\"" }
-      }
-
-      zone.windows.push(window)
+    if not zone.sign.add(row.sign_row()) {
+      fail BadRow { message: "these hours overlap an earlier row of zone \"{row.zone}\"" }
     }
   })
 
-  by_name.map((_, zone) => Zone { ..zone, windows: zones.joined(zone.windows) })
+  by_name.values()
 }
 
 fn read_parcels(text: Str, places: Places) -> List<Parcel> {

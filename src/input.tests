@@ -1,4 +1,5 @@
 import ./samples { at, day_of, shift, street }
+import ./zones
 
 fn refusal(files: Files) -> Text {
   _ = read_day(files, "Depot", shift()) catch e {
@@ -21,7 +22,7 @@ test "the networks share their places, and only streets can be one way" {
 test "a zone gathers its rows" {
   today = day_of(street(zones: "W,West,10:00,12:00,30\nW,West,7:00,10:00,30\nW,West,22:00,06:00,"))
   expect today.zones.size == 1
-  expect today.zones[0].windows == [
+  expect today.zones[0].sign.windows == [
     zones.Window { opens: 0, closes: at("06:00") },
     zones.Window { opens: at("07:00"), closes: at("12:00"), limit: 1800 },
     zones.Window { opens: at("22:00"), closes: at("24:00") },

@@ -59,7 +59,7 @@ fn Model.finish(self, visits: [Visit]) -> Int? {
     for parcels in visit.loops { length += try @loop_seconds(zone.place, parcels) }
 
     ready = max(now + @drives[here][zone.place], allowed_from[visit.zone])
-    now = try zone.windows
+    now = try zone.sign.windows
       .filter(window => length <= (window.limit else no_route))
       .filter(window => max(ready, window.opens) + length <= window.closes)
       .map(window => max(ready, window.opens) + length)

@@ -53,7 +53,7 @@ fn DepotDrives.reaches(self, zone: ZoneId) -> Bool {
 fn can_serve_alone(day: Day, depot: DepotDrives, zone: ZoneId, walk: TravelTime) -> Bool {
   stay = day.shift.park + out_and_back(day.shift, walk)
   ready = day.shift.starts + Int(depot.out[zone])
-  parks = zones.earliest_start(day.zones[zone].windows, ready, stay) else return false
+  parks = zones.earliest_start(day.zones[zone].sign.windows, ready, stay) else return false
   parks + stay + Int(depot.back[zone]) <= day.shift.ends
 }
 
@@ -151,7 +151,7 @@ pub fn Problem.new(day: Day) -> Problem {
 
   Problem {
     shift: day.shift,
-    windows: day.zones.map(zone => zone.windows),
+    windows: day.zones.map(zone => zone.sign.windows),
     drives: drive_table(day, addresses),
     addresses,
     undeliverable,

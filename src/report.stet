@@ -30,7 +30,7 @@ fn names(day: Day, parcels: [ParcelId]) -> Text {
 
 // The line of the zone's sign that applies to this stop.
 fn sign_text(zone: Zone, stop: Stop) -> Text {
-  window = zone.windows.first_where(each => each.allows(stop.parks, stop.leaves))
+  window = zone.sign.windows.first_where(each => each.allows(stop.parks, stop.leaves))
     else panic("a sound plan obeys the signs")
   limit = if window.limit is some(seconds) { clock.span_text(seconds) } else { "no" }
   "{clock.text(window.opens)}-{clock.text(window.closes)}, {limit} limit"

@@ -3,6 +3,7 @@
 import ./day { Day, ParcelId, Zone }
 import ./network { Network, Place }
 import ./plan { Call, Loop, Plan, Stop, Undeliverable }
+import ./sign
 
 pub spec fn is_sound(day: Day, plan: Plan) -> Bool {
   lists_each_parcel_once(day, plan)
@@ -98,7 +99,7 @@ pub spec fn reaches(
 
 // Rule 4. The van is in a zone only during its hours, and within its time limit.
 pub spec fn obeys_sign(zone: Zone, stop: Stop) -> Bool {
-  any window in zone.windows {
+  any window in zone.sign.windows {
     window.opens <= stop.parks <= stop.leaves <= window.closes
       and if window.limit is some(limit) { stop.leaves - stop.parks <= limit }
   }
@@ -181,10 +182,24 @@ pub spec fn has_true_reason(day: Day, left: Undeliverable) -> Bool {
 // Whenever an officer comes by, the zone is open and the van hasn't been there too long.
 pub proof fn no_ticket(day: Day, plan: Plan, stop: Stop, now: Int) {
   require is_sound(day, plan), plan.stops.has(stop), stop.parks <= now <= stop.leaves
-  claim any window in day.zones[stop.zone].windows {
+  claim any window in day.zones[stop.zone].sign.windows {
     window.opens <= now <= window.closes
       and if window.limit is some(limit) { now - stop.parks <= limit }
   }
+}
+
+// The officer goes by the rows on the sign. One of them covers each second of the stay, and the
+// whole stay is within the limit of any that does.
+pub proof fn no_row_is_broken(day: Day, plan: Plan, stop: Stop, now: Int) {
+  require is_sound(day, plan), plan.stops.has(stop), stop.parks <= now < stop.leaves
+
+  spec rows = day.zones[stop.zone].sign.rows
+  claim any row in rows { row.covers(now) }
+  claim every row in rows {
+    if row.covers(now) and row.limit is some(limit) { stop.leaves - stop.parks <= limit }
+  }
+
+  sign.windows_match_rows(day.zones[stop.zone].sign, stop.parks, stop.leaves)
 }
 
 // The van is never due at a stop before it has left the last one.

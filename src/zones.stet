@@ -1,7 +1,7 @@
 // When a van may stay in a loading zone.
 import ./clock { Seconds, Time }
 
-// One line of a zone's sign: its hours, and the longest stay that's allowed during them.
+// A stretch of the day when a zone is open, and the longest stay that's allowed during it.
 pub data Window { opens: Time, closes: Time, limit: Seconds? = none } where opens < closes
 
 pub fn Window.allows(self, parks: Int, leaves: Int) -> Bool {
@@ -66,38 +66,6 @@ pub fn latest_start(windows: [Window], deadline: Int, length: Int) -> Time? {
   latest
 }
 
-// The windows for a sign's hours. Hours that run past midnight, such as 22:00 to 06:00, cover both
-// ends of the day.
-pub fn windows_between(opens: Time, closes: Time, limit: Seconds?) -> List<Window> {
-  require opens != closes
-
-  if opens < closes { return [Window { opens, closes, limit }] }
-  var windows = List<Window>()
-  if closes > 0 { windows.push(Window { opens: 0, closes, limit }) }
-  if opens < clock.day_seconds {
-    windows.push(Window { opens, closes: clock.day_seconds, limit })
-  }
-
-  windows
-}
-
 pub fn Window.overlaps(self, other: Window) -> Bool {
   @opens < other.closes and other.opens < @closes
-}
-
-// Sorts the windows, and joins those that touch and have the same limit, so that a stay can run
-// from one into the next.
-pub fn joined(windows: [Window]) -> List<Window> {
-  var in_order = List<Window>()
-  for window in windows.sorted_by(each => each.opens) {
-    if edit in_order.last() is some(last)
-        and last.closes == window.opens
-        and last.limit == window.limit {
-      last.closes = window.closes
-    } else {
-      in_order.push(window)
-    }
-  }
-
-  in_order
 }

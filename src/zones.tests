@@ -29,15 +29,3 @@ test "the latest start is in the last window that can hold the stay" {
   expect latest_start(windows, 18 * hour, 3600) == 9 * hour
   expect latest_start(windows, 7 * hour + 59, 60) is none
 }
-
-test "overnight hours cover both ends of the day" {
-  expect windows_between(22 * hour, 6 * hour, none) == [window(0, 6), window(22, 24)]
-  expect windows_between(22 * hour, 0, none) == [window(22, 24)]
-  expect windows_between(24 * hour, 6 * hour, none) == [window(0, 6)]
-}
-
-test "touching windows are joined only if they have the same limit" {
-  expect joined([window(10, 12), window(7, 10), window(13, 14)]) == [window(7, 12), window(13, 14)]
-  expect joined([window(7, 10, limit: 60), window(10, 12)]).size == 2
-  expect window(7, 10).overlaps(window(9, 11)) and not window(7, 10).overlaps(window(10, 11))
-}
