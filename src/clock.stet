@@ -10,6 +10,11 @@ pub type Seconds = Int where 0 <= it <= day_seconds
 
 // Reads a time from 0:00 to 24:00.
 pub fn parse(text: Str) -> Time? {
+  claim if result is some(time) {
+    text.cut(':') is (hours, some(minutes))
+      and time == 3600 * value_of_digits(hours, 10) + 60 * value_of_digits(minutes, 10)
+  }
+
   (hour_digits, some(minute_digits)) = text.cut(':') else return none
   if hour_digits.size > 2 or minute_digits.size != 2 { return none }
   hours = try hour_digits.parse_digits(10)

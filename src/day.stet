@@ -35,3 +35,10 @@ pub data Day {
   parcels: List<Parcel>,
   shift: Shift,
 }
+
+// Reading a day guarantees these, which some of the proofs need.
+pub spec fn Day.has_two_way_walks(self) -> Bool { network.are_mirrored(@walk.links, @walk.links) }
+
+pub spec fn Day.has_signs_in_minutes(self) -> Bool {
+  every zone in @zones { zone.sign.is_in_minutes() }
+}

@@ -95,8 +95,12 @@ fn read_drive(text: Str, edit places: Places) -> List<Link> {
 }
 
 fn read_walk(text: Str, edit places: Places) -> List<Link> {
+  claim if succeeds { network.are_mirrored(result, result) }
+
   var links = List<Link>()
   for_each_row<WalkRow>(:walk, text, row => {
+    invariant network.are_mirrored(links, links)
+
     (from, to) = (places.number(row.from), places.number(row.to))
     places.walking.extend([from, to])
     links.push(Link { from, to, seconds: row.seconds })
@@ -106,7 +110,20 @@ fn read_walk(text: Str, edit places: Places) -> List<Link> {
   links
 }
 
+// Whether a sign's row has the hours and the limit that are in these cells.
+spec fn says(cells: ZoneRow, row: Row) -> Bool {
+  clock.parse(cells.opens) == row.opens
+    and clock.parse(cells.closes) == row.closes
+    and if cells.limit_minutes is some(minutes) {
+      row.limit is some(seconds) and seconds == 60 * minutes
+    } else {
+      row.limit is none
+    }
+}
+
 fn ZoneRow.sign_row(self) -> Row {
+  claim if succeeds { says(self, result) and result.is_in_minutes() }
+
   opens = clock.parse(@opens) else fail BadRow { message: "opens must be a time such as 07:00" }
   closes = clock.parse(@closes) else fail BadRow { message: "closes must be a time such as 18:00" }
   if opens == closes or opens - closes == clock.day_seconds {
@@ -117,23 +134,50 @@ fn ZoneRow.sign_row(self) -> Row {
 }
 
 // A zone has a row for each line of its sign.
+fn add_zone_row(edit by_name: Map<Text, Zone>, row: ZoneRow, place: Place) {
+  // The row goes on its own zone's sign, after those that were there.
+  claim if succeeds {
+    by_name.get(row.zone) is some(zone)
+      and zone.place == place
+      and zone.sign.rows.last() is some(added)
+      and says(row, added)
+      and zone.sign.rows == rows_of(old by_name, row.zone) + [added]
+  }
+
+  claim every other: Text {
+    other == row.zone or by_name.get(other) == (old by_name).get(other)
+  }
+
+  edit zone = by_name.get_or_insert(row.zone, Zone { name: row.zone, place, sign: Sign() })
+  if zone.place != place {
+    fail BadRow { message: "zone \"{row.zone}\" is at another place in an earlier row" }
+  }
+
+  if not zone.sign.add(row.sign_row()) {
+    fail BadRow { message: "these hours overlap an earlier row of zone \"{row.zone}\"" }
+  }
+}
+
+spec fn rows_of(by_name: Map<Text, Zone>, name: Text) -> [Row] {
+  if by_name.get(name) is some(zone) { zone.sign.rows } else { [] }
+}
+
 fn read_zones(text: Str, places: Places) -> List<Zone> {
+  claim if succeeds {
+    every zone in result { zone.sign.is_in_minutes() }
+  }
+
   var by_name = Map<Text, Zone>()
   for_each_row<ZoneRow>(:zones, text, row => {
+    invariant every _, zone in by_name { zone.sign.is_in_minutes() }
+
     place = places.on_drive(row.place)
       else fail BadRow { message: "\"{row.place}\" isn't on the driving network" }
     if not places.walking.has(place) {
       fail BadRow { message: "\"{row.place}\" isn't on the walking network" }
     }
 
-    edit zone = by_name.get_or_insert(row.zone, Zone { name: row.zone, place, sign: Sign() })
-    if zone.place != place {
-      fail BadRow { message: "zone \"{row.zone}\" is at another place in an earlier row" }
-    }
-
-    if not zone.sign.add(row.sign_row()) {
-      fail BadRow { message: "these hours overlap an earlier row of zone \"{row.zone}\"" }
-    }
+    add_zone_row(edit by_name, row, place)
   })
 
   by_name.values()
@@ -154,6 +198,9 @@ fn read_parcels(text: Str, places: Places) -> List<Parcel> {
 }
 
 pub fn read_day(files: Files, depot: Str, shift: Shift) -> Day {
+  claim if succeeds { result.has_two_way_walks() and result.has_signs_in_minutes() }
+  claim if succeeds { result.shift == shift }
+
   var places = Places {}
   drive_links = read_drive(files.drive, edit places)
   walk_links = read_walk(files.walk, edit places)

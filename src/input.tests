@@ -19,6 +19,16 @@ test "the networks share their places, and only streets can be one way" {
   expect today.walk.times_from(1, [2]) == [780] and today.walk.times_from(2, [1]) == [780]
 }
 
+test "each row's links have its places and its time" (seconds: Seconds) {
+  one_way = each("yes", "no", "")
+  drive = "from,to,seconds,one_way\nDepot,West,{seconds},{one_way}"
+  walk = "from,to,seconds\nWest,A,{seconds}"
+  today = day_of(Files { ..street(zones: ""), drive, walk })
+  (out, back) = (Link { from: 0, to: 1, seconds }, Link { from: 1, to: 0, seconds })
+  expect today.drive.links == if one_way == "yes" { List.filled(1, out) } else { [out, back] }
+  expect today.walk.links == [Link { from: 1, to: 2, seconds }, Link { from: 2, to: 1, seconds }]
+}
+
 test "a zone gathers its rows" {
   today = day_of(street(zones: "W,West,10:00,12:00,30\nW,West,7:00,10:00,30\nW,West,22:00,06:00,"))
   expect today.zones.size == 1
@@ -27,6 +37,70 @@ test "a zone gathers its rows" {
     zones.Window { opens: at("07:00"), closes: at("12:00"), limit: 1800 },
     zones.Window { opens: at("22:00"), closes: at("24:00") },
   ]
+}
+
+// With two zones and eight times of day, rows often touch, overlap and run past midnight.
+const step = 3 * 3600
+type Step = Int where 0 <= it <= 8
+type Steps = Int where 1 <= it <= 4
+type Limit = blank | one_step | two_steps
+data Drawn { is_other_zone: Bool, opens: Step, length: Steps, limit: Limit }
+
+fn Drawn.zone(self) -> Str {
+  if @is_other_zone { "Other" } else { "W" }
+}
+
+// The steps of the day that the row covers, found by going round the clock.
+fn Drawn.steps(self) -> List<Int> { List.filled_by(@length, i => (@opens + i) % 8) }
+
+fn Drawn.line(self, midnight: Str) -> Text {
+  closes = (@opens + @length) % 8
+  minutes = match @limit {
+    :blank => ""
+    :one_step => "180"
+    :two_steps => "360"
+  }
+
+  "{@zone()},West,{3 * @opens}:00,{if closes == 0 { midnight } else { "{3 * closes}:00" }},{minutes}"
+}
+
+// Whether the rows let a van stay for all the steps in `from..to`.
+fn may_stay(rows: [Drawn], from: Int, to: Int) -> Bool {
+  limit = rows.first_where(row => row.steps().has(from))?.limit else return false
+  for now in from..to {
+    if not rows.any(row => row.steps().has(now) and row.limit == limit) { return false }
+  }
+
+  limit is :blank or to - from <= Int(limit)
+}
+
+test "any rows are refused if they overlap, and otherwise allow just the stays that they say" (
+  drawn: List<Drawn>,
+  is_midnight_24: Bool,
+) {
+  midnight = if is_midnight_24 { "24:00" } else { "00:00" }
+  var rows = List<Drawn>(), lines = ""
+  for row in drawn {
+    taken = rows.filter(other => other.zone() == row.zone()).flat_map(other => other.steps())
+    if row.steps().any(now => taken.has(now)) {
+      expect refusal(street(zones: lines + row.line(midnight))).contains("overlap an earlier row")
+    } else {
+      rows.push(row)
+      lines.add("{row.line(midnight)}\n")
+    }
+  }
+
+  today = day_of(street(zones: lines))
+  expect Set.of(today.zones.map(zone => zone.name)) == Set.of(rows.map(row => "{row.zone()}"))
+  for zone in today.zones {
+    own = rows.filter(row => row.zone() == zone.name)
+    for to in 1..=8 {
+      for from in 0..to {
+        expect zone.sign.windows.any(window => window.allows(from * step, to * step))
+          == may_stay(own, from, to)
+      }
+    }
+  }
 }
 
 test "a spreadsheet's spaces, capitals, extra columns and empty rows are fine" {
@@ -45,6 +119,8 @@ test "a bad zone is refused" {
     == `zones: "A" isn't on the driving network, on line 2`
   expect refusal(street(zones: "W,Depot,07:00,19:00,30"))
     == `zones: "Depot" isn't on the walking network, on line 2`
+  expect refusal(street(zones: "W,West,07:00,7pm,30"))
+    == "zones: closes must be a time such as 18:00, on line 2"
   expect refusal(street(zones: "W,West,7am,19:00,30"))
     == "zones: opens must be a time such as 07:00, on line 2"
   expect refusal(street(zones: each("W,West,07:00,07:00,30", "W,West,24:00,00:00,30")))

@@ -20,10 +20,21 @@ pub const out_of_reach = clock.day_seconds + 1
 pub type TravelTime = u32 where it <= out_of_reach
 
 pub fn Network.new(place_count: Size, take links: List<Link>) -> Network {
+  claim result.links == old links
+
   index = graph.Network.from_edges(place_count, links.map(link => (Int(link.from), Int(link.to))))
     else panic("links are between numbered places")
   costs = links.map(link => u32(link.seconds))
   Network { links, index, costs }
+}
+
+// Whether each of the links has a twin among the others, which leads back and takes as long.
+pub spec fn are_mirrored(links: [Link], others: [Link]) -> Bool {
+  every link in links {
+    any twin in others {
+      twin.from == link.to and twin.to == link.from and twin.seconds == link.seconds
+    }
+  }
 }
 
 fn travel_times(paths: graph.ShortestPaths, places: [Place]) -> List<TravelTime> {

@@ -15,6 +15,10 @@ pub spec fn Row.covers(self, second: Int) -> Bool {
     }
 }
 
+pub spec fn Row.is_in_minutes(self) -> Bool {
+  @opens % 60 == 0 and @closes % 60 == 0 and if @limit is some(seconds) { seconds % 60 == 0 }
+}
+
 pub spec fn rows_say(rows: [Row], second: Int, limit: Seconds?) -> Bool {
   any row in rows { row.covers(second) and row.limit == limit }
 }
@@ -45,6 +49,10 @@ pub type Sign { pub readonly rows: List<Row>, pub readonly windows: List<Window>
     }
   }
   claim are_joined(@windows)
+
+pub spec fn Sign.is_in_minutes(self) -> Bool {
+  every row in @rows { row.is_in_minutes() }
+}
 
 // The sign of a zone that's never open.
 pub fn Sign.new() -> Sign {
