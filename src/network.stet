@@ -37,6 +37,11 @@ pub spec fn are_mirrored(links: [Link], others: [Link]) -> Bool {
   }
 }
 
+pub fn Network.place_count(self) -> Size { @index.graph.node_count }
+
+// The positions of the links that leave a place.
+pub fn Network.links_from(self, place: Place) -> [u32] { @index.out_edges(place) }
+
 fn travel_times(paths: graph.ShortestPaths, places: [Place]) -> List<TravelTime> {
   places.map(place => {
     if paths.cost(place) is some(cost) and cost < out_of_reach { u32(cost) } else { out_of_reach }

@@ -156,6 +156,13 @@ pub spec fn is_trip(network: Network, route: [Size], from: Place, to: Place, sec
     and route.sum(link => link_seconds(network, link)) <= seconds
 }
 
+pub spec data Way { links: List<Size> }
+
+// Whether any route at all leads from one place to the other in this long.
+pub spec fn is_within(network: Network, from: Place, to: Place, seconds: Int) -> Bool {
+  any way: Way { is_trip(network, way.links, from, to, seconds) }
+}
+
 pub spec fn place_after(network: Network, route: [Size], from: Place, steps: Int) -> Place {
   if 1 <= steps <= route.size and route[steps - 1] < network.links.size {
     network.links[route[steps - 1]].to
