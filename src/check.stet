@@ -1,7 +1,8 @@
 // Tests a finished plan against rules.stet. It shares no tables and no timing code with the search.
 import ./day { Day, Zone }
 import ./network { Network, Place }
-import ./plan { Call, Loop, Plan, Stop, Undeliverable }
+import ./plan { Call, Loop, Plan, Stop }
+import ./reasons
 import ./rules
 
 pub fn is_sound(day: Day, plan: Plan) -> Bool {
@@ -11,7 +12,7 @@ pub fn is_sound(day: Day, plan: Plan) -> Bool {
     and plan.stops.all(stop => is_sound_stop(day, stop))
     and stays_away(day, plan.stops)
     and can_be_driven(day, plan)
-    and plan.undeliverable.all(left => has_true_reason(day, left))
+    and reasons.are_true(day, plan)
 }
 
 fn is_sound_stop(day: Day, stop: Stop) -> Bool {
@@ -20,6 +21,7 @@ fn is_sound_stop(day: Day, stop: Stop) -> Bool {
   zone = day.zones.get(stop.zone) else return false
   zone.sign.windows.any(window => window.allows(stop.parks, stop.leaves))
     and holds_its_loops(day, stop)
+    and stop.loops.any(walk => walk.calls.any(call => not call.parcels.is_empty()))
     and stop.loops.all(walk => is_round_trip(day, zone.place, walk) and fits_hand_truck(day, walk))
 }
 
@@ -127,13 +129,4 @@ fn is_trip(network: Network, route: [Size], from: Place, to: Place, seconds: Int
   }
 
   here == to and taken <= seconds
-}
-
-fn has_true_reason(day: Day, left: Undeliverable) -> Bool {
-  claim result == rules.has_true_reason(day, left)
-
-  parcel = day.parcels.get(left.parcel) else return false
-  if parcel.weight > day.shift.capacity { return left.reason is :too_heavy }
-  if parcel.place is none { return left.reason is :unknown_address }
-  left.reason is not :too_heavy | :unknown_address
 }

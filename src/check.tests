@@ -1,4 +1,5 @@
 import ./network { Route }
+import ./plan { Undeliverable }
 import ./samples { at, day_of, street }
 import ./sign { Row, Sign }
 
@@ -152,6 +153,12 @@ test "it's unsound with any one mistake" {
   }
 
   expect not is_sound(today, planned)
+}
+
+test "a stop has to deliver something" {
+  today = tight_day()
+  stop = tight_plan(today).stops[0]
+  expect is_sound_stop(today, stop) and not is_sound_stop(today, Stop { ..stop, loops: [] })
 }
 
 test "the van can't come back to a zone too soon, even by way of another" {

@@ -37,6 +37,13 @@ pub spec fn are_mirrored(links: [Link], others: [Link]) -> Bool {
   }
 }
 
+// The same network, with each link turned round.
+pub fn Network.reversed(self) -> Network {
+  claim are_mirrored(@links, result.links) and are_mirrored(result.links, @links)
+
+  Network.new(@place_count(), @links.map(link => Link { ..link, from: link.to, to: link.from }))
+}
+
 pub fn Network.place_count(self) -> Size { @index.graph.node_count }
 
 // The positions of the links that leave a place.

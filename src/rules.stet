@@ -1,22 +1,25 @@
 // The rules that a plan has to keep, numbered as in NOTES.md. Nothing here runs: check.stet tests
 // a plan, and is proved to accept just those that keep these rules.
-import ./day { Day, ParcelId, Zone }
+import ./clock { Time, day_seconds }
+import ./day { Day, ParcelId, Zone, ZoneId }
 import ./network { Network, Place }
 import ./plan { Call, Loop, Plan, Stop, Undeliverable }
 import ./sign
+import ./zones { Window }
 
 pub spec fn is_sound(day: Day, plan: Plan) -> Bool {
   lists_each_parcel_once(day, plan)
     and (every stop in plan.stops { is_sound_stop(day, stop) })
     and stays_away(day, plan.stops)
     and can_be_driven(day, plan)
-    and every left in plan.undeliverable { has_true_reason(day, left) }
+    and every left in plan.undeliverable { has_true_reason(day, plan.stops, left) }
 }
 
 pub spec fn is_sound_stop(day: Day, stop: Stop) -> Bool {
   stop.zone < day.zones.size
     and obeys_sign(day.zones[stop.zone], stop)
     and holds_its_loops(day, stop)
+    and delivers_something(stop)
     and every walk in stop.loops {
       fits_hand_truck(day, walk) and is_round_trip(day, day.zones[stop.zone].place, walk)
     }
@@ -99,9 +102,13 @@ pub spec fn reaches(
 
 // Rule 4. The van is in a zone only during its hours, and within its time limit.
 pub spec fn obeys_sign(zone: Zone, stop: Stop) -> Bool {
-  any window in zone.sign.windows {
-    window.opens <= stop.parks <= stop.leaves <= window.closes
-      and if window.limit is some(limit) { stop.leaves - stop.parks <= limit }
+  is_allowed(zone.sign.windows, stop.parks, stop.leaves)
+}
+
+pub spec fn is_allowed(windows: [Window], parks: Int, leaves: Int) -> Bool {
+  any window in windows {
+    window.opens <= parks <= leaves <= window.closes
+      and if window.limit is some(limit) { leaves - parks <= limit }
   }
 }
 
@@ -160,6 +167,8 @@ pub spec data Way { links: List<Size> }
 
 // Whether any route at all leads from one place to the other in this long.
 pub spec fn is_within(network: Network, from: Place, to: Place, seconds: Int) -> Bool {
+  claim if result { seconds >= 0 }
+
   any way: Way { is_trip(network, way.links, from, to, seconds) }
 }
 
@@ -175,13 +184,75 @@ pub spec fn link_seconds(network: Network, link: Size) -> Int {
   if link < network.links.size { network.links[link].seconds } else { 0 }
 }
 
-// Rule 6, for the reasons that a parcel shows by itself. The tests cover those that take a search.
-pub spec fn has_true_reason(day: Day, left: Undeliverable) -> Bool {
-  left.parcel < day.parcels.size
-    and (left.reason is :too_heavy) == (day.parcels[left.parcel].weight > day.shift.capacity)
-    and if left.reason is not :too_heavy {
-      (left.reason is :unknown_address) == (day.parcels[left.parcel].place is none)
+// Rule 6. An undeliverable parcel's reason is the first thing that stands in its way.
+pub spec fn has_true_reason(day: Day, stops: [Stop], left: Undeliverable) -> Bool {
+  parcel = day.parcels.get(left.parcel) else return false
+  if parcel.weight > day.shift.capacity { return left.reason is :too_heavy }
+  place = parcel.place else return left.reason is :unknown_address
+  if not has_walk_from_zone(day, place) { return left.reason is :no_walk }
+  if not has_drive_and_walk(day, place) { return left.reason is :no_drive }
+  if not has_room_after(day, [], place) { return left.reason is :no_legal_stay }
+
+  // It could be delivered alone. A better plan might fit it in, but this one has no time to spare.
+  left.reason is :day_is_full and not has_room_after(day, stops, place)
+}
+
+// So that it's deliveries that fill a day, and not stops with nothing to do.
+pub spec fn delivers_something(stop: Stop) -> Bool {
+  any walk in stop.loops {
+    any call in walk.calls { call.parcels.size > 0 }
+  }
+}
+
+pub spec fn has_walk_from_zone(day: Day, place: Place) -> Bool {
+  any zone in day.zones { is_within(day.walk, zone.place, place, day_seconds) }
+}
+
+pub spec fn has_drive_and_walk(day: Day, place: Place) -> Bool {
+  any zone in day.zones {
+    is_within(day.drive, day.depot, zone.place, day_seconds)
+      and is_within(day.drive, zone.place, day.depot, day_seconds)
+      and is_within(day.walk, zone.place, place, day_seconds)
+  }
+}
+
+// Whether the van, having made these stops, could make one more for this address alone.
+pub spec fn has_room_after(day: Day, stops: [Stop], place: Place) -> Bool {
+  any zone in 0..day.zones.size { can_serve_after(day, stops, zone, place) }
+}
+
+// The walk there can have half of the time that's left over, since the walk back takes as long.
+pub spec fn can_serve_after(day: Day, stops: [Stop], zone: ZoneId, place: Place) -> Bool {
+  standing = day.shift.park + day.shift.load + day.shift.handover
+  any parks: Time {
+    any leaves: Time {
+      can_stay_after(day, stops, zone, parks, leaves)
+        and is_within(
+          day.walk,
+          day.zones[zone].place,
+          place,
+          (leaves - parks - standing).floor_div(2),
+        )
     }
+  }
+}
+
+// Whether the van could get to this stay after these stops, obey the sign, and be back in time.
+pub spec fn can_stay_after(day: Day, stops: [Stop], id: ZoneId, parks: Int, leaves: Int) -> Bool {
+  zone = day.zones.get(id) else return false
+  can_get_there = if stops.last() is some(last) {
+    last.zone < day.zones.size
+      and is_within(day.drive, day.zones[last.zone].place, zone.place, parks - last.leaves)
+  } else {
+    is_within(day.drive, day.depot, zone.place, parks - day.shift.starts)
+  }
+
+  can_get_there
+    and (every stop in stops {
+      if stop.zone == id { parks >= stop.leaves + day.shift.away }
+    })
+    and is_allowed(zone.sign.windows, parks, leaves)
+    and is_within(day.drive, zone.place, day.depot, day.shift.ends - leaves)
 }
 
 // What follows states the harms that the rules are there to prevent, and shows that they do.

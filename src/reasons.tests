@@ -1,0 +1,60 @@
+import ./check
+import ./input { Files }
+import ./model { Model }
+import ./plan { Reason, Undeliverable }
+import ./planner
+import ./samples { at, day_of, random_day, street }
+
+// The reasons that the check would accept for the last parcel, if it were left out of this plan.
+fn accepted(today: Day, planned: Plan) -> List<Reason> {
+  Reason.all.filter(reason => {
+    left = Undeliverable { parcel: today.parcels.size - 1, reason }
+    are_true(today, Plan { ..planned, undeliverable: [left] })
+  })
+}
+
+fn idle() -> Plan {
+  Plan { departs: at("08:00"), stops: [], way_home: [], returns: at("08:00"), undeliverable: [] }
+}
+
+test "the van can't stay at the depot and give one reason for everything" {
+  reason = each(Reason.all)
+  undeliverable = List.filled_by(3, parcel => Undeliverable { parcel, reason })
+  expect not check.is_sound(day_of(street()), Plan { ..idle(), undeliverable })
+}
+
+test "only the first obstacle is accepted" {
+  files = street(zones: "W,West,07:00,19:00,7", parcels: "a,A,1")
+  expect accepted(day_of(files), idle()) == [:no_legal_stay]
+
+  drive = "from,to,seconds,one_way\n" + each("Depot,West,60,yes", "West,Depot,60,yes")
+  expect accepted(day_of(Files { ..files, drive }), idle()) == [:no_drive]
+
+  walk = "from,to,seconds\nWest,B,1\nA,C,1"
+  expect accepted(day_of(Files { ..files, drive, walk }), idle()) == [:no_walk]
+}
+
+// It takes 10 minutes to drive each way, and 8 to serve A.
+test "a stay that fits to the second rules out every reason" {
+  sign = each("08:10,08:18,", "07:00,19:00,8", "17:42,19:00,", "22:00,08:18,")
+  var today = day_of(street(zones: "W,West,{sign}", parcels: "a,A,1"))
+  expect accepted(today, idle()).is_empty()
+  today.shift.load += 1
+  expect accepted(today, idle()) == [:no_legal_stay]
+}
+
+test "the day is only full if there's no time for one more stop" {
+  zones = "W,West,07:00,19:00,8"
+  one_stop = planner.plan_day(day_of(street(zones, parcels: "a,A,50")))
+  var today = day_of(street(zones, parcels: "a,A,50\na2,A,50"))
+  today.shift.ends = at("09:06")  // The van leaves at 08:18, and can park again at 08:48.
+  expect accepted(today, one_stop).is_empty()
+  today.shift.ends -= 1
+  expect accepted(today, one_stop) == [:day_is_full]
+}
+
+test "the check accepts the model's reason, and no other" (seed: u32) {
+  today = random_day(seed, 8, 3, 1)
+  reason = Model(today).reason(0)
+  expect accepted(today, idle()) == if reason is :day_is_full { [] } else { List.filled(1, reason) }
+}
