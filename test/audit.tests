@@ -1,0 +1,94 @@
+// An audit that passed everything would be no use, so these spoil a good sheet in each way.
+
+// The sheet below has no time to spare in a zone, on the road or at the end of the shift.
+fn tight_case() -> Case {
+  Case {
+    drive: "from,to,seconds,one_way\nDepot,West,600,\nWest,East,120,yes\nEast,Depot,600,no",
+    walk: "from,to,seconds\nWest,A,60\nA,B,60\nC,East,60",
+    zones: "zone,place,opens,closes,limit_minutes\nW,West,08:15,08:22,12\nE,East,22:00,09:00,\nW,West,08:10,08:15,12\nE,East,09:00,10:00,8",
+    parcels: "parcel,address,kg\na,A,19.5\nb,B,30.5\nc,C,50\nc2,C,50\nanvil,A,70",
+    kilograms: 50,
+    end: seconds("09:20"),
+  }
+}
+
+const sheet = """
+  4 of 5 parcels to deliver, in 3 stops and 3 loops.
+  1 h 20 min in all: 22 min driving, 28 min parked, 30 min waiting.
+
+  08:00  Start at Depot
+  08:00  Drive to West
+
+  08:10  Stop 1: park in zone W at West (08:10-08:22, 12 min limit)
+  08:13    Loop 1: take a, b (50 kg)
+  08:15      A: a
+  08:18      B: b
+               via A
+  08:22      Back at the van
+  08:22  Drive to East
+
+  08:24  Stop 2: park in zone E at East (00:00-09:00, no limit)
+  08:27    Loop 1: take c (50 kg)
+  08:29      C: c
+  08:32      Back at the van
+  08:32  Pull out
+         Wait 30 min, outside any loading zone
+
+  09:02  Stop 3: park in zone E at East (09:00-10:00, 8 min limit)
+  09:05    Loop 1: take c2 (50 kg)
+  09:07      C: c2
+  09:10      Back at the van
+  09:10  Drive to Depot
+
+  09:20  Finish at Depot
+
+  Undeliverable:
+    anvil (A, 70 kg): too heavy for the hand truck
+  """
+
+expect complaint(tight_case(), sheet) is none
+
+// What's wrong, if a phrase is replaced in the files and on the sheet.
+fn spoiled(phrase: Str, other: Str) -> Text {
+  var case = tight_case()
+  case.drive = case.drive.replace(phrase, other)
+  case.walk = case.walk.replace(phrase, other)
+  case.zones = case.zones.replace(phrase, other)
+  case.parcels = case.parcels.replace(phrase, other)
+  found = complaint(case, sheet.replace(phrase, other)) else return "nothing"
+  found.cut(':').0
+}
+
+test spoiled {
+  "08:00  Start", "07:59  Start"                         => "there isn't time for this"
+  "08:24  Stop", "08:23  Stop"                           => "there isn't time for this"
+  "08:18      B", "08:17      B"                         => "there isn't time for this"
+  "09:20  Finish", "09:19  Finish"                       => "there isn't time for this"
+  "09:20  Finish", "09:21  Finish"                       => "the shift is over"
+  "East,Depot,600", "East,Depot,601"                     => "the shift is over"
+  "West,East,120", "East,West,120"                       => "nothing leads that way"
+  "via A", "via C"                                       => "nothing leads that way"
+  "Drive to East", "Drive to West"                       => "the van isn't on its way there"
+  "zone W at", "zone E at"                               => "the zone is somewhere else"
+  "A,B,60", "A,B,61"                                     => "the zone has closed"
+  "09:10  Drive", "09:11  Drive"                         => "the stay is over the limit"
+  "(09:00-10:00", "(09:03-10:00"                         => "the zone isn't open yet"
+  "08:15,08:22,12", "08:16,08:22,12"                     => "the sign doesn't say that"
+  "08:15,08:22,12", "08:15,08:22,13"                     => "the sign doesn't say that"
+  "22:00,09:00,", "22:00,09:00,5"                        => "the sign doesn't say that"
+  "22:00,09:00,", "22:00,24:00,"                         => "the sign doesn't say that"
+  "09:02  Stop", "09:01  Stop"                           => "the van is back too soon"
+  "Wait 30", "Wait 29"                                   => "the wait is wrong"
+  "a,A,19.5", "a,A,19.501"                               => "the hand truck is overloaded"
+  "a,A,19.5", "a,A,19"                                   => "the weight is wrong"
+  "a,A,", "a,B,"                                         => "a parcel is for another address"
+  "C: c2", "C: c"                                        => "a parcel isn't on the hand truck"
+  "09:07      C: c2", ""                                 => "a parcel wasn't handed over"
+  "08:32      Back at the van", ""                       => "the driver isn't at the van"
+  "09:20  Finish at Depot", ""                           => "the van isn't back"
+  "anvil (A, 70 kg): too heavy", "c (C, 50 kg): no room" => "c is listed 2 times"
+  "\n  anvil (A, 70 kg): too heavy for the hand truck", "" => "anvil is listed 0 times"
+  "(A, 70 kg)", "(B, 70 kg)"                             => "that isn't the parcel's label"
+  "too heavy", "no room"                                 => "the reason is wrong"
+  "28 min parked", "27 min parked"                       => "the summary is wrong"
+}
