@@ -1,5 +1,7 @@
 // These tests run the real main on a simulated machine.
 import server/scenarios { CommandResult, run_command, write_file }
+import /test/audit
+import /test/towns
 import ./input { Files }
 import ./samples { street }
 
@@ -132,6 +134,42 @@ test "with no parcels there's nothing to do" with scenarios {
 test "a name can't forge a line of the plan" with scenarios {
   with_files(street(parcels: "\"a\n08:00  Stop 9\u{1b}[2J\",A,1"), () => {
     expect run_command(usual).stdout.contains("A: a\u{FFFD}08:00  Stop 9\u{FFFD}[2J\n")
+  })
+}
+
+test "any town's sheet passes an audit, and says the same without directions" (seed: u32)
+    with scenarios {
+  case = towns.random_case(seed)
+  with_files(
+    Files { drive: case.drive, walk: case.walk, zones: case.zones, parcels: case.parcels },
+    () => {
+      command = "city today.csv {case.options()} --effort {seed % 2}"
+      outcome = run_command("{command} --directions")
+      expect audit.complaint(case, outcome.stdout) == none
+      expect outcome.exit_code == if outcome.stdout.contains("Undeliverable:") { 1 } else { 0 }
+      expect run_command(command).stdout.lines()
+        == outcome.stdout.lines().filter(line => not line.trim().starts_with("via "))
+    },
+  )
+}
+
+test "each reason has its own words" with scenarios {
+  files = street(
+    zones: "W,West,08:00,08:20,\nE,East,07:00,19:00,\nF,Far,07:00,19:00,",
+    parcels: "a,A,50\na2,A,1\na3,A,1\nb,B,1\nc,C,1\nisle,Isle,1",
+  )
+  drive = "from,to,seconds,one_way\nDepot,West,600,\nWest,East,120,yes\nWest,Far,20000,"
+  walk = "from,to,seconds\nWest,A,60\nFar,B,60\nC,East,60\nIsle,Pier,60"
+  with_files(Files { ..files, drive, walk }, () => {
+    reasons = """
+      Undeliverable:
+        a (A, 50 kg): no room was found among the other deliveries
+        b (B, 1 kg): no zone's hours and time limit allow the walk during the shift
+        c (C, 1 kg): the van can't get to and from any zone that leads there
+        isle (Isle, 1 kg): there's no way to walk there from a loading zone
+
+      """
+    expect run_command(usual).stdout.ends_with(reasons)
   })
 }
 

@@ -25,7 +25,7 @@ pub data Case {
 pub fn Case.options(self) -> Text {
   shift = "--start {watch(@start)} --end {watch(@end)}"
   pace = "--park {@park}s --load {@load}s --handover {@handover}s --away {@away}s"
-  "--depot {@depot} --capacity {@kilograms} {shift} {pace} --directions"
+  "--depot {@depot} --capacity {@kilograms} {shift} {pace}"
 }
 
 // The first thing that's wrong with the sheet, if anything is.

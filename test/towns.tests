@@ -1,0 +1,72 @@
+// Small made-up towns, as the text of their files.
+import random { Rng }
+import ./audit { Case, watch }
+
+const day_minutes = 24 * 60
+
+// A sign that goes right round the clock from a random minute. So its rows often
+// touch, with the same limit or another, and one usually runs past midnight.
+fn sign_rows(edit rng: Rng) -> List<Text> {
+  var rows = List<Text>(), opens = if rng.chance(0.2) { 0 } else { rng.below(day_minutes) }
+  last = opens + day_minutes
+  while opens < last {
+    closes = min(opens + rng.between(1, 90), last)
+    limit = ["", "12", "12", "25"][rng.below(4)]
+    closing = if closes == day_minutes { closes } else { closes % day_minutes }
+    if rng.chance(0.7) {
+      rows.push("{watch(opens % day_minutes * 60)},{watch(closing * 60)},{limit}")
+    }
+
+    opens = closes
+  }
+
+  rows
+}
+
+fn pace(edit rng: Rng) -> Int {
+  if rng.chance(0.2) { 0 } else { rng.below(200) }
+}
+
+// The shift can be at any time of day, and most times aren't whole minutes.
+pub fn random_case(seed: Int) -> Case {
+  var rng = random.new(seed)
+  corners = rng.between(1, 8)
+  var drive = "from,to,seconds,one_way\nDepot,c0,{pace(edit rng)},no\n", walk = "from,to,seconds\n"
+  for corner in 0..corners {
+    drive.add("c{corner},c{corner},0,no\n")
+    walk.add("c{corner},c{corner},0\n")
+    for other in [(corner + 1) % corners, rng.below(corners)] {
+      one_way = ["yes", "no", ""][rng.below(3)]
+      if rng.chance(0.9) { drive.add("c{corner},c{other},{pace(edit rng)},{one_way}\n") }
+      if rng.chance(0.75) { walk.add("c{corner},c{other},{2 * pace(edit rng)}\n") }
+    }
+  }
+
+  var rows = List<Text>()
+  for zone in 0..rng.between(1, 4) {
+    place = rng.below(corners)
+    rows += sign_rows(edit rng).map(row => "Z{zone},c{place},{row}")
+  }
+
+  rng.shuffle(edit rows)
+  var parcels = "parcel,address,kg\n"
+  for parcel in 0..rng.below(20) {
+    parcels.add("P{parcel},c{rng.below(corners + 1)},{rng.below(55)}.{rng.below(200)}\n")
+  }
+
+  length = rng.between(10, 240)
+  start = [0, day_minutes - length, rng.below(day_minutes - length)][rng.below(3)]
+  Case {
+    drive,
+    walk,
+    zones: "zone,place,opens,closes,limit_minutes\n{rows.join("\n")}",
+    parcels,
+    kilograms: 50,
+    start: 60 * start,
+    end: 60 * (start + length),
+    park: pace(edit rng),
+    load: pace(edit rng),
+    handover: pace(edit rng),
+    away: rng.between(1, 2400),
+  }
+}
