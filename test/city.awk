@@ -2,6 +2,8 @@
 # by `side` corners and are one way in turn, and there's a door halfway along each block.
 #
 #     awk -v side=20 -v zones=80 -v doors=150 -v parcels=300 -v seed=1 -f city.awk
+#
+# With -v long_signs=1, each zone has three rows.
 
 # Every awk has its own rand(), so this stands in for it.
 function below(n) {
@@ -34,6 +36,11 @@ BEGIN {
     y = below(side)
     sign = hours[1 + below(5)]
     print "Z" i "," corner(x, y) "," sign "," limits[1 + below(5)] > "zones.csv"
+    if (!long_signs) continue
+
+    # The evening's row touches the day's, and may have its limit. The night has no limit.
+    print "Z" i "," corner(x, y) "," substr(sign, 7) ",22:00," limits[1 + below(5)] > "zones.csv"
+    print "Z" i "," corner(x, y) ",22:00,0" 1 + below(6) ":00," > "zones.csv"
   }
 
   for (i = 0; i < doors; i++) customers[i] = below(door_count)
