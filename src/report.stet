@@ -1,10 +1,12 @@
 // Writes a plan as a sheet for the driver.
 import printf
 import ./clock { Time }
-import ./day { Day, Kilograms, ParcelId, Zone }
+import ./day { Day, Kilograms, ParcelId }
 import ./network { Network }
-import ./plan { Loop, Plan, Stop }
+import ./plan { Plan }
 import ./rules
+import ./steps { Step }
+import ./zones { Window }
 
 type Sheet { has_directions: Bool, text: Text = "" }
 
@@ -28,58 +30,45 @@ fn names(day: Day, parcels: [ParcelId]) -> Text {
   parcels.map(parcel => day.parcels[parcel].name).join(", ")
 }
 
-// The line of the zone's sign that applies to this stop.
-fn sign_text(zone: Zone, stop: Stop) -> Text {
-  window = zone.sign.windows.first_where(each => each.allows(stop.parks, stop.leaves))
-    else panic("a sound plan obeys the signs")
+fn sign_text(window: Window) -> Text {
   limit = if window.limit is some(seconds) { clock.span_text(seconds) } else { "no" }
   "{clock.text(window.opens)}-{clock.text(window.closes)}, {limit} limit"
 }
 
-fn Sheet.add_loop(edit self, day: Day, number: Int, walk: Loop) {
-  parcels = walk.calls.flat_map(call => call.parcels)
-  weight = weight_text(parcels.sum(parcel => day.parcels[parcel].weight))
-  @timed(walk.starts, "  Loop {number}: take {names(day, parcels)} ({weight})")
-  for call in walk.calls {
-    @add_directions(day, day.walk, call.route, "      ")
-    @timed(call.arrives, "    {day.place_names[call.place]}: {names(day, call.parcels)}")
+fn Sheet.add_step(edit self, day: Day, step: Step) {
+  match step.action {
+    :start => @timed(step.time, "Start at {day.place_names[day.depot]}")
+    :drive(route, to, wait) => {
+      @timed(
+        step.time,
+        if route.is_empty() { "Pull out" } else { "Drive to {day.place_names[to]}" },
+      )
+      @add_directions(day, day.drive, route, "  ")
+      if wait > 0 {
+        @untimed("Wait {clock.span_text(wait)}, outside any loading zone")
+      }
+    }
+    :park(number, id, window) => {
+      zone = day.zones[id]
+      place = day.place_names[zone.place]
+      @line("")
+      @timed(step.time, "Stop {number}: park in zone {zone.name} at {place} ({sign_text(window)})")
+    }
+    :load(number, parcels, weight) =>
+      @timed(step.time, "  Loop {number}: take {names(day, parcels)} ({weight_text(weight)})")
+    :deliver(route, place, parcels) => {
+      @add_directions(day, day.walk, route, "      ")
+      @timed(step.time, "    {day.place_names[place]}: {names(day, parcels)}")
+    }
+    :walk_back(route) => {
+      @add_directions(day, day.walk, route, "      ")
+      @timed(step.time, "    Back at the van")
+    }
+    :finish => {
+      @line("")
+      @timed(step.time, "Finish at {day.place_names[day.depot]}")
+    }
   }
-
-  @add_directions(day, day.walk, walk.way_back, "      ")
-  @timed(walk.ends, "    Back at the van")
-}
-
-fn Sheet.add_stop(edit self, day: Day, number: Int, stop: Stop) {
-  zone = day.zones[stop.zone]
-  place = day.place_names[zone.place]
-  @line("")
-  @timed(stop.parks, "Stop {number}: park in zone {zone.name} at {place} ({sign_text(zone, stop)})")
-  for at, walk in stop.loops { @add_loop(day, at + 1, walk) }
-}
-
-// Any wait comes before `arrives`.
-fn Sheet.add_drive(edit self, day: Day, leaves: Time, route: [Size], to: Str, arrives: Time) {
-  @timed(leaves, if route.is_empty() { "Pull out" } else { "Drive to {to}" })
-  @add_directions(day, day.drive, route, "  ")
-  wait = arrives - leaves - day.drive.seconds(route)
-  if wait > 0 {
-    @untimed("Wait {clock.span_text(wait)}, outside any loading zone")
-  }
-}
-
-fn Sheet.add_round(edit self, day: Day, plan: Plan) {
-  depot = day.place_names[day.depot]
-  @timed(plan.departs, "Start at {depot}")
-  var leaves = plan.departs
-  for at, stop in plan.stops {
-    @add_drive(day, leaves, stop.route, day.place_names[day.zones[stop.zone].place], stop.parks)
-    @add_stop(day, at + 1, stop)
-    leaves = stop.leaves
-  }
-
-  @add_drive(day, leaves, plan.way_home, depot, plan.returns)
-  @line("")
-  @timed(plan.returns, "Finish at {depot}")
 }
 
 fn Sheet.add_summary(edit self, day: Day, plan: Plan) {
@@ -111,7 +100,7 @@ pub fn sheet(day: Day, plan: Plan, has_directions: Bool = false) -> Text {
   page.add_summary(day, plan)
   if not plan.stops.is_empty() {
     page.line("")
-    page.add_round(day, plan)
+    for step in steps.of_plan(day, plan) { page.add_step(day, step) }
   }
 
   if not plan.undeliverable.is_empty() {
