@@ -160,7 +160,7 @@ pub spec fn is_trip(network: Network, route: [Size], from: Place, to: Place, sec
     link < network.links.size and network.links[link].from == place_after(network, route, from, i)
   })
     and place_after(network, route, from, route.size) == to
-    and route.sum(link => link_seconds(network, link)) <= seconds
+    and route_seconds(network, route) <= seconds
 }
 
 pub spec data Way { links: List<Size> }
@@ -178,6 +178,12 @@ pub spec fn place_after(network: Network, route: [Size], from: Place, steps: Int
   } else {
     from
   }
+}
+
+pub spec fn route_seconds(network: Network, route: [Size]) -> Int {
+  claim result >= 0
+
+  route.sum(link => link_seconds(network, link))
 }
 
 pub spec fn link_seconds(network: Network, link: Size) -> Int {
