@@ -24,7 +24,13 @@ pub fn parse(text: Str) -> Time? {
 }
 
 // Shows a time as a watch would, with the seconds dropped.
-pub fn text(time: Time) -> Text { "{(time / 3600).zero_pad(2)}:{(time / 60 % 60).zero_pad(2)}" }
+pub fn text(time: Time) -> Text {
+  claim parse(result) == on_watch(time)
+
+  "{(time / 3600).zero_pad(2)}:{(time / 60 % 60).zero_pad(2)}"
+}
+
+pub spec fn on_watch(time: Int) -> Int { time - time % 60 }
 
 // Shows a length of time to the nearest minute, or in seconds if it's less than one.
 pub fn span_text(seconds: Seconds) -> Text {

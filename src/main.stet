@@ -91,6 +91,18 @@ fn read_day(options: Options) -> Day {
 }
 
 fn main() -> u8 {
+  // Once a day has been read, the output is its sheet and nothing else, unless that's lost. The
+  // exit code says whether the plan leaves anything out.
+  claim never uses programs
+  claim after read_day(_) returned day_read {
+    any report.sheet(shown, planned, _) returned text {
+      identical(shown, day_read)
+        and (result == 3
+          or (io.printed() == text.bytes
+            and result == if planned.undeliverable.is_empty() { 0 } else { 1 }))
+    }
+  }
+
   options = cli.read<Options>("parkwalk") catch e { return cli.report(e) }
   today = read_day(options) catch e {
     return io.report(2, "parkwalk: {system.unquoted_line(e.message)}")

@@ -286,6 +286,36 @@ pub proof fn no_row_is_broken(day: Day, plan: Plan, stop: Stop, now: Int) {
   sign.windows_match_rows(day.zones[stop.zone].sign, stop.parks, stop.leaves)
 }
 
+// The sheet drops the seconds. A van that comes and goes at the printed times is legal too.
+pub proof fn printed_times_are_legal(day: Day, plan: Plan, stop: Stop) {
+  require is_sound(day, plan), day.has_signs_in_minutes(), plan.stops.has(stop)
+
+  spec rows = day.zones[stop.zone].sign.rows
+  claim sign.rows_allow(rows, clock.on_watch(stop.parks), clock.on_watch(stop.leaves))
+
+  prove is_sound_stop(day, stop)
+  prove day.zones[stop.zone].sign.is_in_minutes()
+  if stop.parks < stop.leaves {
+    sign.windows_match_rows(day.zones[stop.zone].sign, stop.parks, stop.leaves)
+    prove every row in rows {
+      every second in clock.on_watch(stop.parks)..stop.parks {
+        row.covers(second) == row.covers(stop.parks)
+      }
+    }
+
+    prove every limit: clock.Seconds? {
+      if every second in stop.parks..stop.leaves { sign.rows_say(rows, second, limit) } {
+        (if limit is some(seconds) { seconds % 60 == 0 })
+          and every second in clock.on_watch(stop.parks)..clock.on_watch(stop.leaves) {
+            sign.rows_say(rows, second, limit)
+          }
+      }
+    } by {
+      prove sign.rows_say(rows, stop.parks, limit)
+    }
+  }
+}
+
 // The van is never due at a stop before it has left the last one.
 pub proof fn never_in_two_places(day: Day, plan: Plan) {
   require is_sound(day, plan)
