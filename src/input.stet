@@ -99,8 +99,6 @@ fn read_walk(text: Str, edit places: Places) -> List<Link> {
 
   var links = List<Link>()
   for_each_row<WalkRow>(:walk, text, row => {
-    invariant network.are_mirrored(links, links)
-
     (from, to) = (places.number(row.from), places.number(row.to))
     places.walking.extend([from, to])
     links.push(Link { from, to, seconds: row.seconds })

@@ -41,8 +41,6 @@ fn spread(network: Network, starts: [Start]) -> List<Int> {
 
   var left = List.filled(network.place_count(), too_far), waiting = Heap<Start>()
   for start in starts {
-    invariant are_real(network, starts, left)
-
     proof trips.stay_put(network, start.place)
     if start.seconds <= left[start.place] { continue }
     left[start.place] = start.seconds
@@ -54,8 +52,6 @@ fn spread(network: Network, starts: [Start]) -> List<Int> {
 
     if here.seconds < left[here.place] { continue }
     for id in network.links_from(here.place) {
-      invariant are_real(network, starts, left)
-
       link = network.links[id]
       onward = Start { place: link.to, seconds: left[link.from] - link.seconds }
       if onward.seconds <= left[link.to] or onward.seconds < 0 { continue }

@@ -57,7 +57,6 @@ fn times_from(network: Network, from: Place) -> List<Int> {
     }
   }
 
-  prove every place in 0..left.size { not reach.can_spare(network, starts, place, day_seconds + 1) }
   left.map(most => day_seconds - most)
 }
 
@@ -65,6 +64,8 @@ fn times_to(network: Network, to: Place) -> List<Int> {
   claim are_times_to(network, to, result)
 
   backward = network.reversed()
+
+  // A trip on either network can be retraced on the other.
   prove every place: Place {
     every seconds: Seconds {
       is_within(network, place, to, seconds) == is_within(backward, to, place, seconds)

@@ -294,25 +294,8 @@ pub proof fn printed_times_are_legal(day: Day, plan: Plan, stop: Stop) {
   claim sign.rows_allow(rows, clock.on_watch(stop.parks), clock.on_watch(stop.leaves))
 
   prove is_sound_stop(day, stop)
-  prove day.zones[stop.zone].sign.is_in_minutes()
   if stop.parks < stop.leaves {
     sign.windows_match_rows(day.zones[stop.zone].sign, stop.parks, stop.leaves)
-    prove every row in rows {
-      every second in clock.on_watch(stop.parks)..stop.parks {
-        row.covers(second) == row.covers(stop.parks)
-      }
-    }
-
-    prove every limit: clock.Seconds? {
-      if every second in stop.parks..stop.leaves { sign.rows_say(rows, second, limit) } {
-        (if limit is some(seconds) { seconds % 60 == 0 })
-          and every second in clock.on_watch(stop.parks)..clock.on_watch(stop.leaves) {
-            sign.rows_say(rows, second, limit)
-          }
-      }
-    } by {
-      prove sign.rows_say(rows, stop.parks, limit)
-    }
   }
 }
 
@@ -331,6 +314,5 @@ pub proof fn undeliverable_is_never_loaded(day: Day, plan: Plan, left: Undeliver
     }
   }
 
-  prove left.parcel < day.parcels.size
   prove times_listed(plan, left.parcel) >= 1
 }

@@ -116,9 +116,6 @@ fn joined(windows: [Window]) -> List<Window> {
   prove are_apart(sorted)
   for at, window in sorted {
     invariant are_joined(in_order)
-    invariant every done in in_order {
-      every next in at..sorted.size { done.closes <= sorted[next].opens }
-    }
 
     invariant every second: Time {
       every limit: Seconds? {
@@ -155,8 +152,4 @@ pub proof fn windows_match_rows(sign: Sign, parks: Time, leaves: Time) {
 
   // If the stay outlasted its first window, the next would touch it and have the same limit.
   prove every window in sign.windows { not windows_say(sign.windows, window.closes, window.limit) }
-  prove every window in sign.windows { not rows_say(sign.rows, window.closes, window.limit) }
-  prove every limit: Seconds? {
-    if rows_say(sign.rows, parks, limit) { windows_say(sign.windows, parks, limit) }
-  }
 }

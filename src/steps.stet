@@ -34,6 +34,7 @@ pub fn of_plan(day: Day, plan: Plan) -> List<Step> {
   var steps = List<Step>(), leaves = plan.departs
   add(edit steps, day, plan.departs, :start)
   for at, stop in plan.stops {
+    // The driver has got this far, and is ready to pull out.
     invariant can_follow(day, steps) and can_leave(after(day, steps), leaves)
     invariant leaves == if at == 0 { plan.departs } else { plan.stops[at - 1].leaves }
     invariant if at == 0 {
@@ -49,7 +50,6 @@ pub fn of_plan(day: Day, plan: Plan) -> List<Step> {
         == plan.stops[..at].sum(done => rules.times_at_stop(done, parcel))
     }
 
-    prove rules.is_sound_stop(day, stop)
     add_drive(edit steps, day, leaves, stop.route, day.zones[stop.zone].place, stop.parks)
     add_stop(edit steps, day, at + 1, stop)
     leaves = stop.leaves

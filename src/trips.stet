@@ -17,7 +17,7 @@ pub proof fn one_link(network: Network, id: Size) {
   by_way_of(network, Way { links: [id] }, link.from, link.to, link.seconds)
 }
 
-pub proof fn by_way_of(network: Network, way: Way, from: Place, to: Place, seconds: Int) {
+proof fn by_way_of(network: Network, way: Way, from: Place, to: Place, seconds: Int) {
   require is_trip(network, way.links, from, to, seconds)
   claim is_within(network, from, to, seconds)
 }
@@ -64,7 +64,7 @@ proof fn retrace_route(
   require are_mirrored(network.links, mirror.links), is_trip(network, route, from, to, seconds)
   claim is_within(mirror, to, from, seconds)
 
-  stay_put(mirror, to)
+  stay_put(mirror, to)  // This covers a route with no links.
   if route.last() is some(id) {
     link = network.links[id]
     retrace_route(network, mirror, route[..route.size - 1], from, link.from, seconds - link.seconds)

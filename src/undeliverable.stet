@@ -1,10 +1,9 @@
 // What rule 6 is there to prevent: a parcel that stays behind when a driver could have taken it.
 // These compare a plan with every other plan for the same day.
-import ./clock { day_seconds }
 import ./day { Day, ParcelId }
 import ./network { Place }
 import ./plan { Loop, Plan, Undeliverable }
-import ./rules { Way, is_sound, is_within }
+import ./rules { is_sound, is_within }
 import ./trips
 
 // Unless its reason is that the day is full, no plan at all could deliver the parcel.
@@ -17,7 +16,6 @@ pub proof fn no_plan_delivers(day: Day, plan: Plan, left: Undeliverable, other: 
     }
   }
 
-  prove rules.has_true_reason(day, plan.stops, left)
   prove every at, stop in other.stops {
     every walk in stop.loops {
       every i, call in walk.calls { not call.parcels.has(left.parcel) }
@@ -40,7 +38,6 @@ proof fn must_go_out(day: Day, plan: Plan, other: Plan) {
   require day.has_two_way_walks(), is_sound(day, plan), is_sound(day, other), other.stops.size > 0
   claim plan.stops.size > 0
 
-  prove rules.delivers_something(other.stops[0])
   prove every walk in other.stops[0].loops {
     every i, call in walk.calls {
       if call.parcels.size > 0 { plan.stops.size > 0 }
@@ -79,26 +76,16 @@ proof fn could_go_alone(day: Day, plan: Plan, at: Size, walk: Loop, i: Size, par
   walks_back(day, van, walk, i)
 
   // The quicker of the walks there and back takes at most half of the time for both.
-  out = walk.calls[i].arrives - walk.starts - day.shift.load
   back = walk.ends - walk.calls[i].arrives - day.shift.handover
   trips.retrace(day.walk, day.walk, place, van, back)
   standing = day.shift.park + day.shift.load + day.shift.handover
   half = (stop.leaves - stop.parks - standing).floor_div(2)
-  prove min(out, back) <= half
   prove is_within(day.walk, van, place, half)
-  prove is_within(day.walk, van, place, day_seconds)
-  prove is_within(day.drive, day.depot, van, day_seconds)
-  prove is_within(day.drive, van, day.depot, day_seconds)
-  prove rules.can_stay_after(day, [], stop.zone, stop.parks, stop.leaves)
-  prove rules.can_serve_after(day, [], stop.zone, place)
 }
 
 proof fn fits_alone(day: Day, walk: Loop, i: Size, parcel: ParcelId) {
   require rules.fits_hand_truck(day, walk), i < walk.calls.size, walk.calls[i].parcels.has(parcel)
   claim rules.grams(day, parcel) <= day.shift.capacity.units
-
-  prove every call in walk.calls { call.parcels.sum(each => rules.grams(day, each)) >= 0 }
-  prove rules.grams(day, parcel) <= walk.calls[i].parcels.sum(each => rules.grams(day, each))
 }
 
 spec fn van_at(day: Day, plan: Plan, at: Int) -> Place {
@@ -115,22 +102,11 @@ proof fn drives_out(day: Day, plan: Plan, at: Size) {
   spec stop = plan.stops[at]
   claim is_within(day.drive, day.depot, van_at(day, plan, at), stop.parks - day.shift.starts)
 
-  (way, van) = (Way { links: stop.route }, van_at(day, plan, at))
-  if at == 0 {
-    trips.by_way_of(day.drive, way, day.depot, van, stop.parks - day.shift.starts)
-  } else {
+  if at > 0 {
     (last, before) = (plan.stops[at - 1], van_at(day, plan, at - 1))
-    prove rules.is_sound_stop(day, last)
+    (first, second) = (last.parks - day.shift.starts, stop.parks - last.parks)
     drives_out(day, plan, at - 1)
-    trips.by_way_of(day.drive, way, before, van, stop.parks - last.parks)
-    trips.join(
-      day.drive,
-      day.depot,
-      before,
-      van,
-      last.parks - day.shift.starts,
-      stop.parks - last.parks,
-    )
+    trips.join(day.drive, day.depot, before, van_at(day, plan, at), first, second)
   }
 }
 
@@ -142,28 +118,11 @@ proof fn drives_home(day: Day, plan: Plan, at: Size) {
 
   decreases plan.stops.size - at
 
-  van = van_at(day, plan, at)
   if plan.stops.get(at + 1) is some(next) {
-    after = van_at(day, plan, at + 1)
-    prove rules.is_sound_stop(day, next)
+    (van, after) = (van_at(day, plan, at), van_at(day, plan, at + 1))
+    (first, second) = (next.leaves - stop.leaves, day.shift.ends - next.leaves)
     drives_home(day, plan, at + 1)
-    trips.by_way_of(day.drive, Way { links: next.route }, van, after, next.leaves - stop.leaves)
-    trips.join(
-      day.drive,
-      van,
-      after,
-      day.depot,
-      next.leaves - stop.leaves,
-      day.shift.ends - next.leaves,
-    )
-  } else {
-    trips.by_way_of(
-      day.drive,
-      Way { links: plan.way_home },
-      van,
-      day.depot,
-      day.shift.ends - stop.leaves,
-    )
+    trips.join(day.drive, van, after, day.depot, first, second)
   }
 }
 
@@ -174,21 +133,11 @@ proof fn walks_out(day: Day, van: Place, walk: Loop, i: Size) {
   spec loaded = walk.starts + day.shift.load
   claim is_within(day.walk, van, call.place, call.arrives - loaded)
 
-  way = Way { links: call.route }
-  if i == 0 {
-    trips.by_way_of(day.walk, way, van, call.place, call.arrives - loaded)
-  } else {
+  if i > 0 {
     last = walk.calls[i - 1]
+    (first, second) = (last.arrives - loaded, call.arrives - last.arrives)
     walks_out(day, van, walk, i - 1)
-    trips.by_way_of(day.walk, way, last.place, call.place, call.arrives - last.arrives)
-    trips.join(
-      day.walk,
-      van,
-      last.place,
-      call.place,
-      last.arrives - loaded,
-      call.arrives - last.arrives,
-    )
+    trips.join(day.walk, van, last.place, call.place, first, second)
   }
 }
 
@@ -202,23 +151,8 @@ proof fn walks_back(day: Day, van: Place, walk: Loop, i: Size) {
   decreases walk.calls.size - i
 
   if walk.calls.get(i + 1) is some(next) {
+    (first, second) = (next.arrives - call.arrives, due - next.arrives)
     walks_back(day, van, walk, i + 1)
-    trips.by_way_of(
-      day.walk,
-      Way { links: next.route },
-      call.place,
-      next.place,
-      next.arrives - call.arrives,
-    )
-    trips.join(
-      day.walk,
-      call.place,
-      next.place,
-      van,
-      next.arrives - call.arrives,
-      due - next.arrives,
-    )
-  } else {
-    trips.by_way_of(day.walk, Way { links: walk.way_back }, call.place, van, due - call.arrives)
+    trips.join(day.walk, call.place, next.place, van, first, second)
   }
 }
