@@ -100,6 +100,13 @@ test "--away sets how soon the van can use a zone again" with scenarios {
   })
 }
 
+test "even a wait of one second is on the sheet, and in its summary" with scenarios {
+  with_files(street(zones: "W,West,07:00,19:00,10", parcels: "a,A,50\na2,A,50"), () => {
+    stdout = run_command("{usual} --away 1s").stdout
+    expect stdout.contains("16 min parked, 1 s waiting.") and stdout.contains("Wait 1 s, outside")
+  })
+}
+
 test "--directions lists the places along the way" with scenarios {
   with_files(street(zones: "W,West,07:00,19:00,15\nE,East,07:00,08:20,15"), () => {
     directions = """
