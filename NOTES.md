@@ -19,7 +19,8 @@
 4. The van is in a loading zone only during its hours, and never for longer than its time limit.
 5. I can keep to the times: every drive and walk follows the networks, nothing is given less time
    than it takes, and I'm back at the depot by the end of my shift.
-6. A parcel is only called undeliverable for a reason that's true.
+6. A parcel is only called undeliverable for a reason that's true. I'm never told that there's no
+   room for it while there's time for one more stop.
 
 ## Other rules
 
@@ -36,5 +37,7 @@
 - Names have to match exactly, including their case, apart from spaces around a cell.
 - An unknown address only makes its parcel undeliverable. A zone at an unknown place, a repeated
   parcel name or a malformed cell stops the run.
+- If several reasons apply to a parcel, it gets the first of these: too heavy, unknown address, no
+  walk, no drive, no legal stay.
 - A drive or a walk of more than 24 hours counts as no route at all.
 - Plans are worked out to the second. Times of day are printed with the seconds dropped.

@@ -83,15 +83,40 @@ check. That check is proved to accept exactly the plans that keep these rules (s
 - The van is in a zone only during its hours and within its limit, and doesn't come back to it
   sooner than `--away`.
 - Every drive and walk follows the networks and has the time that it needs, all within the shift.
-- A parcel that's listed as too heavy, or as having an unknown address, really is.
+- An undeliverable parcel's reason is true, for all six reasons. Where it says that there's no walk,
+  no drive or no legal stay, that holds for every possible route and time.
+- "No room was found" is only given if the parcel could be delivered alone, every stop delivers
+  something, and there's no time for one more stop after the last. A different plan may still fit
+  the parcel in.
 
-**Proved.** The calculation of when the van can next park in a zone gives the earliest legal time.
+The check works out travel times for itself, and tests on each run that no link improves on them.
+
+**Proved.**
+
+- Unless its reason is "no room was found", no plan at all could deliver an undeliverable parcel.
+  The van only stays at the depot if every plan would leave it there (src/undeliverable.stet).
+- A zone's rows allow just the stays that the check allows, whether they touch, run past midnight or
+  have no limit. A sign takes a row unless it overlaps another, and the row has the hours and the
+  limit that were in its cells (src/sign.stet, src/input.stet). This starts once a row has been
+  split into cells.
+- The sheet is made from a list of steps, and a driver who follows those in order keeps the rules
+  (src/driver.stet). Each step has the time that it needs, each loop's weight is right and fits the
+  hand truck, each parcel that isn't undeliverable is taken once and handed over at its address,
+  each stay is within the sign that's shown for it, and the van is back by the end of the shift.
+  This stops before the steps are put into words.
+- A printed time is the planned one with its seconds dropped, and a van that parks and leaves at the
+  printed times still obeys the sign.
+- Once a day has been read, the command prints that day's sheet and nothing else, and exits with 0
+  or 1 as described above, unless it exits with 3 or crashes.
+- The calculation of when the van can next park in a zone gives the earliest legal time.
 
 **Only tested.**
 
-- Reading the files, and printing the plan. A script audits the printed plans for large cities.
+- Reading the options and the files: splitting the CSV into cells, using every row, and numbering
+  the places. Signs that are read from generated files are compared with a simple model.
+- The sheet's wording, names, directions, summary and list of undeliverable parcels. An audit that
+  shares no code with the program (test/audit.stet) follows the printed sheet against the input
+  files, to the second. It runs on generated towns at any time of day, and on large made-up cities.
 - That the search's plan passes the check. If it didn't, the program would crash and print no plan.
-- The other reasons for an undeliverable parcel, which are compared with a slow model's.
 - How good the plan is. It matches an exhaustive search on 153 days of five parcels, but a better
-  plan may exist. So "no room was found" doesn't mean that no plan could fit the parcel in, and a
-  higher `--effort` may deliver a few more on an overfull day.
+  plan may exist, and a higher `--effort` may deliver a few more on an overfull day.
