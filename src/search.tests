@@ -1,7 +1,9 @@
 import ./input { Files }
 import ./samples { at, day_of, random_day, street }
 
-fn best(files: Files) -> Draft { best_draft(Problem(day_of(files)), usual_effort) }
+fn best(files: Files, effort: Size = usual_effort) -> Draft {
+  best_draft(Problem(day_of(files)), effort)
+}
 
 fn zones_used(draft: Draft) -> List<Size> { draft.timetable.stays.map(stay => stay.zone) }
 
@@ -39,4 +41,27 @@ test "no parcel is left out if it could still be added" (seed: u32) {
   for item in draft.left_out(problem) {
     expect not draft.add(problem, [item], problem.addresses[item.address].zones, () => false)
   }
+}
+
+// The doors could fill the day twice over, at one parcel to a stop.
+test "a full day makes room for a far mailroom that has most of the parcels" {
+  var drive = "from,to,seconds,one_way\nDepot,s0,300,\nDepot,Far,3600,\n"
+  var walk = "from,to,seconds\nFar,Mailroom,60\n"
+  var zones = "zone,place,opens,closes,limit_minutes\nF,Far,07:00,19:00,30\n"
+  var parcels = "parcel,address,kg\n"
+  for door in 0..100 {
+    drive.add("s{door},s{door + 1},120,\n")
+    walk.add("s{door},d{door},60\ns{door},s{door + 1},600\n")
+    zones.add("Z{door},s{door},07:00,19:00,30\n")
+    parcels.add("p{door},d{door},2\n")
+  }
+
+  for letter in 0..200 { parcels.add("m{letter},Mailroom,0.1\n") }
+  expect best(Files { drive, walk, zones, parcels }, effort: 1).delivered() > 200
+}
+
+// There's time for about 70 loops, and the 450 parcels of up to 9 kg would fill about 50.
+test "one address's heavy parcels don't crowd out the others' light ones" {
+  parcels = List.filled_by(1000, n => "p{n},{["A", "B", "C"][n % 3]},{1 + n % 20}")
+  expect best(street(parcels: parcels.join("\n")), effort: 1).delivered() > 450
 }
