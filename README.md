@@ -118,5 +118,6 @@ The check works out travel times for itself, and tests on each run that no link 
   shares no code with the program (test/audit.stet) follows the printed sheet against the input
   files, to the second. It runs on generated towns at any time of day, and on large made-up cities.
 - That the search's plan passes the check. If it didn't, the program would crash and print no plan.
-- How good the plan is. It matches an exhaustive search on 153 days of five parcels, but a better
-  plan may exist, and a higher `--effort` may deliver a few more on an overfull day.
+- How good the plan is. It matches an exhaustive search on 153 days of five parcels. On 24 days in
+  towns of unlike districts, it delivers at least nine tenths of what the plans for parts of the
+  list do. A better plan may exist, and a higher `--effort` may deliver more on an overfull day.

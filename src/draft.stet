@@ -108,8 +108,10 @@ fn Draft.cheapest_placement(
   weight: Weight,
   zones: [ZoneId],
   overlooks: fn() -> Bool,
+  budget: Int?,
 ) -> Placement? {
-  var best: Placement? = none, to_beat = any_cost
+  var best: Placement? = none
+  var to_beat = if budget is some(seconds) { @timetable.cost_after(seconds) + 1 } else { any_cost }
   for at, stay in @timetable.stays {
     // However the address is added, the stay takes at least as long as one for it alone.
     least = problem.shift.park + problem.lone_loop_seconds(id, stay.zone) - stay.seconds
@@ -136,19 +138,27 @@ fn Draft.cheapest_placement(
 // stop. They go together, so they have to fit on the hand truck. Returns false if there's no room.
 //
 // A new stop can be at any of `zones`, which have to be nearest first. `overlooks` is asked about
-// each loop, stay and zone, which is passed over if it says so.
+// each loop, stay and zone, which is passed over if it says so. With a budget, they're only added
+// if they cost no more than that many seconds of work would.
 pub fn Draft.add(
   edit self,
   problem: Problem,
   batch: [Item],
   zones: [ZoneId],
   overlooks: fn() -> Bool,
+  budget: Int? = none,
 ) -> Bool {
   require batch.size > 0
 
   weight: Weight = batch.sum(item => item.weight)
-  Placement { slot, timetable } =
-    @cheapest_placement(problem, batch[0].address, weight, zones, overlooks) else return false
+  Placement { slot, timetable } = @cheapest_placement(
+    problem,
+    batch[0].address,
+    weight,
+    zones,
+    overlooks,
+    budget,
+  ) else return false
   @timetable = timetable
   match slot {
     :in_loop(stay, at, position) => {

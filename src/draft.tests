@@ -41,6 +41,15 @@ test "a parcel is left out if there's no room for it" {
   expect filled(files).left_out(Problem(day_of(files))).map(item => item.parcel) == [1]
 }
 
+// It takes 10 minutes to drive each way, and 8 to serve A.
+test "parcels are only added if they're within the budget" {
+  problem = Problem(day_of(street(parcels: "a,A,10")))
+  Address { items, zones, .. } = problem.addresses[0]
+  var draft = Draft.empty(problem)
+  expect not draft.add(problem, items, zones, () => false, budget: 28 * 60 - 1)
+  expect draft.add(problem, items, zones, () => false, budget: 28 * 60)
+}
+
 test "withdrawing an address takes all its parcels, and the loops and stops that they needed" {
   files = street(parcels: "a,A,30\nb,B,10\nc,C,10\na2,A,30")
   var draft = filled(files)

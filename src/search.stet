@@ -1,5 +1,6 @@
 // Looks for a good draft by simulated annealing. Each round takes a few addresses out and puts them
-// back, and a slightly worse draft is sometimes kept, less often as the search goes on.
+// back, and a slightly worse draft is sometimes kept, less often as the search goes on. If the day
+// is overfull, some larger changes come first, to choose which of the work to take on.
 //
 // The seeds and the number of rounds are fixed, so the same day always gets the same plan.
 import parallel
@@ -24,6 +25,9 @@ const usual_zone_count = 10
 // How often a possible place for a parcel is passed over. Some good plans can't be reached by
 // always taking the cheapest place, in any order.
 const overlook_chance = 0.03
+
+// How many times an overfull day's first draft is overhauled, for each unit of effort.
+const overhaul_count = 8
 
 // About how many seconds worse a draft can be and still be kept, at the start and at the end.
 const first_temperature = 400.0
@@ -146,14 +150,79 @@ fn varied(problem: Problem, draft: Draft, nearby: [List<AddressId>], edit rng: R
   draft.reparked(problem, at, zone_near(problem, items[rng.below(items.size)].address, edit rng))
 }
 
+// The first of these parcels, up to a full hand truck.
+fn first_load(items: [Item], capacity: Weight) -> [Item] {
+  var room = capacity
+  for at, item in items {
+    if item.weight > room { return items[..at] }
+    room -= item.weight
+  }
+
+  items
+}
+
+// Fills the day with what's been left out, beginning with the parcels that take the least time
+// each. Every pass allows half as long again for a parcel as the last one did.
+fn serve_quickest(problem: Problem, edit draft: Draft, edit rng: Rng) {
+  var seconds_each = 2
+  while seconds_each <= problem.shift.ends - problem.shift.starts {
+    left_out = draft.left_out(problem)
+    var waiting = left_out.chunks_by(item => item.address).list()
+    rng.shuffle(edit waiting)
+    for items in waiting {
+      zones = problem.addresses[items[0].address].zones.first_items(usual_zone_count)
+      var served = 0
+      while served < items.size {
+        batch = first_load(items[served..], problem.shift.capacity)
+        if not draft.add(problem, batch, zones, () => false, seconds_each * batch.size) { break }
+        served += batch.size
+      }
+    }
+
+    seconds_each += seconds_each / 2
+  }
+}
+
+// Gives up a run of stops, which may be all of them, to make room for a parcel that's left out.
+// Once the van is going there, the parcels around it are quick to add too.
+fn overhauled(problem: Problem, draft: Draft, wanted: Item, edit rng: Rng) -> Draft {
+  from = if rng.chance(0.5) { 0 } else { rng.between(0, draft.loads.size) }
+  to = if rng.chance(0.5) { draft.loads.size } else { rng.between(from, draft.loads.size) }
+  var next = copy draft, given_up = List<AddressId>()
+  for loads in draft.loads[from..to] {
+    for load in loads { given_up.extend(load.items.map(item => item.address)) }
+  }
+
+  next.withdraw(problem, given_up)
+  _ = next.add(problem, [wanted], problem.addresses[wanted.address].zones, () => false)
+  serve_quickest(problem, edit next, edit rng)
+  next
+}
+
+// Once the day is full, a round can't free the time for a long drive or for many reloads, however
+// many parcels they would deliver. So the first draft has to be of roughly the right work.
+fn first_draft(problem: Problem, effort: Size, edit rng: Rng) -> Draft {
+  var draft = Draft.empty(problem)
+  everywhere = List.filled_by(problem.addresses.size, id => AddressId(id))
+  serve_all(problem, edit draft, everywhere, edit rng)
+  for _ in 0..effort * overhaul_count {
+    left_out = draft.left_out(problem)
+    wanted = rng.choice(left_out) else break
+    next = overhauled(problem, draft, wanted, edit rng)
+    if rank(next) < rank(draft) { draft = next }
+  }
+
+  draft
+}
+
 // Lower is better: the most parcels, then the earliest finish, then the least work.
 fn rank(draft: Draft) -> (Int, Int, Int) {
   (-draft.delivered(), draft.timetable.returns, draft.timetable.cost())
 }
 
-fn anneal(problem: Problem, nearby: [List<AddressId>], rounds: Int, chain: Int) -> Draft {
-  var rng = random.stream(0, chain), current = Draft.empty(problem)
-  serve_all(problem, edit current, List.filled_by(nearby.size, id => AddressId(id)), edit rng)
+fn anneal(problem: Problem, nearby: [List<AddressId>], effort: Size, chain: Int) -> Draft {
+  rounds = round_count(problem, effort)
+  var rng = random.stream(0, chain), current = first_draft(problem, effort, edit rng)
   var best = copy current
   for round in 0..rounds {
     progress = F64(round) / F64(rounds)
@@ -173,8 +242,7 @@ fn anneal(problem: Problem, nearby: [List<AddressId>], rounds: Int, chain: Int) 
 
 pub fn best_draft(problem: Problem, effort: Size) -> Draft {
   nearby = neighborhoods(problem)
-  rounds = round_count(problem, effort)
-  drafts = parallel.filled_by(chain_count, chain => anneal(problem, nearby, rounds, chain))
+  drafts = parallel.filled_by(chain_count, chain => anneal(problem, nearby, effort, chain))
 
   drafts.min_by(draft => rank(draft)) else panic("there's at least one chain")
 }

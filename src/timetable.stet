@@ -97,6 +97,9 @@ pub fn Timetable.waited(self) -> Int { waited_before(@stays, @stays.size) }
 
 pub fn Timetable.cost(self) -> Int { finish_weight * @returns + (@returns - @waited()) }
 
+// The cost if there were this much more work, and the van were back that much later.
+pub fn Timetable.cost_after(self, work: Int) -> Int { @cost() + (finish_weight + 1) * work }
+
 // Whether adding this much work at a position could fit in the shift and cost less than `to_beat`.
 // At best, the work takes the place of the waits from there on.
 pub fn Timetable.might_afford(self, problem: Problem, at: Size, work: Int, to_beat: Int) -> Bool {
