@@ -107,6 +107,24 @@ test "even a wait of one second is on the sheet, and in its summary" with scenar
   })
 }
 
+// The van gets to East at 08:19:31.
+test "a wait lasts until the zone opens" with scenarios {
+  files = street(zones: "W,West,07:00,08:20,10\nE,East,08:22,19:00,10", parcels: "a,A,1\nc,C,1")
+  with_files(Files { ..files, drive: files.drive.replace("East,120", "East,91") }, () => {
+    expect run_command(usual).stdout
+      .contains("08:18  Drive to East\n       Wait 2 min 29 s, outside any loading zone\n\n08:22")
+  })
+}
+
+test "a van that sets out at the printed time doesn't park before the first zone opens"
+    with scenarios {
+  files = street(zones: "W,West,10:00,19:00,", parcels: "a,A,1")
+  with_files(Files { ..files, drive: files.drive.replace("West,600", "West,605") }, () => {
+    expect run_command(usual).stdout
+      .contains("09:49  Drive to West\n       Wait 55 s, outside any loading zone\n\n10:00")
+  })
+}
+
 test "--directions lists the places along the way" with scenarios {
   with_files(street(zones: "W,West,07:00,19:00,15\nE,East,07:00,08:20,15"), () => {
     directions = """
