@@ -64,6 +64,21 @@ fn span(length: Int) -> Text {
   if minutes < 60 { "{minutes} min" } else { "{minutes / 60} h {(minutes % 60).zero_pad(2)} min" }
 }
 
+// Reads "1 h 02 min 29 s", or some of its parts.
+fn span_seconds(text: Str) -> Int {
+  var total = 0
+  for part in text.split(' ').list().chunks(2) {
+    total += match part {
+      [count, "h"] => 3600 * number(count)
+      [count, "min"] => 60 * number(count)
+      [count, "s"] => number(count)
+      else => fail Complaint { message: "unreadable" }
+    }
+  }
+
+  total
+}
+
 fn grams(kilograms: Str) -> Int {
   (whole, fraction) = kilograms.cut('.')
   number("{whole}{(fraction else "").pad_end(3, '0')}")
@@ -133,7 +148,7 @@ type Round {
   now: Int,
   here: Text,
   via: List<Text> = [],
-  wait: Text? = none,
+  wait: Int? = none,
   stay: Stay? = none,
   truck: List<Text> = [],
   totals: Totals = Totals {},
@@ -172,7 +187,7 @@ fn Round.read(edit self, line: Str) {
   } else if line.trim().strip_prefix("via ") is some(places) {
     @via = names(places)
   } else if line.trim().strip_prefix("Wait ") is some(rest) {
-    @wait = around(rest, ", outside any loading zone").0
+    @wait = span_seconds(around(rest, ", outside any loading zone").0)
   } else {
     (time, action) = around(line, "  ")
     @act(seconds(time), action.trim())
@@ -276,9 +291,9 @@ fn Round.park(edit self, time: Int, text: Str) {
   if zone.left_at is some(left_at) { @now = max(@now, left_at + @case.away) }
   demand(@now < time + 60, "the van is back too soon")
 
-  // Before the first stop, the van waits at the depot, and that's only known to the minute.
-  wait = if @totals.stops == 0 and @now - arrives < 60 { 0 } else { @now - arrives }
-  demand(@wait.take() == if wait > 0 { span(wait) } else { none }, "the wait is wrong")
+  // A driver who waits for as long as the sheet says is neither early nor late.
+  wait = @now - arrives
+  demand(@wait.take() == if wait > 0 { wait } else { none }, "the wait is wrong")
 
   (opens, closes) = (seconds(sign[..5]), seconds(sign[6..11]))
   rule = zone.rules[opens / 60]

@@ -79,6 +79,8 @@ test spoiled {
   "22:00,09:00,", "22:00,24:00,"                         => "the sign doesn't say that"
   "09:02  Stop", "09:01  Stop"                           => "the van is back too soon"
   "Wait 30", "Wait 29"                                   => "the wait is wrong"
+  "Wait 30 min", "Wait 30 min 1 s"                       => "the wait is wrong"
+  "Depot,West,600", "Depot,West,599"                     => "the wait is wrong"
   "a,A,19.5", "a,A,19.501"                               => "the hand truck is overloaded"
   "a,A,19.5", "a,A,19"                                   => "the weight is wrong"
   "a,A,", "a,B,"                                         => "a parcel is for another address"
