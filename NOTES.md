@@ -40,4 +40,6 @@
 - If several reasons apply to a parcel, it gets the first of these: too heavy, unknown address, no
   walk, no drive, no legal stay.
 - A drive or a walk of more than 24 hours counts as no route at all.
-- Plans are worked out to the second. Times of day are printed with the seconds dropped.
+- Plans are worked out to the second. Times of day are printed with the seconds dropped, and waits
+  in full. The van leaves the depot on a whole minute, so a few seconds' wait may come before the
+  first stop.

@@ -39,11 +39,19 @@ pub fn span_text(seconds: Seconds) -> Text {
   if minutes < 60 { "{minutes} min" } else { "{minutes / 60} h {(minutes % 60).zero_pad(2)} min" }
 }
 
+// Shows a length of time to the second.
+pub fn exact_span_text(seconds: Seconds) -> Text {
+  odd = seconds % 60
+  if odd == 0 or seconds < 60 { span_text(seconds) } else { "{span_text(seconds - odd)} {odd} s" }
+}
+
 expect parse("8:05") == 29_100 and parse("00:00") == 0 and parse("24:00") == day_seconds
 expect parse(each("24:01", "8:60", "8", "8:5", "008:00", "-1:00", ":30", "8:00:00", "")) is none
 expect text(29_159) == "08:05" and text(day_seconds) == "24:00"
 expect span_text(0) == "0 min" and span_text(59) == "59 s" and span_text(90) == "2 min"
 expect span_text(3590) == "1 h 00 min"
+expect exact_span_text(59) == "59 s" and exact_span_text(120) == "2 min"
+expect exact_span_text(3590) == "59 min 50 s" and exact_span_text(3601) == "1 h 00 min 1 s"
 
 test "a time reads back, to the minute" (time: Time) {
   expect parse(text(time)) == time - time % 60

@@ -57,9 +57,11 @@ fn spell_out(day: Day, problem: Problem, draft: Draft) -> Plan {
     here = van
   }
 
-  // If the first zone isn't open yet, the van waits at the depot.
+  // If the first zone isn't open yet, the van waits at the depot. The sheet can't show a time's
+  // seconds, so it only waits there for whole minutes.
   departs = if stops.first() is some(first) {
-    first.parks - day.drive.seconds(first.route)
+    spare = first.parks - day.drive.seconds(first.route) - day.shift.starts
+    day.shift.starts + spare - spare % 60
   } else {
     day.shift.starts
   }

@@ -45,7 +45,7 @@ fn Sheet.add_step(edit self, day: Day, step: Step) {
       )
       @add_directions(day, day.drive, route, "  ")
       if wait > 0 {
-        @untimed("Wait {clock.span_text(wait)}, outside any loading zone")
+        @untimed("Wait {clock.exact_span_text(wait)}, outside any loading zone")
       }
     }
     :park(number, id, window) => {
