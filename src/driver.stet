@@ -29,7 +29,9 @@ pub spec fn Driver.can_take(self, day: Day, step: Step) -> Bool {
       and wait >= 0
       and is_trip(day.drive, route, @place, to, rules.route_seconds(day.drive, route))
       and if @stay is some(stay) { rules.is_allowed([stay.window], stay.parks, step.time) }
+    // The drive and the wait bring the van to the zone just on time, and never early.
     :park(_, id, window) => @stay is none
+      and step.time == @free
       and day.zones.get(id) is some(zone)
       and zone.place == @place
       and zone.sign.windows.has(window)

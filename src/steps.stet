@@ -114,7 +114,7 @@ fn add_drive(
 fn add_stop(edit steps: List<Step>, day: Day, number: Int, stop: Stop) {
   spec before = after(day, old steps)
   proved require can_follow(day, steps) and rules.is_sound_stop(day, stop)
-  proved require before.stay is none and can_leave(before, stop.parks)
+  proved require before.stay is none and not before.is_walking and before.free == stop.parks
   proved require stop.zone < day.zones.size and before.place == day.zones[stop.zone].place
   proved require every gone in before.departures {
     if gone.zone == stop.zone { stop.parks >= gone.time + day.shift.away }
