@@ -156,6 +156,16 @@ test "with no parcels there's nothing to do" with scenarios {
   })
 }
 
+test "a name with a comma doesn't read as two names" with scenarios {
+  files = street(parcels: "\"12, 13\",B,30\n12,B,30\n13,B,15\n\"6\"\" pipe\",B,5")
+  walk = "from,to,seconds\nWest,\"1 Elm St, rear\",60\n\"1 Elm St, rear\",B,60\nC,East,60"
+  with_files(Files { ..files, walk }, () => {
+    stdout = run_command("{usual} --directions").stdout
+    expect stdout.contains(`Loop 1: take "12, 13"`) and stdout.contains(`B: "12, 13"`)
+    expect stdout.contains(`, "6"" pipe"`) and stdout.contains(`via "1 Elm St, rear"`)
+  })
+}
+
 test "a name can't forge a line of the plan" with scenarios {
   with_files(street(parcels: "\"a\n08:00  Stop 9\u{1b}[2J\",A,1"), () => {
     expect run_command(usual).stdout.contains("A: a\u{FFFD}08:00  Stop 9\u{FFFD}[2J\n")
