@@ -3,7 +3,7 @@
 // printed.
 //
 // It needs a sheet that has directions, and plain files: the usual columns, and names with no
-// commas, colons or parentheses.
+// colons or parentheses.
 
 // The text of each file, and the options. Times are in seconds.
 pub data Case {
@@ -46,8 +46,27 @@ fn demand(is_true: Bool, message: Str) {
   if not is_true { fail Complaint { message } }
 }
 
-fn rows(file: Str) -> List<List<Str>> {
-  file.lines()[1..].filter(line => not line.is_empty()).map(line => line.split(',').list())
+// Splits a row or a list. A separator between quotes is part of a name, and so is a doubled quote.
+fn cells(text: Str, separator: Str) -> List<Text> {
+  var found = List<Text>()
+  for piece in text.split_text(separator) {
+    if edit found.last() is some(last) and last.count(`"`) % 2 == 1 {
+      last.add("{separator}{piece}")
+    } else {
+      found.push(piece)
+    }
+  }
+
+  found.map(cell => unquoted(cell))
+}
+
+fn unquoted(cell: Str) -> Text {
+  inside = cell.strip_prefix(`"`)?.strip_suffix(`"`) else return cell
+  inside.replace(`""`, `"`)
+}
+
+fn rows(file: Str) -> List<List<Text>> {
+  file.lines()[1..].filter(line => not line.is_empty()).map(line => cells(line, ","))
 }
 
 fn number(text: Str) -> Int { text.to_int() else panic("a case's numbers are well formed") }
@@ -90,7 +109,7 @@ fn around(text: Str, phrase: Str) -> (Text, Text) {
   (before, after)
 }
 
-fn names(list: Str) -> List<Text> { list.split_text(", ").map(name => "{name}") }
+fn names(list: Str) -> List<Text> { cells(list, ", ") }
 
 // The quickest stretch from one place to a neighbor.
 type Stretches = Map<(Text, Text), Int>
@@ -343,10 +362,9 @@ fn Round.hand_over(edit self, time: Int, text: Str) {
 fn Round.list_undeliverable(edit self, line: Str) {
   (name, rest) = around(line, " (")
   (label, reason) = around(rest, " kg): ")
-  (address, weight) = around(label, ", ")
   parcel = @parcel(name)
   demand(
-    address == parcel.address and grams(weight) == parcel.grams,
+    label.strip_prefix("{parcel.address}, ") is some(weight) and grams(weight) == parcel.grams,
     "that isn't the parcel's label",
   )
   is_heavy = parcel.grams > 1000 * @case.kilograms

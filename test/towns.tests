@@ -27,31 +27,40 @@ fn pace(edit rng: Rng) -> Int {
   if rng.chance(0.2) { 0 } else { rng.below(200) }
 }
 
+// A cell for a name. Some names have commas or quotes, and look like a list of the others.
+fn name(letter: Str, number: Int) -> Text {
+  plain = "{letter}{number}"
+  awkward = ["{letter}0, {plain}", "{plain},", "{plain} 6\"", "\"{plain}\""]
+  if number % 2 == 0 { plain } else { "\"{awkward[number / 2 % 4].replace(`"`, `""`)}\"" }
+}
+
 // The shift can be at any time of day, and most times aren't whole minutes.
 pub fn random_case(seed: Int) -> Case {
   var rng = random.new(seed)
   corners = rng.between(1, 8)
   var drive = "from,to,seconds,one_way\nDepot,c0,{pace(edit rng)},no\n", walk = "from,to,seconds\n"
-  for corner in 0..corners {
-    drive.add("c{corner},c{corner},0,no\n")
-    walk.add("c{corner},c{corner},0\n")
-    for other in [(corner + 1) % corners, rng.below(corners)] {
+  for number in 0..corners {
+    corner = name("c", number)
+    drive.add("{corner},{corner},0,no\n")
+    walk.add("{corner},{corner},0\n")
+    for other in [name("c", (number + 1) % corners), name("c", rng.below(corners))] {
       one_way = ["yes", "no", ""][rng.below(3)]
-      if rng.chance(0.9) { drive.add("c{corner},c{other},{pace(edit rng)},{one_way}\n") }
-      if rng.chance(0.75) { walk.add("c{corner},c{other},{2 * pace(edit rng)}\n") }
+      if rng.chance(0.9) { drive.add("{corner},{other},{pace(edit rng)},{one_way}\n") }
+      if rng.chance(0.75) { walk.add("{corner},{other},{2 * pace(edit rng)}\n") }
     }
   }
 
   var rows = List<Text>()
   for zone in 0..rng.between(1, 4) {
-    place = rng.below(corners)
-    rows += sign_rows(edit rng).map(row => "Z{zone},c{place},{row}")
+    place = name("c", rng.below(corners))
+    rows += sign_rows(edit rng).map(row => "Z{zone},{place},{row}")
   }
 
   rng.shuffle(edit rows)
   var parcels = "parcel,address,kg\n"
   for parcel in 0..rng.below(20) {
-    parcels.add("P{parcel},c{rng.below(corners + 1)},{rng.below(55)}.{rng.below(200)}\n")
+    address = name("c", rng.below(corners + 1))
+    parcels.add("{name("P", parcel)},{address},{rng.below(55)}.{rng.below(200)}\n")
   }
 
   length = rng.between(10, 240)
