@@ -35,6 +35,7 @@
 - The van can hold all the day's parcels, and only ever parks in a loading zone or at the depot.
 - An address's parcels may be split among loops or stops, and each visit takes the handover time.
 - Names have to match exactly, including their case, apart from spaces around a cell.
+- In a list on the sheet, a name that has a comma or a quote is put in quotes, as in CSV.
 - An unknown address only makes its parcel undeliverable. A zone at an unknown place, a repeated
   parcel name or a malformed cell stops the run.
 - If several reasons apply to a parcel, it gets the first of these: too heavy, unknown address, no

@@ -21,13 +21,20 @@ fn Sheet.untimed(edit self, line: Str) { @line("       {line}") }
 fn Sheet.add_directions(edit self, day: Day, network: Network, route: [Size], indent: Str) {
   if not @has_directions or route.size < 2 { return }
   places = route[1..].map(link => day.place_names[network.links[link].from])
-  @untimed("{indent}via {places.join(", ")}")
+  @untimed("{indent}via {list_text(places)}")
 }
 
 fn weight_text(weight: Kilograms) -> Text { "{weight.text().without_trailing_zeros()} kg" }
 
+// A name that has a comma or a quote is quoted as in CSV, so that it can't be read as two.
+fn listed(name: Str) -> Text {
+  if name.has(',') or name.has('"') { `"` + name.replace(`"`, `""`) + `"` } else { name }
+}
+
+fn list_text(items: [Text]) -> Text { items.map(name => listed(name)).join(", ") }
+
 fn names(day: Day, parcels: [ParcelId]) -> Text {
-  parcels.map(parcel => day.parcels[parcel].name).join(", ")
+  list_text(parcels.map(parcel => day.parcels[parcel].name))
 }
 
 fn sign_text(window: Window) -> Text {
