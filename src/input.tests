@@ -109,6 +109,11 @@ test "a spreadsheet's spaces, capitals, extra columns and empty rows are fine" {
     == [Parcel { name: "p1", address: "A", place: 3, weight: 1.25 }]
 }
 
+test "columns that aren't used can have the same heading" {
+  parcels = "parcel,Note,address,{each("Note", "note")},kg\np1,fragile,A,ring twice,1"
+  expect refusal(Files { ..street(), parcels }) == "accepted"
+}
+
 test "a parcel is kept even if nobody can walk to its address" {
   today = day_of(street(parcels: "a,Nowhere,1\nb,Depot,1\nc,,1"))
   expect today.parcels.size == 3 and today.parcels.all(parcel => parcel.place is none)
