@@ -114,6 +114,59 @@ test "columns that aren't used can have the same heading" {
   expect refusal(Files { ..street(), parcels }) == "accepted"
 }
 
+table Heading | cell: Str {
+  word        | "note"
+  capital     | " Note"
+  empty       | ""
+  space       | " "
+  number      | "1"
+  numbered    | "1 note"
+  quoted      | `"a, ""b"""`
+}
+
+data Extra { heading: Heading, is_first: Bool }
+
+fn with_columns(file: Str, extras: [Extra]) -> Text {
+  var widened = ""
+  for number, line in file.lines() {
+    var row: Text = line
+    for extra in extras {
+      cell = if number == 0 { extra.heading.cell } else { "7" }
+      row = if extra.is_first { "{cell},{row}" } else { "{row},{cell}" }
+    }
+
+    widened.add("{row}\n")
+  }
+
+  widened
+}
+
+test "other columns never change the day" (extras: List<Extra>) {
+  plain = day_of(street())
+  files = Files {
+    drive: with_columns(street().drive, extras),
+    walk: with_columns(street().walk, extras),
+    zones: with_columns(street().zones, extras),
+    parcels: with_columns(street().parcels, extras),
+  }
+
+  expect refusal(files) == "accepted"
+  today = day_of(files)
+  expect today.drive.links == plain.drive.links and today.walk.links == plain.walk.links
+  expect today.zones.map(zone => zone.sign.rows) == plain.zones.map(zone => zone.sign.rows)
+  expect today.place_names == plain.place_names and today.parcels == plain.parcels
+}
+
+test "a column that's used can't be repeated" {
+  expect refusal(Files { ..street(), parcels: "parcel,address,kg,{each("kg", " KG")}\np1,A,1,2" })
+    == "parcels: two columns have the same name, on line 1"
+}
+
+test "a line's number counts a heading's line breaks" {
+  expect refusal(Files { ..street(), parcels: "\nparcel,\"a\nb\",address,kg\np1,,A,-1" })
+    == "parcels: kg: must be at least 0, on line 4"
+}
+
 test "a parcel is kept even if nobody can walk to its address" {
   today = day_of(street(parcels: "a,Nowhere,1\nb,Depot,1\nc,,1"))
   expect today.parcels.size == 3 and today.parcels.all(parcel => parcel.place is none)
