@@ -29,11 +29,28 @@ WalkRow is csv.Csv
 ZoneRow is csv.Csv
 ParcelRow is csv.Csv
 
+fn column_name(heading: Str) -> Text { heading.trim().lower_ascii() }
+
+// The reader refuses any repeated heading, so this numbers those of the columns that aren't used.
+fn with_others_numbered<T: csv.Csv>(text: Str) -> Text {
+  var header = csv.reader(text, ','), changes = List<csv.Change>()
+  if not header.next() { return text }
+  for column, heading in header.row {
+    if csv.column_names<T>().has(column_name(heading)) { continue }
+    changes.push(:set(header.row_number, column, "{column} {heading}"))
+  }
+
+  csv.with_changes(text, csv.Writer.for_programs(','), changes) catch csv.MissingRow(_) {
+    panic("the header has just been read")
+  }
+}
+
 fn for_each_row<T: csv.Csv + Owned>(file: File, text: Str, handle: fn(T) fails BadRow) {
   var line = 1
   {
-    var reader = csv.named_reader(text, ',')
-    reader.rename_columns(name => name.trim().lower_ascii())
+    numbered = with_others_numbered<T>(text)
+    var reader = csv.named_reader(numbered, ',')
+    reader.rename_columns(column_name)
 
     // Without this, a file that has one row and no header would be read as having no rows.
     for column in csv.column_names<T>() {
