@@ -156,6 +156,12 @@ test "with no parcels there's nothing to do" with scenarios {
   })
 }
 
+test "the summary writes both of its counts alike" with scenarios {
+  with_files(street(parcels: List.filled_by(1000, n => "p{n},A,0.01").join("\n")), () => {
+    expect run_command("{usual} --effort 0").stdout.starts_with("1,000 of 1,000 parcels")
+  })
+}
+
 test "a name with a comma doesn't read as two names" with scenarios {
   files = street(parcels: "\"12, 13\",B,30\n12,B,30\n13,B,15\n\"6\"\" pipe\",B,5")
   walk = "from,to,seconds\nWest,\"1 Elm St, rear\",60\n\"1 Elm St, rear\",B,60\nC,East,60"
