@@ -80,7 +80,7 @@ fn Sheet.add_step(edit self, day: Day, step: Step) {
 
 fn Sheet.add_summary(edit self, day: Day, plan: Plan) {
   delivered = day.parcels.size - plan.undeliverable.size
-  count = "{delivered} of {day.parcels.size.with_noun("parcel", "parcels")}"
+  count = "{delivered.with_commas()} of {day.parcels.size.with_noun("parcel", "parcels")}"
   if plan.stops.is_empty() {
     return @line("{count} to deliver, so the van stays at the depot.")
   }

@@ -382,7 +382,7 @@ fn Round.finish(self, summary: Str) {
 }
 
 fn Totals.summary(self, parcel_count: Int) -> Text {
-  count = "{@parcels} of {parcel_count.with_noun("parcel", "parcels")} to deliver"
+  count = "{@parcels.with_commas()} of {parcel_count.with_noun("parcel", "parcels")} to deliver"
   if @stops == 0 { return "{count}, so the van stays at the depot." }
   work = "{@stops.with_noun("stop", "stops")} and {@loops.with_noun("loop", "loops")}"
   waiting = if @waiting > 0 { ", {span(@waiting)} waiting" } else { "" }
