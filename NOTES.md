@@ -7,7 +7,14 @@
   (30 minutes, unless it's set) before it uses that zone again.
 - **Where does the van wait for a zone to open?** Before the first stop, at the depot. Later, the
   plan says how long to wait, and assumes that the driver can circle or stand somewhere on the way
-  that isn't a loading zone.
+  that isn't a loading zone. That can be hours: with one zone open all day and one from 15:00, the
+  van makes a stop at 08:10 and then waits 6 h 40 min. Should it leave the depot later instead, when
+  it would be back just as soon? That would deliver the first parcels later, with no time in hand.
+- **Can a stay run across a change of limit?** If a sign says 30 minutes until 10:00 and 60 after,
+  the van never stays from 09:55 to 10:05. That's safe, but a parcel can be undeliverable because of
+  it. The alternative is to allow such a stay within the shorter limit.
+- **Do signs differ by the day of the week?** Every row of zones.csv is taken to apply today. A
+  `days` column is ignored like any other, so a Saturday-only zone would be used on a Monday.
 - **Which plan is best?** The one that delivers the most parcels, and of those, the one that's back
   at the depot first. Going back to reload is "worthwhile" when it helps with that.
 
@@ -36,6 +43,7 @@
 - An address's parcels may be split among loops or stops, and each visit takes the handover time.
 - Names have to match exactly, including their case, apart from spaces around a cell.
 - In a list on the sheet, a name that has a comma or a quote is put in quotes, as in CSV.
+- The city's folder can be a link, but a file in it that links to somewhere outside it is refused.
 - An unknown address only makes its parcel undeliverable. A zone at an unknown place, a repeated
   parcel name or a malformed cell stops the run.
 - If several reasons apply to a parcel, it gets the first of these: too heavy, unknown address, no

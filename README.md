@@ -69,8 +69,9 @@ in both.
 | `--effort N` | 5 | How long to search. Twice the effort takes about twice the time |
 | `--directions` | | List the places along each drive and walk |
 
-On four cores, a day of 250 parcels takes about a second. The slowest day that was tried, with 5,000
-parcels and over 100 stops, took half a minute. The same input always gets the same plan.
+On four cores, a day of 250 parcels takes about a second. An overfull day with a long wait in it,
+such as a midday ban, takes about ten. The slowest day that was tried, with such a ban and over 200
+stops, took two minutes. The same input always gets the same plan.
 
 ## What's proved, and what isn't
 
@@ -87,7 +88,7 @@ check. That check is proved to accept exactly the plans that keep these rules (s
   no drive or no legal stay, that holds for every possible route and time.
 - "No room was found" is only given if the parcel could be delivered alone, every stop delivers
   something, and there's no time for one more stop after the last. A different plan may still fit
-  the parcel in.
+  the parcel in, and the check puts no limit on how many more it could deliver.
 
 The check works out travel times for itself, and tests on each run that no link improves on them.
 
@@ -96,14 +97,14 @@ The check works out travel times for itself, and tests on each run that no link 
 - Unless its reason is "no room was found", no plan at all could deliver an undeliverable parcel.
   The van only stays at the depot if every plan would leave it there (src/undeliverable.stet).
 - A zone's rows allow just the stays that the check allows, whether they touch, run past midnight or
-  have no limit. A sign takes a row unless it overlaps another, and the row has the hours and the
-  limit that were in its cells (src/sign.stet, src/input.stet). This starts once a row has been
-  split into cells.
+  have no limit, given that a stay can't run across a change of limit. A sign takes a row unless it
+  overlaps another, and the row has the hours and the limit that were in its cells (src/sign.stet,
+  src/input.stet). This starts once a row has been split into cells.
 - The sheet is made from a list of steps, and a driver who follows those in order keeps the rules
-  (src/driver.stet). Each step has the time that it needs, each loop's weight is right and fits the
-  hand truck, each parcel that isn't undeliverable is taken once and handed over at its address,
-  each stay is within the sign that's shown for it, and the van is back by the end of the shift.
-  This stops before the steps are put into words.
+  (src/driver.stet). Each step has the time that it needs, each wait ends just as the van parks,
+  each loop's weight is right and fits the hand truck, each parcel that isn't undeliverable is taken
+  once and handed over at its address, each stay is within the sign that's shown for it, and the van
+  is back by the end of the shift. This stops before the steps are put into words.
 - A printed time is the planned one with its seconds dropped, and a van that parks and leaves at the
   printed times still obeys the sign.
 - Once a day has been read, the command prints that day's sheet and nothing else, and exits with 0
