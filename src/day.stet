@@ -10,8 +10,13 @@ pub type Weight = Kilograms where it >= 0
 pub type ParcelId = Size
 pub type ZoneId = Size
 
-// `place` is none if the address isn't on the walking network.
-pub data Parcel { name: Text, address: Text, place: Place?, weight: Weight }
+pub data Parcel {
+  name: Text,
+  address: Text,
+  place: Place?,  // none if the address isn't on the walking network
+  weight: Weight,
+  promise: Time? = none,  // when its handover should be over
+}
 
 pub data Zone { name: Text, place: Place, sign: Sign }
 

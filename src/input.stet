@@ -1,6 +1,6 @@
 // Reads a day from its four CSV files.
 import csv
-import ./clock { Seconds }
+import ./clock { Seconds, Time }
 import ./day { Day, Parcel, Shift, Weight, Zone }
 import ./network { Link, Network, Place }
 import ./sign { Row, Sign }
@@ -22,7 +22,7 @@ type YesOrNo = yes | no
 data DriveRow { from: Name, to: Name, seconds: Seconds, one_way: YesOrNo? }
 data WalkRow { from: Name, to: Name, seconds: Seconds }
 data ZoneRow { zone: Name, place: Name, opens: Text, closes: Text, limit_minutes: Minutes? }
-data ParcelRow { parcel: Name, address: Text, kg: Weight }
+data ParcelRow { parcel: Name, address: Text, kg: Weight, deliver_by: Text = "" }
 
 DriveRow is csv.Csv
 WalkRow is csv.Csv
@@ -45,6 +45,8 @@ fn with_others_numbered<T: csv.Csv>(text: Str) -> Text {
   }
 }
 
+const optional_columns: [Str] = ["deliver_by"]
+
 fn for_each_row<T: csv.Csv + Owned>(file: File, text: Str, handle: fn(T) fails BadRow) {
   var line = 1
   {
@@ -54,7 +56,7 @@ fn for_each_row<T: csv.Csv + Owned>(file: File, text: Str, handle: fn(T) fails B
 
     // Without this, a file that has one row and no header would be read as having no rows.
     for column in csv.column_names<T>() {
-      if not reader.names.has(column) {
+      if not reader.names.has(column) and not optional_columns.has(column) {
         fail BadRow { message: "expected a column named {column}" }
       }
     }
@@ -62,7 +64,10 @@ fn for_each_row<T: csv.Csv + Owned>(file: File, text: Str, handle: fn(T) fails B
     while reader.next() {
       line = reader.line
       if reader.row.all(cell => cell.is_blank()) { continue }
-      handle(reader.decode<T>(csv.RecordOptions { trim_cells: true }))
+      handle(reader.decode<T>(csv.RecordOptions {
+        trim_cells: true,
+        allow_missing: optional_columns,
+      }))
     }
   } catch e {
     message = match e {
@@ -198,6 +203,13 @@ fn read_zones(text: Str, places: Places) -> List<Zone> {
   by_name.values()
 }
 
+fn ParcelRow.promise(self) -> Time? {
+  if @deliver_by.is_empty() { return none }
+  time = clock.parse(@deliver_by)
+    else fail BadRow { message: "deliver_by must be a time such as 10:30, or blank" }
+  time
+}
+
 fn read_parcels(text: Str, places: Places) -> List<Parcel> {
   var parcels = List<Parcel>(), names = Set<Text>()
   for_each_row<ParcelRow>(:parcels, text, row => {
@@ -206,7 +218,13 @@ fn read_parcels(text: Str, places: Places) -> List<Parcel> {
     }
 
     place = places.on_walk(row.address)
-    parcels.push(Parcel { name: row.parcel, address: row.address, place, weight: row.kg })
+    parcels.push(Parcel {
+      name: row.parcel,
+      address: row.address,
+      place,
+      weight: row.kg,
+      promise: row.promise(),
+    })
   })
 
   parcels

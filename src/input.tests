@@ -1,4 +1,4 @@
-import ./samples { at, day_of, shift, street }
+import ./samples { at, day_of, shift, street, with_promises }
 import ./zones
 
 fn refusal(files: Files) -> Text {
@@ -200,6 +200,14 @@ test "a bad parcel is refused" {
   expect refusal(street(parcels: ",A,1")) == "parcels: parcel: can't be blank, on line 2"
   expect refusal(street(parcels: "a,A"))
     == "parcels: a row has a different number of cells than the header, on line 2"
+}
+
+test "a promise is a time, or blank" {
+  today = day_of(with_promises(street(), "a,A,1, 9:30\nb,B,1,\nc,C,1, \nd,C,1,24:00"))
+  expect today.parcels.map(parcel => parcel.promise) == [at("09:30"), none, none, at("24:00")]
+  expect day_of(street()).parcels.all(parcel => parcel.promise is none)
+  expect refusal(with_promises(street(), "a,A,1,\nb,Nowhere,1,{each("noon", "24:01", "10:30:00")}"))
+    == "parcels: deliver_by must be a time such as 10:30, or blank, on line 3"
 }
 
 test "a missing column is never taken for a blank one" {

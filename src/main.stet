@@ -5,9 +5,11 @@ import system
 import ./clock { Seconds, Time }
 import ./day { Day, Kilograms, Shift }
 import ./input
+import ./late
 import ./planner
 import ./report
 import ./search
+import ./steps
 
 // Chooses where a parcel van should park, and which parcels to walk from each spot.
 data Options {
@@ -92,14 +94,20 @@ fn read_day(options: Options) -> Day {
 
 fn main() -> u8 {
   // Once a day has been read, the output is its sheet and nothing else, unless that's lost. The
-  // exit code says whether the plan leaves anything out.
+  // exit code says whether the plan leaves anything out, or has anything late.
   claim never uses programs
   claim after read_day(_) returned day_read {
     any report.sheet(shown, planned, _) returned text {
       identical(shown, day_read)
         and (result == 3
-          or (io.printed() == text.bytes
-            and result == if planned.undeliverable.is_empty() { 0 } else { 1 }))
+          or (io.printed() == text.bytes and any late.parcels(judged, followed) returned missed {
+            identical(judged, shown)
+              and (any steps.of_plan(listed, source) returned made {
+                identical(listed, shown) and source == planned and made == followed
+              })
+              and result
+                == if planned.undeliverable.is_empty() and missed.is_empty() { 0 } else { 1 }
+          }))
     }
   }
 
@@ -114,5 +122,6 @@ fn main() -> u8 {
     return io.report(3, "parkwalk: the plan is incomplete: {e}")
   }
 
-  if plan.undeliverable.is_empty() { 0 } else { 1 }
+  late_parcels = late.parcels(today, steps.of_plan(today, plan))
+  if plan.undeliverable.is_empty() and late_parcels.is_empty() { 0 } else { 1 }
 }

@@ -3,7 +3,7 @@ import server/scenarios { CommandResult, run_command, write_file }
 import /test/audit
 import /test/towns
 import ./input { Files }
-import ./samples { street }
+import ./samples { street, with_promises }
 
 fn with_files(files: Files, scene: fn()) {
   scenarios.run(
@@ -211,6 +211,63 @@ test "each reason has its own words" with scenarios {
 
       """
     expect run_command(usual).stdout.ends_with(reasons)
+  })
+}
+
+test "late parcels are listed in the file's order, and an undeliverable one's promise is missed"
+    with scenarios {
+  parcels = "c,C,1,08:00\nanvil,A,70,12:00\n\"a, 1\",A,1,08:17\na2,A,1,07:16\na3,A,1,"
+  with_files(with_promises(street(), parcels), () => {
+    stdout = """
+      4 of 5 parcels to deliver, in 2 stops and 2 loops.
+      38 min in all: 22 min driving, 16 min parked.
+      Promised times kept: 1 of 4.
+
+      08:00  Start at Depot
+      08:00  Drive to West
+
+      08:10  Stop 1: park in zone W at West (07:00-19:00, 30 min limit)
+      08:13    Loop 1: take "a, 1", a2, a3 (3 kg)
+      08:15      A: "a, 1" (by 08:17), a2 (by 07:16), a3
+      08:18      Back at the van
+      08:18  Drive to East
+
+      08:20  Stop 2: park in zone E at East (07:00-19:00, 30 min limit)
+      08:23    Loop 1: take c (1 kg)
+      08:25      C: c (by 08:00)
+      08:28      Back at the van
+      08:28  Drive to Depot
+
+      08:38  Finish at Depot
+
+      Late:
+        c (C): promised by 08:00, 27 min late
+        a2 (A): promised by 07:16, 1 h 01 min late
+
+      Undeliverable:
+        anvil (A, 70 kg): too heavy for the hand truck
+
+      """
+    expect run_command(usual) == CommandResult { exit_code: 1, stdout }
+  })
+}
+
+test "a promise is kept or missed to the second" with scenarios {
+  with_files(with_promises(street(), "a,A,1,08:17"), () => {
+    kept = run_command(usual)
+    expect kept.exit_code == 0 and kept.stdout.contains("Promised times kept: 1 of 1.\n")
+    expect kept.stdout.ends_with("Finish at Depot\n")
+
+    missed = run_command("{usual} --handover 121s")
+    expect missed.exit_code == 1 and missed.stdout.contains("Promised times kept: 0 of 1.\n")
+    expect missed.stdout.ends_with("\n\nLate:\n  a (A): promised by 08:17, 1 s late\n")
+  })
+}
+
+test "the summary counts promises even if the van stays at the depot" with scenarios {
+  with_files(with_promises(street(), "anvil,A,70,12:00"), () => {
+    expect run_command(usual).stdout
+      .contains("stays at the depot.\nPromised times kept: 0 of 1.\n\nUndeliverable:")
   })
 }
 

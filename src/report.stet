@@ -1,7 +1,8 @@
 // Writes a plan as a sheet for the driver.
 import printf
 import ./clock { Time }
-import ./day { Day, Kilograms, ParcelId }
+import ./day { Day, Kilograms, Parcel, ParcelId }
+import ./late { Late }
 import ./network { Network }
 import ./plan { Plan }
 import ./rules
@@ -37,6 +38,15 @@ fn names(day: Day, parcels: [ParcelId]) -> Text {
   list_text(parcels.map(parcel => day.parcels[parcel].name))
 }
 
+fn names_and_promises(day: Day, parcels: [ParcelId]) -> Text {
+  parcels
+    .map(id => {
+      Parcel { name, promise, .. } = day.parcels[id]
+      if promise is some(time) { "{listed(name)} (by {clock.text(time)})" } else { listed(name) }
+    })
+    .join(", ")
+}
+
 fn sign_text(window: Window) -> Text {
   limit = if window.limit is some(seconds) { clock.span_text(seconds) } else { "no" }
   "{clock.text(window.opens)}-{clock.text(window.closes)}, {limit} limit"
@@ -65,7 +75,7 @@ fn Sheet.add_step(edit self, day: Day, step: Step) {
       @timed(step.time, "  Loop {number}: take {names(day, parcels)} ({weight_text(weight)})")
     :deliver(route, place, parcels) => {
       @add_directions(day, day.walk, route, "      ")
-      @timed(step.time, "    {day.place_names[place]}: {names(day, parcels)}")
+      @timed(step.time, "    {day.place_names[place]}: {names_and_promises(day, parcels)}")
     }
     :walk_back(route) => {
       @add_directions(day, day.walk, route, "      ")
@@ -100,16 +110,40 @@ fn Sheet.add_summary(edit self, day: Day, plan: Plan) {
   @line("{clock.span_text(total)} in all: {parts.join(", ")}.")
 }
 
+fn Sheet.add_promises_kept(edit self, day: Day, plan: Plan, late_count: Int) {
+  promised = day.parcels.count(parcel => parcel.promise is not none)
+  if promised == 0 { return }
+  left_out = plan.undeliverable.count(left => day.parcels[left.parcel].promise is not none)
+  kept = promised - late_count - left_out
+  @line("Promised times kept: {kept.with_commas()} of {promised.with_commas()}.")
+}
+
+fn Sheet.add_late(edit self, day: Day, late_parcels: [Late]) {
+  if late_parcels.is_empty() { return }
+  @line("")
+  @line("Late:")
+  for each in late_parcels {
+    parcel = day.parcels[each.parcel]
+    promise = clock.text(parcel.promise else panic("a late parcel was promised"))
+    delay = clock.exact_span_text(each.seconds)
+    @line("  {parcel.name} ({parcel.address}): promised by {promise}, {delay} late")
+  }
+}
+
 pub fn sheet(day: Day, plan: Plan, has_directions: Bool = false) -> Text {
   proved require rules.is_sound(day, plan)
 
+  all_steps = steps.of_plan(day, plan)
+  late_parcels = late.parcels(day, all_steps)
   var page = Sheet { has_directions }
   page.add_summary(day, plan)
+  page.add_promises_kept(day, plan, late_parcels.size)
   if not plan.stops.is_empty() {
     page.line("")
-    for step in steps.of_plan(day, plan) { page.add_step(day, step) }
+    for step in all_steps { page.add_step(day, step) }
   }
 
+  page.add_late(day, late_parcels)
   if not plan.undeliverable.is_empty() {
     page.line("")
     page.line("Undeliverable:")

@@ -33,6 +33,11 @@ pub fn street(
   }
 }
 
+// The same files, with parcels that have a `deliver_by` cell.
+pub fn with_promises(files: Files, parcels: Str) -> Files {
+  Files { ..files, parcels: "parcel,address,kg,deliver_by\n{parcels}\n" }
+}
+
 pub fn day_of(files: Files, with_shift: Shift = shift()) -> Day {
   input.read_day(files, "Depot", with_shift) catch _ { panic("a sample is well formed") }
 }
