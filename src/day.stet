@@ -38,6 +38,7 @@ pub data Day {
   depot: Place,
   zones: List<Zone>,
   parcels: List<Parcel>,
+  hours: Map<Place, Sign>,  // the receiving hours of each address that isn't always open
   shift: Shift,
 }
 

@@ -1,4 +1,4 @@
-// Reads a day from its four CSV files.
+// Reads a day from its CSV files.
 import csv
 import ./clock { Seconds, Time }
 import ./day { Day, Parcel, Shift, Weight, Zone }
@@ -6,9 +6,9 @@ import ./network { Link, Network, Place }
 import ./sign { Row, Sign }
 
 // The text of each file.
-pub data Files { drive: Text, walk: Text, zones: Text, parcels: Text }
+pub data Files { drive: Text, walk: Text, zones: Text, parcels: Text, hours: Text? = none }
 
-pub type File = drive | walk | zones | parcels
+pub type File = drive | walk | zones | parcels | hours
 pub data BadFile { file: File, message: Text }
 pub data UnknownDepot {}
 
@@ -23,11 +23,13 @@ data DriveRow { from: Name, to: Name, seconds: Seconds, one_way: YesOrNo? }
 data WalkRow { from: Name, to: Name, seconds: Seconds }
 data ZoneRow { zone: Name, place: Name, opens: Text, closes: Text, limit_minutes: Minutes? }
 data ParcelRow { parcel: Name, address: Text, kg: Weight, deliver_by: Text = "" }
+data HoursRow { address: Name, opens: Text, closes: Text }
 
 DriveRow is csv.Csv
 WalkRow is csv.Csv
 ZoneRow is csv.Csv
 ParcelRow is csv.Csv
+HoursRow is csv.Csv
 
 fn column_name(heading: Str) -> Text { heading.trim().lower_ascii() }
 
@@ -141,16 +143,29 @@ spec fn says(cells: ZoneRow, row: Row) -> Bool {
     }
 }
 
-fn ZoneRow.sign_row(self) -> Row {
-  claim if succeeds { says(self, result) and result.is_in_minutes() }
+// A row with these hours, and no limit.
+fn read_row(opens_cell: Str, closes_cell: Str) -> Row {
+  claim if succeeds {
+    clock.parse(opens_cell) == result.opens
+      and clock.parse(closes_cell) == result.closes
+      and result.limit is none
+      and result.is_in_minutes()
+  }
 
-  opens = clock.parse(@opens) else fail BadRow { message: "opens must be a time such as 07:00" }
-  closes = clock.parse(@closes) else fail BadRow { message: "closes must be a time such as 18:00" }
+  opens = clock.parse(opens_cell) else fail BadRow { message: "opens must be a time such as 07:00" }
+  closes = clock.parse(closes_cell)
+    else fail BadRow { message: "closes must be a time such as 18:00" }
   if opens == closes or opens - closes == clock.day_seconds {
     fail BadRow { message: "opens and closes are the same (all day is 00:00 to 24:00)" }
   }
 
-  Row { opens, closes, limit: @limit_minutes.map(minutes => Seconds(minutes * 60)) }
+  Row { opens, closes }
+}
+
+fn ZoneRow.sign_row(self) -> Row {
+  claim if succeeds { says(self, result) and result.is_in_minutes() }
+
+  Row { ..read_row(@opens, @closes), limit: @limit_minutes.map(minutes => Seconds(minutes * 60)) }
 }
 
 // A zone has a row for each line of its sign.
@@ -230,6 +245,39 @@ fn read_parcels(text: Str, places: Places) -> List<Parcel> {
   parcels
 }
 
+fn add_hours_row(edit hours: Map<Place, Sign>, row: HoursRow, place: Place) {
+  // The row goes on its own address's sign, after those that were there.
+  claim if succeeds {
+    hours.get(place) is some(sign)
+      and sign.rows.last() is some(added)
+      and clock.parse(row.opens) == added.opens
+      and clock.parse(row.closes) == added.closes
+      and added.limit is none
+      and sign.rows == rows_at(old hours, place) + [added]
+  }
+
+  claim every other: Place { other == place or hours.get(other) == (old hours).get(other) }
+
+  if not hours.get_or_insert(place, Sign()).add(read_row(row.opens, row.closes)) {
+    fail BadRow { message: "these hours overlap an earlier row of \"{row.address}\"" }
+  }
+}
+
+spec fn rows_at(hours: Map<Place, Sign>, place: Place) -> [Row] {
+  if hours.get(place) is some(sign) { sign.rows } else { [] }
+}
+
+fn read_hours(text: Str, places: Places) -> Map<Place, Sign> {
+  var hours = Map<Place, Sign>()
+  for_each_row<HoursRow>(:hours, text, row => {
+    place = places.on_walk(row.address)
+      else fail BadRow { message: "\"{row.address}\" isn't on the walking network" }
+    add_hours_row(edit hours, row, place)
+  })
+
+  hours
+}
+
 pub fn read_day(files: Files, depot: Str, shift: Shift) -> Day {
   claim if succeeds { result.has_two_way_walks() and result.has_signs_in_minutes() }
   claim if succeeds { result.shift == shift }
@@ -244,6 +292,7 @@ pub fn read_day(files: Files, depot: Str, shift: Shift) -> Day {
     depot: places.on_drive(depot) else fail UnknownDepot {},
     zones: read_zones(files.zones, places),
     parcels: read_parcels(files.parcels, places),
+    hours: if files.hours is some(text) { read_hours(text, places) } else { Map() },
     shift,
   }
 }

@@ -1,4 +1,4 @@
-import ./samples { at, day_of, shift, street, with_promises }
+import ./samples { at, day_of, shift, street, with_hours, with_promises }
 import ./zones
 
 fn refusal(files: Files) -> Text {
@@ -208,6 +208,41 @@ test "a promise is a time, or blank" {
   expect day_of(street()).parcels.all(parcel => parcel.promise is none)
   expect refusal(with_promises(street(), "a,A,1,\nb,Nowhere,1,{each("noon", "24:01", "10:30:00")}"))
     == "parcels: deliver_by must be a time such as 10:30, or blank, on line 3"
+}
+
+test "an address gathers its hours, and one with no row has none" {
+  rows = "A,13:01,17:00\nB,9:00,10:00\nA,22:00,06:00\n A ,13:00,13:01"
+  today = day_of(with_hours(street(), rows))
+  expect today.hours.keys().map(place => today.place_names[place]) == ["A", "B"]
+  expect today.hours[3].windows == [
+    zones.Window { opens: 0, closes: at("06:00") },
+    zones.Window { opens: at("13:00"), closes: at("17:00") },
+    zones.Window { opens: at("22:00"), closes: at("24:00") },
+  ]
+
+  expect day_of(each(street(), with_hours(street(), ""))).hours.is_empty()
+}
+
+test "the hours file is read like the others" {
+  hours = "\u{FEFF}Closes,Note, ADDRESS,note,opens\r\n,,,,\r\n17:00,x,A,y, 9:00\r\n"
+  expect day_of(Files { ..street(), hours }).hours[3].rows
+    == [Row { opens: at("09:00"), closes: at("17:00") }]
+  expect refusal(Files { ..street(), hours: each("", "A,09:00,17:00") })
+    == "hours: expected a column named address, on line 1"
+}
+
+test "bad hours are refused" {
+  expect refusal(with_hours(street(), "A,{each("9am", "")},17:00"))
+    == "hours: opens must be a time such as 07:00, on line 2"
+  expect refusal(with_hours(street(), "A,09:00,25:00"))
+    == "hours: closes must be a time such as 18:00, on line 2"
+  expect refusal(with_hours(street(), each("A,09:00,9:00", "A,24:00,00:00")))
+    == "hours: opens and closes are the same (all day is 00:00 to 24:00), on line 2"
+  expect refusal(with_hours(street(), "A,09:00,12:00\nB,09:00,12:00\nA,22:00,09:01"))
+    == `hours: these hours overlap an earlier row of "A", on line 4`
+  address = each("Nowhere", "Depot")
+  expect refusal(with_hours(street(), "{address},09:00,12:00"))
+    == "hours: \"{address}\" isn't on the walking network, on line 2"
 }
 
 test "a missing column is never taken for a blank one" {

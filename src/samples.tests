@@ -38,6 +38,11 @@ pub fn with_promises(files: Files, parcels: Str) -> Files {
   Files { ..files, parcels: "parcel,address,kg,deliver_by\n{parcels}\n" }
 }
 
+// The same files, and a file of receiving hours.
+pub fn with_hours(files: Files, hours: Str) -> Files {
+  Files { ..files, hours: "address,opens,closes\n{hours}\n" }
+}
+
 pub fn day_of(files: Files, with_shift: Shift = shift()) -> Day {
   input.read_day(files, "Depot", with_shift) catch _ { panic("a sample is well formed") }
 }

@@ -1,4 +1,5 @@
-// A loading zone's sign: its rows as they're written, and the windows that they add up to.
+// A loading zone's sign: its rows as they're written, and the windows that they add up to. An
+// address's receiving hours are a sign too, whose rows have no limit.
 import ./clock { Seconds, Time, day_seconds }
 import ./zones { Window }
 
