@@ -23,6 +23,7 @@ fn is_sound_stop(day: Day, stop: Stop) -> Bool {
     and holds_its_loops(day, stop)
     and stop.loops.any(walk => walk.calls.any(call => not call.parcels.is_empty()))
     and stop.loops.all(walk => is_round_trip(day, zone.place, walk) and fits_hand_truck(day, walk))
+    and stop.loops.all(walk => keeps_to_hours(day, walk))
 }
 
 fn lists_each_parcel_once(day: Day, plan: Plan) -> Bool {
@@ -65,9 +66,9 @@ fn is_round_trip(day: Day, van: Place, walk: Loop) -> Bool {
   var here = van, now = walk.starts + day.shift.load
   for call in walk.calls {
     if not is_delivery(day, call) { return false }
-    if not is_trip(day.walk, call.route, here, call.place, call.arrives - now) { return false }
+    if not is_trip(day.walk, call.route, here, call.place, call.begins - now) { return false }
     here = call.place
-    now = call.arrives + day.shift.handover
+    now = call.begins + day.shift.handover
   }
 
   is_trip(day.walk, walk.way_back, here, van, walk.ends - now)
@@ -77,6 +78,14 @@ fn is_delivery(day: Day, call: Call) -> Bool {
   claim result == rules.is_delivery(day, call)
 
   call.parcels.all(id => day.parcels.get(id) is some(parcel) and parcel.place == call.place)
+}
+
+fn keeps_to_hours(day: Day, walk: Loop) -> Bool {
+  claim result == rules.keeps_to_hours(day, walk)
+
+  walk.calls.all(call => {
+    day.hours_at(call.place).any(open => open.allows(call.begins, call.begins + day.shift.handover))
+  })
 }
 
 fn stays_away(day: Day, stops: [Stop]) -> Bool {

@@ -1,6 +1,6 @@
 import ./network { Route }
 import ./plan { Undeliverable }
-import ./samples { at, day_of, street }
+import ./samples { at, day_of, street, with_hours }
 import ./sign { Row, Sign }
 
 fn place(today: Day, name: Str) -> Place {
@@ -11,23 +11,22 @@ fn route(today: Day, way: Network, from: Str, to: Str) -> Route {
   way.quickest_route(place(today, from), place(today, to)) else panic("the street is connected")
 }
 
-fn call(today: Day, from: Str, to: Str, arrives: Str, parcel: Size) -> Call {
+fn call(today: Day, from: Str, to: Str, begins: Str, parcel: Size) -> Call {
   Call {
     route: route(today, today.walk, from, to),
     place: place(today, to),
-    arrives: at(arrives),
+    begins: at(begins),
     parcels: [parcel],
   }
 }
 
 // Each limit is just enough for `tight_plan`.
 fn tight_day() -> Day {
-  var today = day_of(
-    street(
-      zones: "W,West,08:10,08:22,12\nE,East,08:24,08:32,8",
-      parcels: "a,A,20\nb,B,30\nc,C,10\nanvil,A,50.001\nlost,Nowhere,1",
-    )
+  files = street(
+    zones: "W,West,08:10,08:22,12\nE,East,08:24,08:32,8",
+    parcels: "a,A,20\nb,B,30\nc,C,10\nanvil,A,50.001\nlost,Nowhere,1",
   )
+  var today = day_of(with_hours(files, "B,08:18,08:20"))
   today.shift.ends = at("08:42")
   today
 }
@@ -91,6 +90,8 @@ type Tightening =
   | shorter_limit
   | opens_later
   | closes_earlier
+  | door_opens_later
+  | door_closes_earlier
   | starts_later
   | ends_earlier
   | slower_parking
@@ -102,11 +103,15 @@ test "it's unsound if the day is any tighter" {
   var today = tight_day()
   planned = tight_plan(today)
   (west, east) = (today.zones[0].sign.rows[0], today.zones[1].sign.rows[0])
+  door = place(today, "B")
+  hours = today.hours[door].rows[0]
   match each(Tightening.all) {
     :lighter_truck => today.shift.capacity = 49.999
     :shorter_limit => today.zones[0].sign = sign_of(Row { ..west, limit: 719 })
     :opens_later => today.zones[1].sign = sign_of(Row { ..east, opens: east.opens + 1 })
     :closes_earlier => today.zones[1].sign = sign_of(Row { ..east, closes: east.closes - 1 })
+    :door_opens_later => today.hours[door] = sign_of(Row { ..hours, opens: hours.opens + 1 })
+    :door_closes_earlier => today.hours[door] = sign_of(Row { ..hours, closes: hours.closes - 1 })
     :starts_later => today.shift.starts += 1
     :ends_earlier => today.shift.ends -= 1
     :slower_parking => today.shift.park += 1

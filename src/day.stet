@@ -2,6 +2,7 @@
 import ./clock { Seconds, Time }
 import ./network { Network, Place }
 import ./sign { Sign }
+import ./zones { Window }
 
 pub type Kilograms = Decimal(3)
 pub type Weight = Kilograms where it >= 0
@@ -40,6 +41,10 @@ pub data Day {
   parcels: List<Parcel>,
   hours: Map<Place, Sign>,  // the receiving hours of each address that isn't always open
   shift: Shift,
+}
+
+pub fn Day.hours_at(self, place: Place) -> [Window] {
+  if @hours.get(place) is some(sign) { sign.windows } else { zones.all_day }
 }
 
 // Reading a day guarantees these, which some of the proofs need.

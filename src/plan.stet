@@ -3,8 +3,9 @@ import ./clock { Time }
 import ./day { ParcelId, ZoneId }
 import ./network { Place, Route }
 
-// A walk to one address, and the parcels to hand over there.
-pub data Call { route: Route, place: Place, arrives: Time, parcels: List<ParcelId> }
+// A walk to one address, and the parcels to hand over there. The handover `begins` after any wait
+// at the door.
+pub data Call { route: Route, place: Place, begins: Time, parcels: List<ParcelId> }
 
 // One load of the hand truck. It starts as the driver begins to load.
 pub data Loop { starts: Time, calls: List<Call>, way_back: Route, ends: Time }
@@ -18,6 +19,7 @@ pub table Reason  | message: Str {
   no_walk         | "there's no way to walk there from a loading zone"
   no_drive        | "the van can't get to and from any zone that leads there"
   no_legal_stay   | "no zone's hours and time limit allow the walk during the shift"
+  closed          | "the address is closed whenever it can be reached"
   day_is_full     | "no room was found among the other deliveries"
 }
 

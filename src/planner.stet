@@ -27,7 +27,13 @@ fn spell_out_loop(day: Day, problem: Problem, van: Place, starts: Int, load: Loa
     place = problem.addresses[items[0].address].place
     route = route_between(day.walk, here, place)
     arrives = now + day.walk.seconds(route)
-    calls.push(Call { route, place, arrives, parcels: items.map(item => item.parcel).sorted() })
+    calls.push(Call {
+      route,
+      place,
+      begins: arrives,
+      parcels: items.map(item => item.parcel).sorted(),
+    })
+
     here = place
     now = arrives + day.shift.handover
   }

@@ -6,7 +6,7 @@ test "a plan has the time of every call" {
   expect (planned.departs, planned.returns) == (at("08:00"), at("08:38"))
   expect planned.stops.map(stop => (stop.parks, stop.leaves))
     == [(at("08:10"), at("08:18")), (at("08:20"), at("08:28"))]
-  expect planned.stops[1].loops[0].calls.map(call => (call.arrives, call.parcels))
+  expect planned.stops[1].loops[0].calls.map(call => (call.begins, call.parcels))
     == [(at("08:25"), [1, 2])]
 }
 
@@ -63,5 +63,5 @@ test "on tiny days, no plan is better than the one that's found" {
     reasons.extend(planned.undeliverable.map(left => left.reason))
   }
 
-  expect reasons.size == plan.Reason.all.size
+  expect reasons == Set.of(plan.Reason.all.filter(reason => reason is not :closed))
 }

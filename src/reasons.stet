@@ -1,13 +1,15 @@
-// The part of the check that tests why each parcel was left out. It never looks at one address at a
-// time: each question is answered for the whole city at once, by setting out from all the zones.
+// The part of the check that tests why each parcel was left out. Each question is answered for the
+// whole city at once, by setting out from all the zones. It's only asked again for an address that
+// has hours of its own.
+import parallel
 import ./clock { Seconds, Time, day_seconds }
-import ./day { Day, ZoneId }
+import ./day { Day, Shift, Zone, ZoneId }
 import ./network { Network, Place }
 import ./plan { Plan, Stop }
 import ./reach { Start }
-import ./rules { is_within }
+import ./rules { Visit, is_within, walk_seconds }
 import ./trips
-import ./zones { Window }
+import ./zones { Window, all_day }
 
 pub fn are_true(day: Day, plan: Plan) -> Bool {
   claim result == every left in plan.undeliverable { rules.has_true_reason(day, plan.stops, left) }
@@ -16,8 +18,17 @@ pub fn are_true(day: Day, plan: Plan) -> Bool {
   home = times_to(day.drive, day.depot)
   has_walk = has_walk_from_zone(day)
   has_drive = has_drive_and_walk(day, home)
-  fits_alone = has_room_after(day, home, [])
-  fits_last = has_room_after(day, home, plan.stops)
+  alone = gaps_after(day, home, [])
+  last = gaps_after(day, home, plan.stops)
+  fits_alone = has_room_in(day, alone, all_day)
+  fits_last = has_room_in(day, last, all_day)
+
+  doors = doors_left_out(day, plan)
+  fits_hours = parallel.map(doors, place => {
+    hours = day.hours_at(place)
+    (has_room_in(day, alone, hours)[place], has_room_in(day, last, hours)[place])
+  })
+
   plan.undeliverable.all(left => {
     parcel = day.parcels.get(left.parcel) else return false
     if parcel.weight > day.shift.capacity { return left.reason is :too_heavy }
@@ -25,8 +36,18 @@ pub fn are_true(day: Day, plan: Plan) -> Bool {
     if not has_walk[place] { return left.reason is :no_walk }
     if not has_drive[place] { return left.reason is :no_drive }
     if not fits_alone[place] { return left.reason is :no_legal_stay }
-    left.reason is :day_is_full and not fits_last[place]
+    if not day.hours.has(place) { return left.reason is :day_is_full and not fits_last[place] }
+    (is_open_alone, is_open_last) =
+      fits_hours[doors.find(place) else panic("its parcel is left out")]
+    if not is_open_alone { return left.reason is :closed }
+    left.reason is :day_is_full and not is_open_last
   })
+}
+
+// The addresses that have hours, and a parcel that's left out.
+fn doors_left_out(day: Day, plan: Plan) -> List<Place> {
+  places = Set.of(plan.undeliverable.filter_map(left => day.parcels.get(left.parcel)?.place))
+  day.hours.keys().filter(place => places.has(place))
 }
 
 spec fn are_times_from(network: Network, from: Place, times: [Int]) -> Bool {
@@ -117,9 +138,25 @@ fn has_drive_and_walk(day: Day, home: [Int]) -> List<Bool> {
   in_walking_range(day, ranges)
 }
 
-fn has_room_after(day: Day, home: [Int], stops: [Stop]) -> List<Bool> {
+// When one more stay in a zone could begin, and when it would have to be over.
+data Gap { ready: Int, due: Int }
+
+spec fn are_gaps_after(day: Day, stops: [Stop], gaps: [Gap]) -> Bool {
+  gaps.size == day.zones.size and every id, gap in gaps { is_gap(day, stops, id, gap) }
+}
+
+spec fn is_gap(day: Day, stops: [Stop], id: ZoneId, gap: Gap) -> Bool {
+  id < day.zones.size and every parks: Time {
+    every leaves: Time {
+      rules.can_stay_after(day, stops, id, parks, leaves)
+        == is_legal(day.zones[id].sign.windows, gap, parks, leaves)
+    }
+  }
+}
+
+fn gaps_after(day: Day, home: [Int], stops: [Stop]) -> List<Gap> {
   proved require are_times_to(day.drive, day.depot, home)
-  claim every place, has in result { has == rules.has_room_after(day, stops, place) }
+  claim are_gaps_after(day, stops, result)
 
   (here, free) = if stops.last() is some(last) {
     (day.zones[last.zone].place, last.leaves)
@@ -128,39 +165,53 @@ fn has_room_after(day: Day, home: [Int], stops: [Stop]) -> List<Bool> {
   }
 
   out = times_from(day.drive, here)
+  var gaps = List<Gap>()
+  for id, zone in day.zones {
+    invariant gaps.size == id
+    invariant every done, gap in gaps { is_gap(day, stops, done, gap) }
+
+    ready = ready_to_return(stops, id, free + out[zone.place], day.shift.away)
+    gap = Gap { ready, due: day.shift.ends - home[zone.place] }
+    prove is_gap(day, stops, id, gap)
+    gaps.push(gap)
+  }
+
+  gaps
+}
+
+// Whether each place, if it had these hours, could be served in one of the gaps.
+fn has_room_in(day: Day, gaps: [Gap], hours: [Window]) -> List<Bool> {
+  require gaps.size == day.zones.size
+  claim every place, has in result {
+    has == any id, zone in day.zones { can_serve_in(day, zone, gaps[id], place, hours) }
+  }
+
   var ranges = List<Int>()
   for id, zone in day.zones {
     invariant ranges.size == id
-    invariant every done, range in ranges { is_range(day, stops, done, range) }
-
-    ready = ready_to_return(stops, id, free + out[zone.place], day.shift.away)
-    due = day.shift.ends - home[zone.place]
-    prove every parks: Time {
-      every leaves: Time {
-        rules.can_stay_after(day, stops, id, parks, leaves)
-          == is_legal(zone.sign.windows, ready, due, parks, leaves)
-      }
+    invariant every done, range in ranges {
+      is_range(day, day.zones[done], gaps[done], hours, range)
     }
 
-    stay = longest_stay(zone.sign.windows, ready, due)
-    range = if stay is some((parks, leaves)) {
-      (leaves - parks - day.shift.park - day.shift.load - day.shift.handover).floor_div(2)
-    } else {
-      no_range
-    }
-
-    prove is_range(day, stops, id, range)
+    range = longest_walk(day.shift, zone.sign.windows, gaps[id], hours)
+    prove is_range(day, zone, gaps[id], hours, range)
     ranges.push(range)
   }
 
   in_walking_range(day, ranges)
 }
 
+spec fn can_serve_in(day: Day, zone: Zone, gap: Gap, place: Place, hours: [Window]) -> Bool {
+  any visit: Visit {
+    is_possible(day.shift, zone.sign.windows, gap, hours, visit)
+      and is_within(day.walk, zone.place, place, walk_seconds(day.shift, visit))
+  }
+}
+
 // Whether this is the longest walk that one more stop, in this zone, leaves time for.
-spec fn is_range(day: Day, stops: [Stop], zone: ZoneId, range: Int) -> Bool {
-  zone < day.zones.size and every place: Place {
-    is_within(day.walk, day.zones[zone].place, place, range)
-      == rules.can_serve_after(day, stops, zone, place)
+spec fn is_range(day: Day, zone: Zone, gap: Gap, hours: [Window], range: Int) -> Bool {
+  every place: Place {
+    is_within(day.walk, zone.place, place, range) == can_serve_in(day, zone, gap, place, hours)
   }
 }
 
@@ -182,28 +233,43 @@ fn ready_to_return(stops: [Stop], zone: ZoneId, arrives: Int, away: Seconds) -> 
   ready
 }
 
-spec fn is_legal(windows: [Window], ready: Int, due: Int, parks: Int, leaves: Int) -> Bool {
-  ready <= parks and leaves <= due and rules.is_allowed(windows, parks, leaves)
+spec fn is_legal(windows: [Window], gap: Gap, parks: Int, leaves: Int) -> Bool {
+  gap.ready <= parks and leaves <= gap.due and rules.is_allowed(windows, parks, leaves)
 }
 
-// When the longest legal stay between `ready` and `due` begins and ends.
-fn longest_stay(windows: [Window], ready: Int, due: Int) -> (Time, Time)? {
-  claim if result is some((parks, leaves)) { is_legal(windows, ready, due, parks, leaves) }
-  claim every parks: Time {
-    every leaves: Time {
-      if is_legal(windows, ready, due, parks, leaves) {
-        result is some((from, to)) and leaves - parks <= to - from
-      }
-    }
+spec fn is_possible(
+  shift: Shift,
+  windows: [Window],
+  gap: Gap,
+  hours: [Window],
+  visit: Visit,
+) -> Bool {
+  is_legal(windows, gap, visit.parks, visit.leaves)
+    and rules.is_allowed(hours, visit.begins, visit.begins + shift.handover)
+}
+
+// The longest walk, each way, that a legal stay in the gap allows to an address with these hours.
+fn longest_walk(shift: Shift, windows: [Window], gap: Gap, hours: [Window]) -> Int {
+  claim result == no_range or any visit: Visit {
+    is_possible(shift, windows, gap, hours, visit) and walk_seconds(shift, visit) == result
   }
 
-  var longest: (Time, Time)? = none
+  claim every visit: Visit {
+    if is_possible(shift, windows, gap, hours, visit) { walk_seconds(shift, visit) <= result }
+  }
+
+  var longest = no_range
   for window in windows {
-    parks = max(ready, window.opens)
-    if parks > min(due, window.closes) { continue }
-    leaves = min(min(due, window.closes), parks + (window.limit else day_seconds))
-    if longest is some((from, to)) and to - from >= leaves - parks { continue }
-    longest = (parks, leaves)
+    (first, last) = (max(gap.ready, window.opens), min(gap.due, window.closes))
+    stay = min(last - first, window.limit else day_seconds)
+    setting_out = shift.park + shift.load
+    for open in hours {
+      if not open.allows(open.opens, open.opens + shift.handover) { continue }
+      before_closing = open.closes - shift.handover - setting_out - first
+      after_opening = last - shift.handover - open.opens
+      half_of_stay = (stay - setting_out - shift.handover).floor_div(2)
+      longest = max(longest, min(half_of_stay, min(before_closing, after_opening)))
+    }
   }
 
   longest

@@ -3,7 +3,7 @@ import ./input { Files }
 import ./model { Model }
 import ./plan { Reason, Undeliverable }
 import ./planner
-import ./samples { at, day_of, random_day, street }
+import ./samples { at, day_of, random_day, street, with_hours }
 
 // The reasons that the check would accept for the last parcel, if it were left out of this plan.
 fn accepted(today: Day, planned: Plan) -> List<Reason> {
@@ -50,6 +50,27 @@ test "the day is only full if there's no time for one more stop" {
   today.shift.ends = at("09:06")  // The van leaves at 08:18, and can park again at 08:48.
   expect accepted(today, one_stop).is_empty()
   today.shift.ends -= 1
+  expect accepted(today, one_stop) == [:day_is_full]
+}
+
+// The handover can begin from 08:15 to 11:57, and no stay is legal after noon.
+test "an address is only closed if no handover fits, to the second" {
+  hours = each("22:00,08:17", "11:57,17:00", "09:00,09:02", "07:00,08:00\nA,10:00,10:02")
+  var today =
+    day_of(with_hours(street(zones: "W,West,07:00,12:00,10", parcels: "a,A,1"), "A,{hours}"))
+  expect accepted(today, idle()).is_empty()
+  today.shift.handover += 1
+  expect accepted(today, idle()) == [:closed]
+  today.shift.handover = 600
+  expect accepted(today, idle()) == [:no_legal_stay]
+}
+
+test "the day is full if the address closes before one more stop could get there" {
+  zones = "W,West,07:00,19:00,10"
+  one_stop = planner.plan_day(day_of(street(zones, parcels: "a,A,50")))
+  var today = day_of(with_hours(street(zones, parcels: "a,A,50\na2,A,50"), "A,08:00,08:55"))
+  expect accepted(today, one_stop).is_empty()
+  today.shift.away += 1
   expect accepted(today, one_stop) == [:day_is_full]
 }
 

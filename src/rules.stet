@@ -1,11 +1,11 @@
 // The rules that a plan has to keep, numbered as in NOTES.md. Nothing here runs: check.stet tests
 // a plan, and is proved to accept just those that keep these rules.
 import ./clock { Time, day_seconds }
-import ./day { Day, ParcelId, Zone, ZoneId }
+import ./day { Day, ParcelId, Shift, Zone, ZoneId }
 import ./network { Network, Place }
 import ./plan { Call, Loop, Plan, Stop, Undeliverable }
 import ./sign
-import ./zones { Window }
+import ./zones { Window, all_day }
 
 pub spec fn is_sound(day: Day, plan: Plan) -> Bool {
   lists_each_parcel_once(day, plan)
@@ -21,7 +21,9 @@ pub spec fn is_sound_stop(day: Day, stop: Stop) -> Bool {
     and holds_its_loops(day, stop)
     and delivers_something(stop)
     and every walk in stop.loops {
-      fits_hand_truck(day, walk) and is_round_trip(day, day.zones[stop.zone].place, walk)
+      fits_hand_truck(day, walk)
+        and is_round_trip(day, day.zones[stop.zone].place, walk)
+        and keeps_to_hours(day, walk)
     }
 }
 
@@ -72,7 +74,7 @@ pub spec fn grams(day: Day, parcel: ParcelId) -> Int {
 // Rule 3. A loop starts at the van, takes each parcel to its address, and ends back at the van.
 pub spec fn is_round_trip(day: Day, van: Place, walk: Loop) -> Bool {
   (every i, call in walk.calls {
-    is_delivery(day, call) and reaches(day, van, walk, i, call.route, call.place, call.arrives)
+    is_delivery(day, call) and reaches(day, van, walk, i, call.route, call.place, call.begins)
   }) and reaches(day, van, walk, walk.calls.size, walk.way_back, van, walk.ends)
 }
 
@@ -94,7 +96,7 @@ pub spec fn reaches(
 ) -> Bool {
   if 1 <= done <= walk.calls.size {
     last = walk.calls[done - 1]
-    is_trip(day.walk, route, last.place, to, by - last.arrives - day.shift.handover)
+    is_trip(day.walk, route, last.place, to, by - last.begins - day.shift.handover)
   } else {
     is_trip(day.walk, route, van, to, by - walk.starts - day.shift.load)
   }
@@ -197,10 +199,11 @@ pub spec fn has_true_reason(day: Day, stops: [Stop], left: Undeliverable) -> Boo
   place = parcel.place else return left.reason is :unknown_address
   if not has_walk_from_zone(day, place) { return left.reason is :no_walk }
   if not has_drive_and_walk(day, place) { return left.reason is :no_drive }
-  if not has_room_after(day, [], place) { return left.reason is :no_legal_stay }
+  if not has_room_after(day, [], place, all_day) { return left.reason is :no_legal_stay }
+  if not has_room_after(day, [], place, hours_at(day, place)) { return left.reason is :closed }
 
   // It could be delivered alone. A better plan might fit it in, but this one has no time to spare.
-  left.reason is :day_is_full and not has_room_after(day, stops, place)
+  left.reason is :day_is_full and not has_room_after(day, stops, place, hours_at(day, place))
 }
 
 // So that it's deliveries that fill a day, and not stops with nothing to do.
@@ -222,25 +225,35 @@ pub spec fn has_drive_and_walk(day: Day, place: Place) -> Bool {
   }
 }
 
-// Whether the van, having made these stops, could make one more for this address alone.
-pub spec fn has_room_after(day: Day, stops: [Stop], place: Place) -> Bool {
-  any zone in 0..day.zones.size { can_serve_after(day, stops, zone, place) }
+// Whether the van, having made these stops, could make one more for this address alone, if it had
+// these hours.
+pub spec fn has_room_after(day: Day, stops: [Stop], place: Place, hours: [Window]) -> Bool {
+  any zone in 0..day.zones.size { can_serve_after(day, stops, zone, place, hours) }
 }
 
-// The walk there can have half of the time that's left over, since the walk back takes as long.
-pub spec fn can_serve_after(day: Day, stops: [Stop], zone: ZoneId, place: Place) -> Bool {
-  standing = day.shift.park + day.shift.load + day.shift.handover
-  any parks: Time {
-    any leaves: Time {
-      can_stay_after(day, stops, zone, parks, leaves)
-        and is_within(
-          day.walk,
-          day.zones[zone].place,
-          place,
-          (leaves - parks - standing).floor_div(2),
-        )
-    }
+// The times of a stop that has just one handover.
+pub data Visit { parks: Time, begins: Time, leaves: Time }
+
+pub spec fn can_serve_after(
+  day: Day,
+  stops: [Stop],
+  zone: ZoneId,
+  place: Place,
+  hours: [Window],
+) -> Bool {
+  any visit: Visit {
+    can_stay_after(day, stops, zone, visit.parks, visit.leaves)
+      and is_allowed(hours, visit.begins, visit.begins + day.shift.handover)
+      and is_within(day.walk, day.zones[zone].place, place, walk_seconds(day.shift, visit))
   }
+}
+
+// The walk there has to fit both before and after the handover, since the walk back takes as long.
+pub spec fn walk_seconds(shift: Shift, visit: Visit) -> Int {
+  min(
+    visit.begins - visit.parks - shift.park - shift.load,
+    visit.leaves - visit.begins - shift.handover,
+  )
 }
 
 // Whether the van could get to this stay after these stops, obey the sign, and be back in time.
@@ -259,6 +272,17 @@ pub spec fn can_stay_after(day: Day, stops: [Stop], id: ZoneId, parks: Int, leav
     })
     and is_allowed(zone.sign.windows, parks, leaves)
     and is_within(day.drive, zone.place, day.depot, day.shift.ends - leaves)
+}
+
+// Rule 7. Each handover lies within its address's hours.
+pub spec fn keeps_to_hours(day: Day, walk: Loop) -> Bool {
+  every call in walk.calls {
+    is_allowed(hours_at(day, call.place), call.begins, call.begins + day.shift.handover)
+  }
+}
+
+pub spec fn hours_at(day: Day, place: Place) -> [Window] {
+  if day.hours.get(place) is some(sign) { sign.windows } else { all_day }
 }
 
 // What follows states the harms that the rules are there to prevent, and shows that they do.

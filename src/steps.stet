@@ -182,12 +182,12 @@ fn add_loop(edit steps: List<Step>, day: Day, number: Int, walk: Loop) {
     invariant after(day, steps) == Driver {
       ..loaded,
       place: if at == 0 { loaded.place } else { walk.calls[at - 1].place },
-      free: if at == 0 { loaded.free } else { walk.calls[at - 1].arrives + day.shift.handover },
+      free: if at == 0 { loaded.free } else { walk.calls[at - 1].begins + day.shift.handover },
       truck: load_of(walk.calls[at..]),
     }
 
     prove load_of(walk.calls[at..]) == call.parcels + load_of(walk.calls[at + 1..])
-    add(edit steps, day, call.arrives, :deliver(call.route, call.place, call.parcels))
+    add(edit steps, day, call.begins, :deliver(call.route, call.place, call.parcels))
   }
 
   add(edit steps, day, walk.ends, :walk_back(walk.way_back))

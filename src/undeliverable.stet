@@ -5,6 +5,7 @@ import ./network { Place }
 import ./plan { Loop, Plan, Undeliverable }
 import ./rules { is_sound, is_within }
 import ./trips
+import ./zones
 
 // Unless its reason is that the day is full, no plan at all could deliver the parcel.
 pub proof fn no_plan_delivers(day: Day, plan: Plan, left: Undeliverable, other: Plan) {
@@ -64,7 +65,8 @@ proof fn could_go_alone(day: Day, plan: Plan, at: Size, walk: Loop, i: Size, par
     and day.parcels[parcel].weight <= day.shift.capacity
     and day.parcels[parcel].place == place
   claim rules.has_walk_from_zone(day, place) and rules.has_drive_and_walk(day, place)
-  claim rules.has_room_after(day, [], place)
+  claim rules.has_room_after(day, [], place, zones.all_day)
+  claim rules.has_room_after(day, [], place, rules.hours_at(day, place))
 
   stop = plan.stops[at]
   prove rules.is_sound_stop(day, stop)
@@ -75,12 +77,11 @@ proof fn could_go_alone(day: Day, plan: Plan, at: Size, walk: Loop, i: Size, par
   walks_out(day, van, walk, i)
   walks_back(day, van, walk, i)
 
-  // The quicker of the walks there and back takes at most half of the time for both.
-  back = walk.ends - walk.calls[i].arrives - day.shift.handover
+  // The quicker of the walks there and back fits on either side of the handover.
+  back = walk.ends - walk.calls[i].begins - day.shift.handover
   trips.retrace(day.walk, day.walk, place, van, back)
-  standing = day.shift.park + day.shift.load + day.shift.handover
-  half = (stop.leaves - stop.parks - standing).floor_div(2)
-  prove is_within(day.walk, van, place, half)
+  visit = rules.Visit { parks: stop.parks, begins: walk.calls[i].begins, leaves: stop.leaves }
+  prove is_within(day.walk, van, place, rules.walk_seconds(day.shift, visit))
 }
 
 proof fn fits_alone(day: Day, walk: Loop, i: Size, parcel: ParcelId) {
@@ -131,11 +132,11 @@ proof fn walks_out(day: Day, van: Place, walk: Loop, i: Size) {
 
   spec call = walk.calls[i]
   spec loaded = walk.starts + day.shift.load
-  claim is_within(day.walk, van, call.place, call.arrives - loaded)
+  claim is_within(day.walk, van, call.place, call.begins - loaded)
 
   if i > 0 {
     last = walk.calls[i - 1]
-    (first, second) = (last.arrives - loaded, call.arrives - last.arrives)
+    (first, second) = (last.begins - loaded, call.begins - last.begins)
     walks_out(day, van, walk, i - 1)
     trips.join(day.walk, van, last.place, call.place, first, second)
   }
@@ -146,12 +147,12 @@ proof fn walks_back(day: Day, van: Place, walk: Loop, i: Size) {
 
   spec call = walk.calls[i]
   spec due = walk.ends - day.shift.handover
-  claim is_within(day.walk, call.place, van, due - call.arrives)
+  claim is_within(day.walk, call.place, van, due - call.begins)
 
   decreases walk.calls.size - i
 
   if walk.calls.get(i + 1) is some(next) {
-    (first, second) = (next.arrives - call.arrives, due - next.arrives)
+    (first, second) = (next.begins - call.begins, due - next.begins)
     walks_back(day, van, walk, i + 1)
     trips.join(day.walk, call.place, next.place, van, first, second)
   }

@@ -4,6 +4,8 @@ import ./clock { Seconds, Time }
 // A stretch of the day when a zone is open, and the longest stay that's allowed during it.
 pub data Window { opens: Time, closes: Time, limit: Seconds? = none } where opens < closes
 
+pub const all_day: [Window] = [Window { opens: 0, closes: clock.day_seconds }]
+
 pub fn Window.allows(self, parks: Int, leaves: Int) -> Bool {
   claim result
     == (@opens <= parks <= leaves <= @closes
