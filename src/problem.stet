@@ -1,16 +1,18 @@
 // A day as the search sees it: the addresses that can be served, and tables of travel times.
 import parallel
+import ./clock { Time }
 import ./day { Day, Parcel, ParcelId, Shift, Weight, ZoneId }
 import ./network { Place, TravelTime, out_of_reach }
 import ./plan { Reason, Undeliverable }
-import ./zones { Window }
+import ./zones { Window, all_day }
 
 pub type AddressId = Size
 
 // Somewhere that the van can be: a zone, by its id, or the depot, which comes after the zones.
 pub type Spot = Size
 
-pub data Item { parcel: ParcelId, address: AddressId, weight: Weight }
+// A promise that no plan could keep is left off, since the parcel then goes like any other.
+pub data Item { parcel: ParcelId, address: AddressId, weight: Weight, promise: Time? = none }
 
 pub data Address {
   place: Place,
@@ -18,6 +20,7 @@ pub data Address {
   zones: List<ZoneId>,         // those that it could be served from, nearest first
   to_zones: List<TravelTime>,  // walks take as long in either direction
   to_addresses: List<TravelTime>,
+  hours: List<Window>?,  // none if it's always open
 }
 
 pub data Problem {
@@ -48,25 +51,48 @@ fn DepotDrives.reaches(self, zone: ZoneId) -> Bool {
   @out[zone] < out_of_reach and @back[zone] < out_of_reach
 }
 
-// Whether an address that's this far from the zone could be served if the van had nothing else to
-// do. If it couldn't, then no plan serves it from there.
-fn can_serve_alone(day: Day, depot: DepotDrives, zone: ZoneId, walk: TravelTime) -> Bool {
-  stay = day.shift.park + out_and_back(day.shift, walk)
-  ready = day.shift.starts + Int(depot.out[zone])
-  parks = zones.earliest_start(day.zones[zone].sign.windows, ready, stay) else return false
-  parks + stay + Int(depot.back[zone]) <= day.shift.ends
+// The soonest that a handover could be over, at an address that's this far from the zone, if the
+// van had nothing else to do. If there's no such time, then no plan serves it from there.
+fn soonest_alone(
+  day: Day,
+  depot: DepotDrives,
+  zone: ZoneId,
+  walk: TravelTime,
+  hours: [Window],
+) -> Int? {
+  shift = day.shift
+  stay = shift.park + out_and_back(shift, walk)
+  to_door = shift.park + shift.load + Int(walk)
+  for window in day.zones[zone].sign.windows {
+    ready = max(shift.starts + Int(depot.out[zone]), window.opens)
+    begins = try zones.earliest_start(hours, ready + to_door, shift.handover)
+    parks = begins - to_door
+    if window.allows(parks, parks + stay) and parks + stay + Int(depot.back[zone]) <= shift.ends {
+      return begins + shift.handover
+    }
+  }
+
+  none
 }
 
 // Why no zone can serve an address that's these distances from them.
-fn obstacle(depot: DepotDrives, to_zones: [TravelTime]) -> Reason {
+fn obstacle(day: Day, depot: DepotDrives, to_zones: [TravelTime]) -> Reason {
   var reason = Reason.no_walk
   for zone, walk in to_zones {
     if walk == out_of_reach { continue }
-    if depot.reaches(zone) { return :no_legal_stay }
-    reason = :no_drive
+    if soonest_alone(day, depot, zone, walk, all_day) is not none { return :closed }
+    if depot.reaches(zone) { reason = :no_legal_stay }
+    if reason is :no_walk { reason = :no_drive }
   }
 
   reason
+}
+
+fn can_keep(day: Day, depot: DepotDrives, address: Address, promise: Time) -> Bool {
+  hours = day.hours_at(address.place)
+  address.zones.any(zone => {
+    soonest_alone(day, depot, zone, address.to_zones[zone], hours) is some(ends) and ends <= promise
+  })
 }
 
 // Groups the parcels by address, apart from those that are ruled out on sight.
@@ -90,9 +116,10 @@ fn survey(day: Day, depot: DepotDrives, places: [Place]) -> List<Address> {
   targets = day.zones.map(zone => zone.place) + places
   parallel.map(places, place => {
     walks = day.walk.times_from(place, targets)
+    hours = day.hours_at(place)
     var usable = List<ZoneId>()
     for zone in 0..day.zones.size {
-      if can_serve_alone(day, depot, zone, walks[zone]) { usable.push(zone) }
+      if soonest_alone(day, depot, zone, walks[zone], hours) is not none { usable.push(zone) }
     }
 
     usable.sort_by(zone => walks[zone])
@@ -102,6 +129,7 @@ fn survey(day: Day, depot: DepotDrives, places: [Place]) -> List<Address> {
       zones: usable,
       to_zones: copy walks[..day.zones.size],
       to_addresses: copy walks[day.zones.size..],
+      hours: day.hours.get(place)?.windows,
     }
   })
 }
@@ -131,13 +159,20 @@ pub fn Problem.new(day: Day) -> Problem {
   for at, address in take survey(day, depot, by_place.keys()) {
     parcels = by_place.get(address.place) else panic("the places are this map's keys")
     if address.zones.is_empty() {
-      reason = obstacle(depot, address.to_zones)
+      reason = obstacle(day, depot, address.to_zones)
       for parcel in parcels { undeliverable.push(Undeliverable { parcel, reason }) }
       continue
     }
 
     items = parcels.map(parcel => {
-      Item { parcel, address: addresses.size, weight: day.parcels[parcel].weight }
+      Parcel { weight, promise, .. } = day.parcels[parcel]
+      is_possible = promise is some(time) and can_keep(day, depot, address, time)
+      Item {
+        parcel,
+        address: addresses.size,
+        weight,
+        promise: if is_possible { promise } else { none },
+      }
     })
 
     addresses.push(Address { ..address, items: items.sorted_by(item => item.weight) })

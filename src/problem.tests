@@ -1,5 +1,5 @@
 import ./input { Files }
-import ./samples { at, day_of, shift, street }
+import ./samples { at, day_of, shift, street, with_hours, with_promises }
 
 fn reasons(today: Day) -> List<Reason> { Problem(today).undeliverable.map(left => left.reason) }
 
@@ -41,4 +41,21 @@ test "the stay has to fit the zone's hours, its limit and the shift" {
 
   sign = each("07:00,19:00,7", "07:00,08:17,", "12:00,12:07,", "17:43,19:00,")
   expect reasons(day_of(street(zones: "W,West,{sign}", parcels: "a,A,1"))) == [:no_legal_stay]
+}
+
+// From West, a handover at A can begin from 08:15 to 09:57.
+test "an address is closed if only its hours stand in the way" {
+  files = street(zones: "W,West,07:00,10:00,8\nE,East,07:00,19:00,8", parcels: "a,A,1\nb,B,1")
+  expect reasons(day_of(with_hours(files, "A,{each("22:00,08:17", "09:57,17:00")}")))
+    == [:no_legal_stay]
+
+  hours = each("22:00,08:16", "09:58,17:00", "09:00,09:01")
+  expect reasons(day_of(with_hours(files, "A,{hours}\nB,{hours}"))) == [:closed, :no_legal_stay]
+}
+
+test "a promise is left off if it couldn't be kept even alone" {
+  files = with_promises(street(), "a,A,1,08:16\na2,A,1,08:17\nc,C,1,09:01\nc2,C,1,09:02")
+  problem = Problem(day_of(with_hours(files, "C,09:00,17:00")))
+  expect problem.addresses.flat_map(address => address.items.map(item => item.promise))
+    == [none, at("08:17"), none, at("09:02")]
 }
