@@ -117,7 +117,12 @@ fn Draft.cheapest_placement(
     least = problem.shift.park + problem.lone_loop_seconds(id, stay.zone) - stay.seconds
     if not @timetable.might_afford(problem, at, least, to_beat) or overlooks() { continue }
     (slot, work) = @cheapest_slot(problem, at, id, weight, overlooks)
-    timetable = @timetable.lengthened(problem, at, work, to_beat) else continue
+    timetable = @timetable.lengthened(
+      problem,
+      at,
+      Stay { ..stay, seconds: stay.seconds + work },
+      to_beat,
+    ) else continue
     to_beat = timetable.cost()
     best = Placement { slot, timetable }
   }

@@ -1,28 +1,46 @@
 // When the van is in each zone, given the order of its stays and their lengths.
 //
 // Each stay begins as early as it legally can. Starting later never makes a later stay possible,
-// so no other timing of the same stays is back sooner. For the same reason, shortening a stay or
-// dropping one always leaves a timetable that works.
+// so no other timing of the same stays is back sooner, or keeps more promises. For the same reason,
+// shortening a stay or dropping one always leaves a timetable that works.
+import ./clock
 import ./day { ZoneId }
+import ./doors { Door, Timing }
 import ./problem { Problem, Spot }
 import ./zones
 
 pub data Stay {
   zone: ZoneId,
-  seconds: Int,
+  seconds: Int,  // of work, which leaves out any wait at a door
+  doors: Frozen<List<Door>>? = none,
   parks: Int = 0,
-  waited: Int = 0,  // the time spent waiting for zones so far, including this one
+  door_wait: Int = 0,
+  waited: Int = 0,  // the time spent waiting so far, by the end of this stay
+  late: Int = 0,    // the promises missed so far, by the end of this stay
   latest: Int = 0,  // parking any later than this would break a sign, or outlast the shift
 }
 
-pub fn Stay.leaves(self) -> Int { @parks + @seconds }
+pub fn Stay.leaves(self) -> Int { @parks + @seconds + @door_wait }
 
-// One that obeys every sign, and is back at the depot by the end of the shift.
+// The earliest that this stay can begin, from `ready` on.
+pub fn Stay.timing(self, problem: Problem, ready: Int) -> Timing? {
+  if @doors is some(timed) {
+    return doors.earliest(problem, @zone, @seconds, timed.value, ready)
+  }
+
+  Timing { parks: try zones.earliest_start(problem.windows[@zone], ready, @seconds) }
+}
+
+// One that obeys every sign and all receiving hours, and is back at the depot by the end of the
+// shift.
 pub type Timetable { pub readonly stays: List<Stay>, pub readonly returns: Int }
 
 // In the search's cost, a second of work counts once and a second of finishing later counts this
 // many times. Counting work too lets the search save time that a wait would otherwise hide.
 pub const finish_weight = 3
+
+// A missed promise costs more than any day's time can.
+pub const late_weight = (finish_weight + 1) * clock.day_seconds + 1
 
 pub fn Timetable.empty(problem: Problem) -> Timetable {
   Timetable { stays: [], returns: problem.shift.starts }
@@ -36,16 +54,19 @@ pub fn Timetable.of(problem: Problem, take stays: List<Stay>) -> Timetable? {
 // Keeps the times of the stays before `first`, and works out the rest.
 fn retimed(problem: Problem, take stays: List<Stay>, first: Size) -> Timetable? {
   var here = spot_before(problem, stays, first), waited = waited_before(stays, first)
-  var now = free_before(problem, stays, first)
+  var now = free_before(problem, stays, first), late = late_before(stays, first)
   for at in first..stays.size {
-    Stay { zone, seconds, .. } = stays[at]
+    zone = stays[at].zone
     arrives = now + problem.drive(here, zone)
     ready = ready_to_return(stays[..at], zone, arrives, problem.shift.away)
-    parks = try zones.earliest_start(problem.windows[zone], ready, seconds)
-    waited += parks - arrives
-    stays[at] = Stay { zone, seconds, parks, waited }
+    edit stay = stays[at]
+    timing = try stay.timing(problem, ready)
+    waited += timing.parks - arrives + timing.door_wait
+    late += timing.late
+    (stay.parks, stay.door_wait, stay.waited, stay.late) =
+      (timing.parks, timing.door_wait, waited, late)
     here = zone
-    now = parks + seconds
+    now = stay.leaves()
   }
 
   returns = now + problem.drive(here, problem.depot())
@@ -54,7 +75,8 @@ fn retimed(problem: Problem, take stays: List<Stay>, first: Size) -> Timetable? 
   Timetable { stays, returns }
 }
 
-// This leaves out the time that the van has to stay away, so `latest` errs on the late side.
+// This leaves out the doors and the time that the van has to stay away, so `latest` errs on the
+// late side.
 fn set_latest(problem: Problem, edit stays: [Stay]) {
   var next = problem.depot(), due: Int = problem.shift.ends
   for at in reverse 0..stays.size {
@@ -92,10 +114,19 @@ fn waited_before(stays: [Stay], at: Size) -> Int {
   if at == 0 { 0 } else { stays[at - 1].waited }
 }
 
-// The time that the driver spends waiting for zones.
+fn late_before(stays: [Stay], at: Size) -> Int {
+  if at == 0 { 0 } else { stays[at - 1].late }
+}
+
+// The time that the driver spends waiting for zones and doors.
 pub fn Timetable.waited(self) -> Int { waited_before(@stays, @stays.size) }
 
-pub fn Timetable.cost(self) -> Int { finish_weight * @returns + (@returns - @waited()) }
+// How many of the parcels are handed over late.
+pub fn Timetable.late(self) -> Int { late_before(@stays, @stays.size) }
+
+pub fn Timetable.time_cost(self) -> Int { finish_weight * @returns + (@returns - @waited()) }
+
+pub fn Timetable.cost(self) -> Int { late_weight * @late() + @time_cost() }
 
 // The cost if there were this much more work, and the van were back that much later.
 pub fn Timetable.cost_after(self, work: Int) -> Int { @cost() + (finish_weight + 1) * work }
@@ -118,7 +149,7 @@ fn Timetable.might_resume(
   to_beat: Int,
 ) -> Bool {
   (latest, delay) = if @stays.get(at) is some(next) {
-    (next.latest, arrives - next.parks - (@waited() - next.waited))
+    (next.latest, arrives - next.parks - (@waited() - next.waited + next.door_wait))
   } else {
     (Int(problem.shift.ends), arrives - @returns)
   }
@@ -126,22 +157,34 @@ fn Timetable.might_resume(
   arrives <= latest and @cost() + work + finish_weight * max(delay, 0) < to_beat
 }
 
-// The timetable with one stay made longer, if that works and costs less than `to_beat`.
+// The timetable with more work in one stay, if that works and costs less than `to_beat`.
 pub fn Timetable.lengthened(
   self,
   problem: Problem,
   at: Size,
-  work: Int,
+  fuller: Stay,
   to_beat: Int,
 ) -> Timetable? {
   stay = @stays[at]
-  parks = try zones.earliest_start(problem.windows[stay.zone], stay.parks, stay.seconds + work)
+  work = fuller.seconds - stay.seconds
+
+  // With a new first call, the van may be able to park sooner than it does now.
+  ready = if stay.doors is none {
+    stay.parks
+  } else {
+    free_before(problem, @stays, at) + problem.drive(spot_before(problem, @stays, at), stay.zone)
+  }
+
+  timing = try fuller.timing(problem, ready)
   onward = problem.drive(stay.zone, spot_at(problem, @stays, at + 1))
-  arrives = parks + stay.seconds + work + onward
-  if not @might_resume(problem, at + 1, arrives, work, to_beat) { return none }
+  arrives = timing.parks + timing.door_wait + fuller.seconds + onward
+  newly_late = late_before(@stays, at) + timing.late - stay.late
+  if not @might_resume(problem, at + 1, arrives, work, to_beat - late_weight * max(newly_late, 0)) {
+    return none
+  }
 
   var stays = copy @stays
-  stays[at].seconds += work
+  stays[at] = fuller
   longer = try retimed(problem, stays, at)
   if longer.cost() < to_beat { longer } else { none }
 }
@@ -163,8 +206,12 @@ pub fn Timetable.with_run(self, problem: Problem, run: [Stay], to_beat: Int) -> 
     if not @might_afford(problem, at, work, best_cost) { continue }
 
     ready = free_before(problem, @stays, at) + inward
-    parks = zones.earliest_start(problem.windows[run[0].zone], ready, run[0].seconds) else continue
-    if not @might_resume(problem, at, parks + run_seconds + onward, work, best_cost) { continue }
+    first = run[0].timing(problem, ready) else continue
+    arrives = first.parks + first.door_wait + run_seconds + onward
+    if not @might_resume(problem, at, arrives, work, best_cost - late_weight * first.late) {
+      continue
+    }
+
     fuller = retimed(problem, @stays[..at] + run + @stays[at..], at) else continue
     if fuller.cost() < best_cost {
       best_cost = fuller.cost()

@@ -1,10 +1,14 @@
-import ./samples { at, day_of, street }
+import ./samples { at, day_of, street, with_hours }
 
 const west = 0
 const east = 1
 const any_cost = Int.max_value()
 
-fn signs(zones: Str) -> Problem { Problem(day_of(street(zones))) }
+const b = 1
+
+fn signs(zones: Str) -> Problem {
+  Problem(day_of(with_hours(street(zones), "A,08:00,12:00\nB,08:30,09:30\nB,13:00,17:00")))
+}
 
 fn stay(zone: ZoneId, minutes: Int) -> Stay { Stay { zone, seconds: minutes * 60 } }
 
@@ -36,11 +40,50 @@ test "stays that break a sign or outlast the shift have no timetable" {
   expect Timetable.of(problem, [stay(east, 581)]) is none
 }
 
+test "a wait at a door holds up the stays after it, and can make them late" {
+  problem = signs("W,West,07:00,19:00,30\nE,East,07:00,19:00,30")
+  first = Stay { ..stay(west, 10), doors: Frozen.of([Door { call: 1, offset: 300, address: b }]) }
+  promised = Door { call: 0, offset: 300, address: 2, promise: at("08:43") }
+  second = Stay { ..stay(east, 8), doors: Frozen.of([promised]) }
+  timetable = Timetable.of(problem, [first, second])
+  expect times(timetable) == [at("08:10"), at("08:37"), at("08:55")]
+  expect timetable?.waited() == 15 * 60 and timetable?.late() == 1
+  expect Timetable.of(problem, [stay(west, 10), second])?.late() == 0
+}
+
 type Minutes = Int where 0 <= it <= 60
-data Drawn { is_east: Bool, minutes: Minutes }
+type Address = Int where 0 <= it <= 2
+type Hour = Int where 8 <= it <= 17
+
+// A stay may have a door at its start or at its end.
+data DrawnDoor { address: Address, is_first: Bool, promise: Hour? }
+data Drawn { is_east: Bool, minutes: Minutes, door: DrawnDoor? }
 
 fn Drawn.stay(self) -> Stay {
-  stay(if @is_east { east } else { west }, @minutes)
+  @added_to(stay(if @is_east { east } else { west }, 0))
+}
+
+fn Drawn.added_to(self, old_stay: Stay) -> Stay {
+  var timed: List<Door> = if old_stay.doors is some(had) { had.value } else { [] }
+  work = @minutes * 60 + if @door is none { 0 } else { 120 }
+  if @door is none or @door?.is_first == true {
+    timed = timed.map(door => Door { ..door, call: door.call + 1, offset: door.offset + work })
+  }
+
+  if @door is some(DrawnDoor { address, is_first, promise }) {
+    door = Door { call: 0, offset: 0, address, promise: promise.map(hour => 3600 * hour) }
+    if is_first {
+      timed.insert(0, door)
+    } else {
+      timed.push(Door { ..door, call: 9, offset: old_stay.seconds })
+    }
+  }
+
+  Stay {
+    zone: old_stay.zone,
+    seconds: old_stay.seconds + work,
+    doors: if timed.is_empty() { none } else { Frozen.of(timed) },
+  }
 }
 
 test "skipping what can't be afforded never misses the cheapest change" (
@@ -65,9 +108,10 @@ test "skipping what can't be afforded never misses the cheapest change" (
 
   for position in 0..timetable.stays.size {
     var stays = copy timetable.stays
-    stays[position].seconds += added.minutes * 60
+    fuller = added.added_to(stays[position])
+    stays[position] = fuller
     plain = Timetable.of(problem, stays)
     to_beat = if plain is some(longer) { longer.cost() + 1 } else { any_cost }
-    expect timetable.lengthened(problem, position, added.minutes * 60, to_beat) == plain
+    expect timetable.lengthened(problem, position, fuller, to_beat) == plain
   }
 }
