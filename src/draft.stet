@@ -1,7 +1,8 @@
 // A plan in the making: the van's stays, and what goes on the hand truck at each.
-import ./day { Weight, ZoneId }
+import ./day { Shift, Weight, ZoneId }
+import ./doors { Door }
 import ./problem { Address, AddressId, Item, Problem }
-import ./timetable { Stay, Timetable }
+import ./timetable { Stay, Timetable, late_weight }
 
 // A loop's parcels, in the order that they're handed over. Those for one address are together.
 pub data Load { items: List<Item>, weight: Weight, seconds: Int }
@@ -14,8 +15,11 @@ data Placement { slot: Slot, timetable: Timetable }
 
 type Slot =
   | in_loop(stay: Size, load: Size, position: Size)
-  | new_loop(stay: Size)
+  | new_loop(stay: Size, load: Size)
   | new_stay(stay: Size)
+
+// A slot in a stay, where that is among the stay's calls, and the work that it adds.
+data Opening { slot: Slot, call: Size, offset: Int, work: Int, is_new_call: Bool = true }
 
 const any_cost = Int.max_value()
 
@@ -24,6 +28,14 @@ pub fn Draft.empty(problem: Problem) -> Draft {
 }
 
 pub fn Draft.delivered(self) -> Int { @loads.sum(loads => loads.sum(load => load.items.size)) }
+
+fn promise_count(items: [Item]) -> Int { items.count(item => item.promise is not none) }
+
+// How many promises it keeps.
+pub fn Draft.kept(self) -> Int {
+  @timetable.stays.sum(stay => stay.timed().count(door => door.promise is not none))
+    - @timetable.late()
+}
 
 // The parcels that could be delivered on a quieter day, but aren't in any loop.
 pub fn Draft.left_out(self, problem: Problem) -> List<Item> {
@@ -91,7 +103,7 @@ fn Draft.cheapest_slot(
 ) -> (Slot, Int) {
   zone = @timetable.stays[stay].zone
   lone = problem.lone_loop_seconds(id, zone)
-  var slot = Slot.new_loop(stay), work = lone
+  var slot = Slot.new_loop(stay, @loads[stay].size), work = lone
   for at, load in @loads[stay] {
     if weight > problem.shift.capacity - load.weight or overlooks() { continue }
     (position, extra) = load.cheapest_call(problem, zone, id)
@@ -101,21 +113,141 @@ fn Draft.cheapest_slot(
   (slot, work)
 }
 
+// Every way to deliver to an address from one of the stays, with the least work first.
+fn Draft.openings(
+  self,
+  problem: Problem,
+  stay: Size,
+  id: AddressId,
+  weight: Weight,
+  overlooks: fn() -> Bool,
+) -> List<Opening> {
+  Shift { park, load: loading, handover, capacity, .. } = problem.shift
+  zone = @timetable.stays[stay].zone
+  address = problem.addresses[id]
+  (from_van, lone) = (Int(address.to_zones[zone]), problem.lone_loop_seconds(id, zone))
+  var found = List<Opening>(), call = 0, starts: Int = park
+  for at in 0..=@loads[stay].size {
+    found.push(Opening {
+      slot: :new_loop(stay, at),
+      call,
+      offset: starts + loading + from_van,
+      work: lone,
+    })
+
+    load = @loads[stay].get(at) else break
+    has_room = weight <= capacity - load.weight and not overlooks()
+    can_add_call = has_room and not load.items.any(item => item.address == id)
+
+    // `walk` is from the place before, and `direct` is from there to the next call.
+    var now = starts + loading, walk = from_van, before: AddressId? = none
+    for position, item in load.items {
+      if item.address == before { continue }
+      next = problem.addresses[item.address]
+      direct = Int(if before is some(last) { next.to_addresses[last] } else { next.to_zones[zone] })
+      onward = Int(address.to_addresses[item.address])
+      opening = Opening {
+        slot: :in_loop(stay, at, position),
+        call,
+        offset: now + walk,
+        work: walk + handover + onward - direct,
+      }
+
+      if can_add_call { found.push(opening) }
+      if has_room and item.address == id {
+        found.push(Opening { ..opening, work: 0, is_new_call: false })
+      }
+
+      (now, walk, before, call) = (now + direct + handover, onward, item.address, call + 1)
+    }
+
+    starts += load.seconds
+    if can_add_call {
+      work = walk + handover + from_van - (starts - now)
+      found.push(Opening {
+        slot: :in_loop(stay, at, load.items.size),
+        call,
+        offset: now + walk,
+        work,
+      })
+    }
+  }
+
+  found.sort_by(opening => opening.work)
+  found
+}
+
+// Adds the entries for a call that hands over these parcels, if its time matters.
+fn add_doors(edit timed: List<Door>, problem: Problem, items: [Item], call: Size, offset: Int) {
+  address = items[0].address
+  for item in items {
+    if item.promise is some(promise) { timed.push(Door { call, offset, address, promise }) }
+  }
+
+  if timed.last()?.call != call and problem.addresses[address].hours is not none {
+    timed.push(Door { call, offset, address })
+  }
+}
+
+// The stay, with these parcels in one of its openings.
+fn with_batch(problem: Problem, stay: Stay, opening: Opening, batch: [Item]) -> Stay {
+  moved = if opening.is_new_call { opening.call } else { opening.call + 1 }
+  var timed = stay.timed().filter(door => door.call < moved)
+  add_doors(edit timed, problem, batch, opening.call, opening.offset)
+  for door in stay.timed() {
+    if door.call < moved { continue }
+    timed.push(Door {
+      ..door,
+      call: door.call + Int(opening.is_new_call),
+      offset: door.offset + opening.work,
+    })
+  }
+
+  Stay(stay.zone, stay.seconds + opening.work, timed)
+}
+
+// What a timetable has to cost less than, once these parcels are added. They can't lose more
+// promises than they bring.
+fn Draft.cost_limit(self, batch: [Item], budget: Int?) -> Int {
+  one_more_late = late_weight * (@timetable.late() + 1)
+  limit = if budget is some(seconds) {
+    min(@timetable.cost_after(seconds) + 1, one_more_late)
+  } else {
+    one_more_late
+  }
+
+  limit + late_weight * promise_count(batch)
+}
+
 fn Draft.cheapest_placement(
   self,
   problem: Problem,
-  id: AddressId,
-  weight: Weight,
+  batch: [Item],
   zones: [ZoneId],
   overlooks: fn() -> Bool,
   budget: Int?,
 ) -> Placement? {
-  var best: Placement? = none
-  var to_beat = if budget is some(seconds) { @timetable.cost_after(seconds) + 1 } else { any_cost }
+  id = batch[0].address
+  weight: Weight = batch.sum(item => item.weight)
+  is_timed = batch.any(item => problem.is_timed(item))
+  var best: Placement? = none, to_beat = @cost_limit(batch, budget)
   for at, stay in @timetable.stays {
     // However the address is added, the stay takes at least as long as one for it alone.
     least = problem.shift.park + problem.lone_loop_seconds(id, stay.zone) - stay.seconds
     if not @timetable.might_afford(problem, at, least, to_beat) or overlooks() { continue }
+    if is_timed or stay.doors is not none {
+      for opening in @openings(problem, at, id, weight, overlooks) {
+        if not @timetable.might_afford(problem, at, opening.work, to_beat) { break }
+        fuller = with_batch(problem, stay, opening, batch)
+        timetable = @timetable.lengthened(problem, at, fuller, to_beat) else continue
+        to_beat = timetable.cost()
+        best = Placement { slot: opening.slot, timetable }
+      }
+
+      continue
+    }
+
+    // If no call's time matters, the quickest slot is the best.
     (slot, work) = @cheapest_slot(problem, at, id, weight, overlooks)
     timetable = @timetable.lengthened(
       problem,
@@ -131,7 +263,14 @@ fn Draft.cheapest_placement(
     seconds = problem.shift.park + problem.lone_loop_seconds(id, zone)
     if not @timetable.might_afford(problem, 0, seconds, to_beat) { break }  // The rest are farther.
     if overlooks() { continue }
-    (at, timetable) = @timetable.with_run(problem, [Stay { zone, seconds }], to_beat) else continue
+    var timed = List<Door>()
+    if is_timed {
+      offset = problem.shift.park + problem.shift.load + Int(problem.addresses[id].to_zones[zone])
+      add_doors(edit timed, problem, batch, 0, offset)
+    }
+
+    (at, timetable) =
+      @timetable.with_run(problem, [Stay(zone, seconds, timed)], to_beat) else continue
     to_beat = timetable.cost()
     best = Placement { slot: :new_stay(at), timetable }
   }
@@ -140,11 +279,12 @@ fn Draft.cheapest_placement(
 }
 
 // Adds some parcels for one address wherever that costs least: to a loop, as a reload, or at a new
-// stop. They go together, so they have to fit on the hand truck. Returns false if there's no room.
+// stop. They go together, so they have to fit on the hand truck. Returns false if there's no room,
+// or if fewer promises would be kept.
 //
 // A new stop can be at any of `zones`, which have to be nearest first. `overlooks` is asked about
 // each loop, stay and zone, which is passed over if it says so. With a budget, they're only added
-// if they cost no more than that many seconds of work would.
+// if they keep one more promise, or cost no more than that many seconds of work would.
 pub fn Draft.add(
   edit self,
   problem: Problem,
@@ -155,22 +295,16 @@ pub fn Draft.add(
 ) -> Bool {
   require batch.size > 0
 
-  weight: Weight = batch.sum(item => item.weight)
-  Placement { slot, timetable } = @cheapest_placement(
-    problem,
-    batch[0].address,
-    weight,
-    zones,
-    overlooks,
-    budget,
-  ) else return false
+  Placement { slot, timetable } =
+    @cheapest_placement(problem, batch, zones, overlooks, budget) else return false
   @timetable = timetable
   match slot {
     :in_loop(stay, at, position) => {
       items = @loads[stay][at].items[..position] + batch + @loads[stay][at].items[position..]
       @loads[stay][at] = Load(problem, @timetable.stays[stay].zone, items)
     }
-    :new_loop(stay) => @loads[stay].push(Load(problem, @timetable.stays[stay].zone, copy batch))
+    :new_loop(stay, at) =>
+      @loads[stay].insert(at, Load(problem, @timetable.stays[stay].zone, copy batch))
     :new_stay(stay) => @loads.insert(stay, [Load(problem, @timetable.stays[stay].zone, copy batch)])
   }
 
@@ -179,7 +313,7 @@ pub fn Draft.add(
 
 // Adds each parcel that's been left out, if there's room for it. One pass is enough, since a
 // parcel that doesn't fit won't fit once there are more, and nor will a heavier one for its
-// address.
+// address, unless its promise is traded for another.
 pub fn Draft.fill(edit self, problem: Problem) {
   for items in @left_out(problem).chunks_by(item => item.address) {
     zones = problem.addresses[items[0].address].zones
@@ -190,7 +324,20 @@ pub fn Draft.fill(edit self, problem: Problem) {
 }
 
 fn stay_for(problem: Problem, zone: ZoneId, loads: [Load]) -> Stay {
-  Stay { zone, seconds: problem.shift.park + loads.sum(load => load.seconds) }
+  var timed = List<Door>(), call = 0, starts: Int = problem.shift.park
+  for load in loads {
+    var now = starts + problem.shift.load, before: AddressId? = none
+    for items in load.items.chunks_by(item => item.address) {
+      next = problem.addresses[items[0].address]
+      now += Int(if before is some(last) { next.to_addresses[last] } else { next.to_zones[zone] })
+      add_doors(edit timed, problem, items, call, now)
+      (now, before, call) = (now + problem.shift.handover, items[0].address, call + 1)
+    }
+
+    starts += load.seconds
+  }
+
+  Stay(zone, starts, timed)
 }
 
 // Takes out every parcel for these addresses, and then any loop or stay that has nothing to do.
@@ -200,15 +347,18 @@ pub fn Draft.withdraw(edit self, problem: Problem, addresses: [AddressId]) {
 
   var stays = List<Stay>()
   for at, edit loads in @loads {
-    zone = @timetable.stays[at].zone
+    stay = @timetable.stays[at]
+    var has_changed = false
     for edit load in loads {
       if not load.items.any(item => is_withdrawn[item.address]) { continue }
       load.items.retain(item => not is_withdrawn[item.address])
-      if not load.items.is_empty() { load = Load(problem, zone, load.items) }
+      if not load.items.is_empty() { load = Load(problem, stay.zone, load.items) }
+      has_changed = true
     }
 
     loads.retain(load => not load.items.is_empty())
-    if not loads.is_empty() { stays.push(stay_for(problem, zone, loads)) }
+    if loads.is_empty() { continue }
+    stays.push(if has_changed { stay_for(problem, stay.zone, loads) } else { stay })
   }
 
   @loads.retain(loads => not loads.is_empty())
@@ -268,4 +418,21 @@ fn Load.from_zone(self, problem: Problem, zone: ZoneId) -> Load {
 pub fn Draft.reparked(self, problem: Problem, at: Size, zone: ZoneId) -> Draft? {
   loads = @loads[at].map(load => load.from_zone(problem, zone))
   @with_replaced(problem, at, at + 1, [stay_for(problem, zone, loads)], [loads])
+}
+
+fn first_parcel(load: Load) -> Size {
+  load.items.map(item => item.parcel).min() else panic("a loop has a parcel")
+}
+
+// Puts each stay's loops in the order of the parcels file, unless their order makes a difference.
+pub fn Draft.sort_loops(edit self, problem: Problem) {
+  for at, edit loads in @loads {
+    in_order = loads.sorted_by(load => first_parcel(load))
+    var stays = copy @timetable.stays
+    stays[at] = stay_for(problem, stays[at].zone, in_order)
+    timetable = Timetable.of(problem, stays) else continue
+    (was, now) = (@timetable.stays[at], timetable.stays[at])
+    if now.leaves() != was.leaves() or now.late > was.late { continue }
+    (loads, @timetable) = (in_order, timetable)
+  }
 }

@@ -1,5 +1,5 @@
 import ./input { Files }
-import ./samples { at, day_of, street }
+import ./samples { at, day_of, random_timed_day, street, with_hours, with_promises }
 
 fn filled(files: Files) -> Draft {
   problem = Problem(day_of(files))
@@ -82,4 +82,50 @@ test "a stay can move to another zone, if its loops fit that zone's limit" {
   moved = filled(files).reparked(problem, 0, 1) else panic("East has no limit")
   expect moved.zones() == [1, 1] and moved.delivered() == 3
   expect filled(files).reparked(problem, 1, 0) is none
+}
+
+// The parcels in the order that they're handed over.
+fn Draft.order(self) -> List<Size> {
+  @loads.flat_map(loads => loads.flat_map(load => load.items.map(item => item.parcel)))
+}
+
+test "a call goes where it keeps its promise, and the others" {
+  expect filled(with_promises(street(), "a,A,1,\nb,B,1,08:18")).order() == [1, 0]
+  expect filled(with_promises(street(), "a,A,1,08:17\nb,B,1,")).order() == [0, 1]
+  expect filled(with_promises(street(), "a,A,50,\nb,B,50,08:18")).order() == [1, 0]
+}
+
+test "a door that opens late is called at last" {
+  files = street(parcels: "a,A,1\nb,B,1")
+  expect filled(with_hours(files, "A,08:20,17:00")).order() == [1, 0]
+  expect filled(with_hours(files, "B,08:20,17:00")).order() == [0, 1]
+}
+
+test "a parcel isn't added at the cost of a promise, but may be late itself" {
+  files = with_hours(with_promises(street(), "a,A,1,08:17\nb,B,1,"), "B,08:00,08:18")
+  expect filled(files).order() == [0]
+
+  both = filled(with_promises(street(), "a,A,1,08:17\nb,B,1,08:18"))
+  expect both.delivered() == 2 and both.kept() == 1
+}
+
+test "loops follow the parcels file, unless their order matters" {
+  promise = each("", "08:30", "08:18")
+  files = with_promises(street(), "a,A,50,\nb,B,50,{promise}")
+  var draft = filled(files)
+  draft.sort_loops(Problem(day_of(files)))
+  expect draft.order() == if promise == "08:18" { [1, 0] } else { [0, 1] }
+}
+
+test "a stay's doors are those of its loops, however the parcels were added" (seed: u32) {
+  problem = Problem(random_timed_day(seed, 6, 3, 20))
+  var draft = Draft.empty(problem)
+  draft.fill(problem)
+  stays =
+    List.filled_by(draft.loads.size, at => stay_for(problem, draft.zones()[at], draft.loads[at]))
+  afresh = Timetable.of(problem, stays) else panic("the draft fits the day")
+  expect afresh.stays.map(stay => Stay { ..stay, doors: none })
+    == draft.timetable.stays.map(stay => Stay { ..stay, doors: none })
+  expect afresh.stays.map(stay => Set.of(stay.timed().map(door => (door.call, door.offset))))
+    == draft.timetable.stays.map(stay => Set.of(stay.timed().map(door => (door.call, door.offset))))
 }

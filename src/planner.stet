@@ -7,12 +7,15 @@ import ./plan { Call, Loop, Plan, Stop, Undeliverable }
 import ./problem { Problem }
 import ./rules
 import ./search
+import ./zones
 
 pub fn plan_day(day: Day, effort: Size = search.usual_effort) -> Plan {
   claim rules.is_sound(day, result)
 
   problem = Problem(day)
-  plan = spell_out(day, problem, search.best_draft(problem, effort))
+  var best = search.best_draft(problem, effort)
+  best.sort_loops(problem)
+  plan = spell_out(day, problem, best)
   if not check.is_sound(day, plan) { panic("the search made a plan that breaks a rule") }
   plan
 }
@@ -27,23 +30,15 @@ fn spell_out_loop(day: Day, problem: Problem, van: Place, starts: Int, load: Loa
     place = problem.addresses[items[0].address].place
     route = route_between(day.walk, here, place)
     arrives = now + day.walk.seconds(route)
-    calls.push(Call {
-      route,
-      place,
-      begins: arrives,
-      parcels: items.map(item => item.parcel).sorted(),
-    })
-
+    begins = zones.earliest_start(day.hours_at(place), arrives, day.shift.handover)
+      else panic("a draft only calls while the address is open")
+    calls.push(Call { route, place, begins, parcels: items.map(item => item.parcel).sorted() })
     here = place
-    now = arrives + day.shift.handover
+    now = begins + day.shift.handover
   }
 
   way_back = route_between(day.walk, here, van)
   Loop { starts, calls, way_back, ends: now + day.walk.seconds(way_back) }
-}
-
-fn first_parcel(load: Load) -> Size {
-  load.items.map(item => item.parcel).min() else panic("a loop has a parcel")
 }
 
 fn spell_out(day: Day, problem: Problem, draft: Draft) -> Plan {
@@ -51,11 +46,10 @@ fn spell_out(day: Day, problem: Problem, draft: Draft) -> Plan {
   for at, stay in draft.timetable.stays {
     van = day.zones[stay.zone].place
     var loops = List<Loop>(), now: Int = stay.parks + day.shift.park
-
-    // The order of a stop's loops makes no difference, so it follows the parcels file.
-    for load in draft.loads[at].sorted_by(each => first_parcel(each)) {
-      loops.push(spell_out_loop(day, problem, van, now, load))
-      now += load.seconds
+    for load in draft.loads[at] {
+      walk = spell_out_loop(day, problem, van, now, load)
+      now = walk.ends
+      loops.push(walk)
     }
 
     route = route_between(day.drive, here, van)

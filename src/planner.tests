@@ -1,5 +1,5 @@
 import ./model { Model, Score }
-import ./samples { at, day_of, random_day, street }
+import ./samples { at, day_of, random_day, random_timed_day, street }
 
 test "a plan has the time of every call" {
   planned = plan_day(day_of(street(parcels: "a,A,10\nc,C,10\nc2,C,10")))
@@ -34,7 +34,12 @@ test "any town gets a sound plan, with no empty stop or loop" (
   zone_count: Few,
   parcel_count: Parcels,
 ) {
-  today = random_day(seed, corners, zone_count, parcel_count)
+  today = if each(false, true) {
+    random_timed_day(seed, corners, zone_count, parcel_count)
+  } else {
+    random_day(seed, corners, zone_count, parcel_count)
+  }
+
   planned = plan_day(today, effort: 1)
   expect check.is_sound(today, planned)
   expect planned.stops.all(

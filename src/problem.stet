@@ -33,6 +33,11 @@ pub data Problem {
 
 pub fn Problem.depot(self) -> Spot { @windows.size }
 
+// Whether it matters when this parcel is handed over.
+pub fn Problem.is_timed(self, item: Item) -> Bool {
+  item.promise is not none or @addresses[item.address].hours is not none
+}
+
 pub fn Problem.drive(self, from: Spot, to: Spot) -> Int { @drives[from][to] }
 
 // How long a loop takes if it goes to one address, which is this far from the van.

@@ -3,6 +3,7 @@ import random
 import ./clock { Time }
 import ./day { Day, Shift }
 import ./input { Files }
+import ./sign { Row, Sign }
 
 pub fn at(text: Str) -> Time { clock.parse(text) else panic("a test's time is well formed") }
 
@@ -93,4 +94,27 @@ pub fn random_day(seed: Int, corners: Int, zone_count: Int, parcel_count: Int) -
       away: 60 * rng.between(1, 40),
     },
   )
+}
+
+// The same town, where half of the places have receiving hours and half of the parcels are
+// promised.
+pub fn random_timed_day(seed: Int, corners: Int, zone_count: Int, parcel_count: Int) -> Day {
+  var today = random_day(seed, corners, zone_count, parcel_count), rng = random.stream(seed, 1)
+  for place in 0..today.place_names.size {
+    if rng.chance(0.5) { continue }
+    var hours = Sign(), opens = at("07:50") + 60 * rng.below(70)
+    for _ in 0..rng.between(1, 3) {
+      closes = opens + 60 * rng.between(1, 50)
+      expect hours.add(Row { opens, closes })
+      opens = closes + 600 * rng.below(4)
+    }
+
+    today.hours[place] = hours
+  }
+
+  for edit parcel in today.parcels {
+    if rng.chance(0.5) { parcel.promise = at("08:10") + 60 * rng.below(70) }
+  }
+
+  today
 }

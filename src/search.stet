@@ -215,9 +215,9 @@ fn first_draft(problem: Problem, effort: Size, edit rng: Rng) -> Draft {
   draft
 }
 
-// Lower is better: the most parcels, then the earliest finish, then the least work.
-fn rank(draft: Draft) -> (Int, Int, Int) {
-  (-draft.delivered(), draft.timetable.returns, draft.timetable.cost())
+// Lower is better: the most promises, the most parcels, the earliest finish, then the least work.
+fn rank(draft: Draft) -> (Int, Int, Int, Int) {
+  (-draft.kept(), -draft.delivered(), draft.timetable.returns, draft.timetable.time_cost())
 }
 
 fn anneal(problem: Problem, nearby: [List<AddressId>], effort: Size, chain: Int) -> Draft {
@@ -231,9 +231,9 @@ fn anneal(problem: Problem, nearby: [List<AddressId>], effort: Size, chain: Int)
 
     next = varied(problem, current, nearby, edit rng) else continue
     if rank(next) < rank(best) { best = copy next }
-    gained = next.delivered() - current.delivered()
-    added_cost = next.timetable.cost() - current.timetable.cost()
-    if gained > 0 or (gained == 0 and F64(added_cost) <= tolerance) { current = next }
+    gained = (next.kept() - current.kept(), next.delivered() - current.delivered())
+    added_cost = next.timetable.time_cost() - current.timetable.time_cost()
+    if gained > (0, 0) or (gained == (0, 0) and F64(added_cost) <= tolerance) { current = next }
   }
 
   best.fill(problem)

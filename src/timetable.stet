@@ -20,6 +20,15 @@ pub data Stay {
   latest: Int = 0,  // parking any later than this would break a sign, or outlast the shift
 }
 
+// A stay that hasn't been given its times yet.
+pub fn Stay.new(zone: ZoneId, seconds: Int, take timed: List<Door>) -> Stay {
+  Stay { zone, seconds, doors: if timed.is_empty() { none } else { Frozen.of(timed) } }
+}
+
+pub fn Stay.timed(self) -> [Door] {
+  if @doors is some(timed) { timed.value } else { [] }
+}
+
 pub fn Stay.leaves(self) -> Int { @parks + @seconds + @door_wait }
 
 // The earliest that this stay can begin, from `ready` on.

@@ -42,9 +42,9 @@ test "stays that break a sign or outlast the shift have no timetable" {
 
 test "a wait at a door holds up the stays after it, and can make them late" {
   problem = signs("W,West,07:00,19:00,30\nE,East,07:00,19:00,30")
-  first = Stay { ..stay(west, 10), doors: Frozen.of([Door { call: 1, offset: 300, address: b }]) }
+  first = Stay(west, 600, [Door { call: 1, offset: 300, address: b }])
   promised = Door { call: 0, offset: 300, address: 2, promise: at("08:43") }
-  second = Stay { ..stay(east, 8), doors: Frozen.of([promised]) }
+  second = Stay(east, 480, [promised])
   timetable = Timetable.of(problem, [first, second])
   expect times(timetable) == [at("08:10"), at("08:37"), at("08:55")]
   expect timetable?.waited() == 15 * 60 and timetable?.late() == 1
@@ -64,7 +64,7 @@ fn Drawn.stay(self) -> Stay {
 }
 
 fn Drawn.added_to(self, old_stay: Stay) -> Stay {
-  var timed: List<Door> = if old_stay.doors is some(had) { had.value } else { [] }
+  var timed = copy old_stay.timed()
   work = @minutes * 60 + if @door is none { 0 } else { 120 }
   if @door is none or @door?.is_first == true {
     timed = timed.map(door => Door { ..door, call: door.call + 1, offset: door.offset + work })
@@ -79,11 +79,7 @@ fn Drawn.added_to(self, old_stay: Stay) -> Stay {
     }
   }
 
-  Stay {
-    zone: old_stay.zone,
-    seconds: old_stay.seconds + work,
-    doors: if timed.is_empty() { none } else { Frozen.of(timed) },
-  }
+  Stay(old_stay.zone, old_stay.seconds + work, timed)
 }
 
 test "skipping what can't be afforded never misses the cheapest change" (
