@@ -21,7 +21,7 @@ pub spec data Driver {
   departures: List<Departure>,
 }
 
-// Rules 2 to 5, as they look from one step.
+// Rules 2 to 5 and 7, as they look from one step.
 pub spec fn Driver.can_take(self, day: Day, step: Step) -> Bool {
   @free <= step.time and match step.action {
     :start => @is_at_depot(day)
@@ -43,8 +43,17 @@ pub spec fn Driver.can_take(self, day: Day, step: Step) -> Bool {
       and step.time >= stay.parks + day.shift.park
       and weight.units == parcels.sum(parcel => rules.grams(day, parcel))
       and weight <= day.shift.capacity
-    :deliver(route, place, parcels) => @is_walking
+    // The walk and the wait end just as the handover begins, and all of that is in the hours shown.
+    :deliver(route, place, parcels, wait, hours) => @is_walking
       and is_trip(day.walk, route, @place, place, step.time - @free)
+      and @free + rules.route_seconds(day.walk, route) + wait == step.time
+      and (if hours is some(open) {
+        day.hours.get(place) is some(sign)
+          and sign.windows.has(open)
+          and open.opens <= step.time <= open.closes - day.shift.handover
+      } else {
+        not day.hours.has(place)
+      })
       and parcels.is_prefix_of(@truck)
       and every parcel in parcels {
         parcel < day.parcels.size and day.parcels[parcel].place == place
@@ -89,7 +98,7 @@ pub spec fn Driver.after(self, day: Day, step: Step) -> Driver {
       truck: parcels,
       taken: @taken + parcels,
     }
-    :deliver(_, place, parcels) => Driver {
+    :deliver(_, place, parcels, _, _) => Driver {
       ..self,
       place,
       free: time + day.shift.handover,

@@ -7,7 +7,7 @@ pub data Late { parcel: ParcelId, seconds: Int }
 
 // Whether this step hands the parcel over, and ends that long after it was promised.
 pub spec fn is_late_at(day: Day, step: Step, parcel: ParcelId, seconds: Int) -> Bool {
-  step.action is :deliver(_, _, parcels)
+  step.action is :deliver(_, _, parcels, _, _)
     and parcels.has(parcel)
     and day.parcels.get(parcel) is some(handed)
     and handed.promise is some(promise)
@@ -25,7 +25,7 @@ pub fn parcels(day: Day, steps: [Step]) -> List<Late> {
 
   var found = List<Late>()
   for step in steps {
-    :deliver(_, _, handed) = step.action else continue
+    :deliver(_, _, handed, _, _) = step.action else continue
     for parcel in handed {
       promise = day.parcels[parcel].promise else continue
       seconds = step.time + day.shift.handover - promise

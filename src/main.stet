@@ -17,6 +17,7 @@ data Options {
   parcels: cli.FileOrDash,  // a CSV file of the day's parcels
   depot: Text,  // the place where the van starts and finishes
   capacity: Capacity,  // how much the hand truck holds
+  hours: cli.File?,  // a CSV file of the hours when addresses can receive parcels
   start: TimeOption = TimeOption { time: 8 * 3600 },  // when the shift starts
   end: TimeOption = TimeOption { time: 18 * 3600 },  // when the van has to be back
   park: Span = 3m,  // time to pull in and out, at each stop
@@ -32,6 +33,7 @@ Options is cli.Cli {
   parcels as "PARCELS"
   depot as "--depot PLACE"
   capacity as "--capacity KG"
+  hours as "--hours FILE"
   start as "--start HH:MM"
   end as "--end HH:MM"
 }
@@ -76,6 +78,7 @@ fn read_files(options: Options) -> input.Files {
     walk: io.read_text("{city}/walk.csv"),
     zones: io.read_text("{city}/zones.csv"),
     parcels: parcels.into_text() else fail input.BadFile { file: :parcels, message: "not UTF-8" },
+    hours: if options.hours is some(file) { io.read_text(file.path()) } else { none },
   }
 }
 
@@ -84,6 +87,10 @@ fn read_day(options: Options) -> Day {
     message: Text = match e {
       io.Error(error) => error.unquoted()
       input.BadFile { file: :parcels, message } => "the parcels file: {message}"
+      input.BadFile { file: :hours, message } => {
+        file = options.hours else panic("only a file that was given is read")
+        "the hours file {file.text()}: {message}"
+      }
       input.BadFile { file, message } => "{file.name}.csv: {message}"
       input.UnknownDepot(_) => "the depot \"{options.depot}\" isn't a place in drive.csv"
     }

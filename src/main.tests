@@ -3,7 +3,7 @@ import server/scenarios { CommandResult, run_command, write_file }
 import /test/audit
 import /test/towns
 import ./input { Files }
-import ./samples { street, with_promises }
+import ./samples { street, with_hours, with_promises }
 
 fn with_files(files: Files, scene: fn()) {
   scenarios.run(
@@ -14,6 +14,7 @@ fn with_files(files: Files, scene: fn()) {
       ("city/walk.csv", files.walk.bytes),
       ("city/zones.csv", files.zones.bytes),
       ("today.csv", files.parcels.bytes),
+      ("hours.csv", (files.hours else "").bytes),
     ],
     scene,
   )
@@ -298,5 +299,212 @@ test "bad files are refused" with scenarios {
       == "parkwalk: the parcels file: kg: must be a number with at most 3 decimal places, on line 2"
     write_file("city/walk.csv", "from,to,seconds\nA,B,-1")
     expect refusal(usual) == "parkwalk: walk.csv: seconds: must be 0 to 86400, on line 2"
+  })
+}
+
+// The van can reach North and South. Office and Shop are near North, and Bank is near South.
+fn town(parcels: Str) -> Files {
+  files = Files {
+    drive: "from,to,seconds,one_way\nDepot,North,600,no\nNorth,South,300,no\n",
+    walk: "from,to,seconds\nNorth,Office,60\nNorth,Shop,100\nOffice,Shop,70\nSouth,Bank,45\n",
+    zones: "zone,place,opens,closes,limit_minutes\nN1,North,07:00,18:00,30\nS1,South,07:00,18:00,20\n",
+    parcels: "",
+  }
+
+  with_promises(files, parcels)
+}
+
+const in_town = "city today.csv --depot Depot --capacity 40"
+
+test "the driver waits at a door, after keeping a promise" with scenarios {
+  files = town("P1,Shop,5,\nP2,Office,2,08:18\nP3,Office,1.5,")
+  with_files(with_hours(files, "Shop,08:20,17:00"), () => {
+    stdout = """
+      3 of 3 parcels to deliver, in 1 stop and 1 loop.
+      34 min in all: 20 min driving, 14 min parked.
+      Promised times kept: 1 of 1.
+
+      08:00  Start at Depot
+      08:00  Drive to North
+
+      08:10  Stop 1: park in zone N1 at North (07:00-18:00, 30 min limit)
+      08:13    Loop 1: take P2, P3, P1 (8.5 kg)
+      08:15      Office: P2 (by 08:18), P3
+                 Wait 1 min 50 s at the door
+      08:20      Shop (open 08:20-17:00): P1
+      08:23      Back at the van
+      08:23  Drive to Depot
+
+      08:33  Finish at Depot
+
+      """
+    expect run_command("{in_town} --hours hours.csv") == CommandResult { stdout }
+  })
+}
+
+test "the van parks later than wait at its first door, and touching hours are joined"
+    with scenarios {
+  files = Files { ..town(""), parcels: "parcel,address,kg\nP1,Shop,5\n" }
+  with_files(with_hours(files, "Shop,07:00,08:17\nShop,13:01,17:00\nShop,13:00,13:01"), () => {
+    stdout = """
+      1 of 1 parcel to deliver, in 1 stop and 1 loop.
+      30 min in all: 20 min driving, 9 min parked, 20 s waiting.
+
+      12:44  Start at Depot
+      12:44  Drive to North
+             Wait 20 s, outside any loading zone
+
+      12:54  Stop 1: park in zone N1 at North (07:00-18:00, 30 min limit)
+      12:57    Loop 1: take P1 (5 kg)
+      13:00      Shop (open 13:00-17:00): P1
+      13:03      Back at the van
+      13:03  Drive to Depot
+
+      13:13  Finish at Depot
+
+      """
+    expect run_command("{in_town} --hours hours.csv") == CommandResult { stdout }
+  })
+}
+
+test "a promise that can't be kept is listed as late" with scenarios {
+  files = town("P1,Bank,3,08:15\nP2,Office,2,08:17")
+  with_files(files, () => {
+    stdout = """
+      2 of 2 parcels to deliver, in 2 stops and 2 loops.
+      46 min in all: 30 min driving, 16 min parked.
+      Promised times kept: 1 of 2.
+
+      08:00  Start at Depot
+      08:00  Drive to North
+
+      08:10  Stop 1: park in zone N1 at North (07:00-18:00, 30 min limit)
+      08:13    Loop 1: take P2 (2 kg)
+      08:15      Office: P2 (by 08:17)
+      08:18      Back at the van
+      08:18  Drive to South
+
+      08:23  Stop 2: park in zone S1 at South (07:00-18:00, 20 min limit)
+      08:26    Loop 1: take P1 (3 kg)
+      08:27      Bank: P1 (by 08:15)
+      08:30      Back at the van
+      08:30  Drive to Depot
+
+      08:45  Finish at Depot
+
+      Late:
+        P1 (Bank): promised by 08:15, 14 min 45 s late
+
+      """
+    expect run_command(in_town) == CommandResult { exit_code: 1, stdout }
+  })
+}
+
+test "hours past midnight apply at both ends of the day" with scenarios {
+  files = town("P1,Shop,5,12:00\nP2,Office,2,\nP3,Shop,41,")
+  with_files(with_hours(files, "Shop,19:00,06:00\nOffice,22:00,08:17"), () => {
+    stdout = """
+      1 of 3 parcels to deliver, in 1 stop and 1 loop.
+      28 min in all: 20 min driving, 8 min parked.
+      Promised times kept: 0 of 1.
+
+      08:00  Start at Depot
+      08:00  Drive to North
+
+      08:10  Stop 1: park in zone N1 at North (07:00-18:00, 30 min limit)
+      08:13    Loop 1: take P2 (2 kg)
+      08:15      Office (open 00:00-08:17): P2
+      08:18      Back at the van
+      08:18  Drive to Depot
+
+      08:28  Finish at Depot
+
+      Undeliverable:
+        P1 (Shop, 5 kg): the address is closed whenever it can be reached
+        P3 (Shop, 41 kg): too heavy for the hand truck
+
+      """
+    expect run_command("{in_town} --hours hours.csv") == CommandResult { exit_code: 1, stdout }
+  })
+}
+
+test "a promise outweighs any number of other parcels" with scenarios {
+  files = town("P1,Office,1,\nP2,Office,1,\nP3,Office,1,\nP4,Bank,3,10:30")
+  with_files(files, () => {
+    stdout = """
+      1 of 4 parcels to deliver, in 1 stop and 1 loop.
+      38 min in all: 30 min driving, 8 min parked.
+      Promised times kept: 1 of 1.
+
+      08:00  Start at Depot
+      08:00  Drive to South
+
+      08:15  Stop 1: park in zone S1 at South (07:00-18:00, 20 min limit)
+      08:18    Loop 1: take P4 (3 kg)
+      08:19      Bank: P4 (by 10:30)
+      08:22      Back at the van
+      08:22  Drive to Depot
+
+      08:37  Finish at Depot
+
+      Undeliverable:
+        P1 (Office, 1 kg): no room was found among the other deliveries
+        P2 (Office, 1 kg): no room was found among the other deliveries
+        P3 (Office, 1 kg): no room was found among the other deliveries
+
+      """
+    expect run_command("{in_town} --end 08:40") == CommandResult { exit_code: 1, stdout }
+  })
+}
+
+test "a wait at a door counts toward the zone's limit" with scenarios {
+  files = town("P1,Shop,30,\nP2,Office,20,08:30")
+  with_files(with_hours(files, "Shop,08:45,17:00"), () => {
+    stdout = """
+      2 of 2 parcels to deliver, in 1 stop and 2 loops.
+      51 min in all: 20 min driving, 30 min parked, 40 s waiting.
+      Promised times kept: 1 of 1.
+
+      08:08  Start at Depot
+      08:08  Drive to North
+             Wait 40 s, outside any loading zone
+
+      08:18  Stop 1: park in zone N1 at North (07:00-18:00, 30 min limit)
+      08:21    Loop 1: take P2 (20 kg)
+      08:23      Office: P2 (by 08:30)
+      08:26      Back at the van
+      08:26    Loop 2: take P1 (30 kg)
+                 Wait 15 min 40 s at the door
+      08:45      Shop (open 08:45-17:00): P1
+      08:48      Back at the van
+      08:48  Drive to Depot
+
+      08:58  Finish at Depot
+
+      """
+    expect run_command("{in_town} --hours hours.csv") == CommandResult { stdout }
+  })
+}
+
+test "a wait at a door comes after the directions to it" with scenarios {
+  with_files(with_hours(street(parcels: "a,A,50\nb,B,50"), "A,08:00,08:17\nB,08:22,09:00"), () => {
+    directions = """
+      08:18    Loop 2: take b (50 kg)
+                   via A
+                 Wait 1 min at the door
+      08:22      B (open 08:22-09:00): b
+      """
+    expect run_command("{usual} --hours hours.csv --directions").stdout.contains(directions)
+  })
+}
+
+test "bad hours and promises are refused" with scenarios {
+  with_files(with_hours(town("P1,Shop,5,"), "Shop,09:00,17:00\nOfice,09:00,12:00"), () => {
+    expect refusal("{in_town} --hours hours.csv")
+      == `parkwalk: the hours file hours.csv: "Ofice" isn't on the walking network, on line 3`
+    expect refusal("{in_town} --hours shops.csv") == "parkwalk: shops.csv: no such file or folder"
+    write_file("today.csv", "parcel,address,kg,deliver_by\nP1,Shop,5,10:30\nP2,Office,2,noon\n")
+    expect refusal(in_town)
+      == "parkwalk: the parcels file: deliver_by must be a time such as 10:30, or blank, on line 3"
   })
 }

@@ -47,9 +47,11 @@ fn names_and_promises(day: Day, parcels: [ParcelId]) -> Text {
     .join(", ")
 }
 
+fn hours_text(window: Window) -> Text { "{clock.text(window.opens)}-{clock.text(window.closes)}" }
+
 fn sign_text(window: Window) -> Text {
   limit = if window.limit is some(seconds) { clock.span_text(seconds) } else { "no" }
-  "{clock.text(window.opens)}-{clock.text(window.closes)}, {limit} limit"
+  "{hours_text(window)}, {limit} limit"
 }
 
 fn Sheet.add_step(edit self, day: Day, step: Step) {
@@ -73,9 +75,14 @@ fn Sheet.add_step(edit self, day: Day, step: Step) {
     }
     :load(number, parcels, weight) =>
       @timed(step.time, "  Loop {number}: take {names(day, parcels)} ({weight_text(weight)})")
-    :deliver(route, place, parcels) => {
+    :deliver(route, place, parcels, wait, hours) => {
       @add_directions(day, day.walk, route, "      ")
-      @timed(step.time, "    {day.place_names[place]}: {names_and_promises(day, parcels)}")
+      if wait > 0 {
+        @untimed("    Wait {clock.exact_span_text(wait)} at the door")
+      }
+
+      open: Text = if hours is some(window) { " (open {hours_text(window)})" } else { "" }
+      @timed(step.time, "    {day.place_names[place]}{open}: {names_and_promises(day, parcels)}")
     }
     :walk_back(route) => {
       @add_directions(day, day.walk, route, "      ")

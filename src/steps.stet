@@ -7,7 +7,8 @@ import ./plan { Call, Loop, Plan, Stop }
 import ./rules
 import ./zones { Window }
 
-// The time of a walk's step is when the walk ends. Any other step begins at its time.
+// A delivery's time is when its handover begins, and that of a walk back is when the walk ends. Any
+// other step begins at its time.
 pub data Step { time: Time, action: Action }
 
 pub type Action =
@@ -15,7 +16,7 @@ pub type Action =
   | drive(route: Route, to: Place, wait: Int)
   | park(number: Int, zone: ZoneId, window: Window)
   | load(number: Int, parcels: List<ParcelId>, weight: Kilograms)
-  | deliver(route: Route, place: Place, parcels: List<ParcelId>)
+  | deliver(route: Route, place: Place, parcels: List<ParcelId>, wait: Int, hours: Window?)
   | walk_back(route: Route)
   | finish
 
@@ -164,6 +165,7 @@ fn add_loop(edit steps: List<Step>, day: Day, number: Int, walk: Loop) {
     and stay.zone < day.zones.size
     and before.place == before.van(day)
   proved require rules.fits_hand_truck(day, walk) and rules.is_round_trip(day, before.place, walk)
+  proved require rules.keeps_to_hours(day, walk)
   claim can_follow(day, steps)
   claim after(day, steps)
     == Driver { ..before, free: walk.ends, truck: [], taken: before.taken + load_of(walk.calls) }
@@ -177,20 +179,36 @@ fn add_loop(edit steps: List<Step>, day: Day, number: Int, walk: Loop) {
   proof load_adds_up(day, walk.calls)
   add(edit steps, day, walk.starts, :load(number, parcels, weight))
   spec loaded = after(day, steps)
+  var free = walk.starts + day.shift.load
   for at, call in walk.calls {
     invariant can_follow(day, steps)
     invariant after(day, steps) == Driver {
       ..loaded,
       place: if at == 0 { loaded.place } else { walk.calls[at - 1].place },
-      free: if at == 0 { loaded.free } else { walk.calls[at - 1].begins + day.shift.handover },
+      free,
       truck: load_of(walk.calls[at..]),
     }
 
+    invariant free
+      == if at == 0 { loaded.free } else { walk.calls[at - 1].begins + day.shift.handover }
+
     prove load_of(walk.calls[at..]) == call.parcels + load_of(walk.calls[at + 1..])
-    add(edit steps, day, call.begins, :deliver(call.route, call.place, call.parcels))
+    wait = call.begins - free - day.walk.seconds(call.route)
+    hours = hours_shown(day, call)
+    add(edit steps, day, call.begins, :deliver(call.route, call.place, call.parcels, wait, hours))
+    free = call.begins + day.shift.handover
   }
 
   add(edit steps, day, walk.ends, :walk_back(walk.way_back))
+}
+
+// The joined hours that the call falls in, or none if its address is always open.
+fn hours_shown(day: Day, call: Call) -> Window? {
+  sign = try day.hours.get(call.place)
+  open = sign.windows.first_where(
+    each => each.allows(call.begins, call.begins + day.shift.handover)
+  ) else panic("a sound plan keeps to the hours")
+  open
 }
 
 spec fn load_of(calls: [Call]) -> [ParcelId] { calls.flat_map(call => call.parcels) }
