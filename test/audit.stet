@@ -11,6 +11,7 @@ pub data Case {
   walk: Text,
   zones: Text,
   parcels: Text,
+  hours: Text = "address,opens,closes\n",
   depot: Text = "Depot",
   kilograms: Int,
   start: Int = 8 * 3600,
@@ -137,23 +138,77 @@ fn read_zones(file: Str) -> Map<Text, Zone> {
   for row in rows(file) {
     edit zone =
       zones.get_or_insert(row[0], Zone { place: row[1], rules: List.filled(1440, Rule.closed) })
-    var minute = seconds(row[2]) / 60 % 1440
-    loop {
+    for minute in minutes_between(row[2], row[3]) {
       zone.rules[minute] = if row[4].is_empty() { :no_limit } else { :limit(60 * number(row[4])) }
-      minute = (minute + 1) % 1440
-      if minute == seconds(row[3]) / 60 % 1440 { break }
     }
   }
 
   zones
 }
 
-data Parcel { address: Text, grams: Int, times_listed: Int = 0 }
+// The minutes of the day that a row covers, found by going round the clock.
+fn minutes_between(opens: Str, closes: Str) -> List<Int> {
+  var minutes = List<Int>(), minute = seconds(opens) / 60 % 1440
+  loop {
+    minutes.push(minute)
+    minute = (minute + 1) % 1440
+    if minute == seconds(closes) / 60 % 1440 { return minutes }
+  }
+}
+
+// For each address that has hours, when each unbroken run of its open minutes begins and ends.
+fn read_hours(file: Str) -> Map<Text, List<(Int, Int)>> {
+  var minutes = Map<Text, List<Int>>(), hours = Map<Text, List<(Int, Int)>>()
+  for row in rows(file) {
+    minutes.get_or_insert(row[0], []).extend(minutes_between(row[1], row[2]))
+  }
+
+  for address, open in minutes {
+    edit runs = hours.get_or_insert(address, [])
+    for minute in open.sorted() {
+      if runs.last()?.1 != 60 * minute { runs.push((60 * minute, 60 * minute)) }
+      runs[runs.size - 1].1 += 60
+    }
+  }
+
+  hours
+}
+
+data Parcel {
+  address: Text,
+  grams: Int,
+  promise: Int?,
+  times_listed: Int = 0,
+  handed_over: Int? = none,
+}
+
+// How long after its promised time the parcel was handed over, if it was late.
+fn Parcel.delay(self) -> Int? {
+  delay = (try @handed_over) - (try @promise)
+  if delay > 0 { delay } else { none }
+}
 
 // `closes` and `rule` are from the sign that the sheet shows.
-data Stay { zone: Text, parks: Int, closes: Int, rule: Rule, loops: Int = 0 }
+data Stay {
+  zone: Text,
+  parks: Int,
+  closes: Int,
+  rule: Rule,
+  is_put_off: Bool,  // the van parked later than the drive, the sign and --away called for
+  loops: Int = 0,
+  calls: Int = 0,
+  first_at_opening: Int? = none,  // the first call that began just as its address opened
+}
 
-type State = not_started | at_depot | driving(to: Text) | parked | walking | finished | listing
+type State =
+  | not_started
+  | at_depot
+  | driving(to: Text)
+  | parked
+  | walking
+  | finished
+  | late
+  | listing
 
 // The driver's day so far. The sheet drops the seconds, so `now` is the earliest that it could be.
 // That way, lost seconds add up, and can't hide behind each line's rounding.
@@ -162,12 +217,15 @@ type Round {
   streets: Stretches,
   sidewalks: Stretches,
   zones: Map<Text, Zone>,
+  hours: Map<Text, List<(Int, Int)>>,
   parcels: Map<Text, Parcel>,
   state: State = :not_started,
   now: Int,
   here: Text,
   via: List<Text> = [],
   wait: Int? = none,
+  door_wait: Int? = none,
+  late: List<(Text, Int)> = [],
   stay: Stay? = none,
   truck: List<Text> = [],
   totals: Totals = Totals {},
@@ -188,10 +246,11 @@ fn Round.new(case: Case) -> Round {
     streets: stretches(case.drive),
     sidewalks: stretches(case.walk),
     zones: read_zones(case.zones),
-    parcels: Map.of(
-      rows(case.parcels),
-      row => ("{row[0]}", Parcel { address: row[1], grams: grams(row[2]) }),
-    ),
+    hours: read_hours(case.hours),
+    parcels: Map.of(rows(case.parcels), row => {
+      promise = if row.size > 3 and not row[3].is_empty() { seconds(row[3]) } else { none }
+      ("{row[0]}", Parcel { address: row[1], grams: grams(row[2]), promise })
+    }),
     now: case.start,
     here: case.depot,
   }
@@ -201,10 +260,17 @@ fn Round.read(edit self, line: Str) {
   if line.is_empty() { return }
   if @state is :listing { return @list_undeliverable(line.trim()) }
   if line == "Undeliverable:" {
-    demand(@state is :not_started | :finished, "the van isn't back")
+    demand(@state is :not_started | :finished | :late, "the van isn't back")
     @state = :listing
+  } else if @state is :late {
+    @list_late(line.trim())
+  } else if line == "Late:" {
+    demand(@state is :finished, "the van isn't back")
+    @state = :late
   } else if line.trim().strip_prefix("via ") is some(places) {
     @via = names(places)
+  } else if line.strip_prefix("           Wait ") is some(rest) {
+    @door_wait = span_seconds(around(rest, " at the door").0)
   } else if line.trim().strip_prefix("Wait ") is some(rest) {
     @wait = span_seconds(around(rest, ", outside any loading zone").0)
   } else {
@@ -294,6 +360,11 @@ fn Round.pull_out(edit self, time: Int, to: Str) {
     demand(@now - stay.parks <= limit, "the stay is over the limit")
   }
 
+  // The van only puts off parking for its first door, or to keep a later door within the limit.
+  is_at_limit = stay.rule == :limit(@now - stay.parks)
+  is_for_door = stay.first_at_opening is some(call) and (call == 0 or is_at_limit)
+  demand(is_for_door or not stay.is_put_off, "the wait is wrong")
+
   @zones[stay.zone].left_at = @now
   @totals.parked += @now - stay.parks
 }
@@ -311,8 +382,9 @@ fn Round.park(edit self, time: Int, text: Str) {
   demand(@now < time + 60, "the van is back too soon")
 
   // A driver who waits for as long as the sheet says is neither early nor late.
-  wait = @now - arrives
-  demand(@wait.take() == if wait > 0 { wait } else { none }, "the wait is wrong")
+  wait = @wait else 0
+  demand(@wait.take() != 0 and @now <= arrives + wait < time + 60, "the wait is wrong")
+  @now = arrives + wait
 
   (opens, closes) = (seconds(sign[..5]), seconds(sign[6..11]))
   rule = zone.rules[opens / 60]
@@ -321,7 +393,10 @@ fn Round.park(edit self, time: Int, text: Str) {
   demand(is_true and sign[11..] == ", {limit} limit)", "the sign doesn't say that")
   demand(@now >= opens, "the zone isn't open yet")
 
-  @stay = Stay { zone: name, parks: @now, closes, rule }
+  soonest = if @totals.stops == 0 { @case.start + @totals.driving } else { arrives }
+  is_back_on_time = zone.left_at == @now - @case.away
+  is_put_off = @now > max(soonest, opens) and not is_back_on_time
+  @stay = Stay { zone: name, parks: @now, closes, rule, is_put_off }
   @state = :parked
   @now += @case.park
   @totals.waiting += wait
@@ -345,17 +420,57 @@ fn Round.load(edit self, time: Int, text: Str) {
   @totals.parcels += @truck.size
 }
 
-// Reads "110 Pine St: P02, P08".
+// Waits until there's time for a handover, and returns the hours that it's in, if there are any.
+fn Round.wait_for_door(edit self, address: Str) -> (Int, Int)? {
+  arrives = @now
+  var open: (Int, Int)? = none
+  if @hours.get(address) is some(runs) {
+    run = runs.first_where(((opens, closes)) => max(arrives, opens) + @case.handover <= closes)
+      else fail Complaint { message: "the address is closed" }
+    (open, @now) = (run, max(arrives, run.0))
+  }
+
+  wait = @now - arrives
+  demand(@door_wait.take() == if wait > 0 { wait } else { none }, "the wait at the door is wrong")
+  edit stay = @stay else panic("a loop begins at a stop")
+  demand(wait == 0 or stay.calls > 0, "the driver waits at the first door")
+  if open?.0 == @now and stay.first_at_opening is none { stay.first_at_opening = stay.calls }
+  stay.calls += 1
+  open
+}
+
+// Reads "110 Pine St (open 09:00-12:00): P02 (by 10:30), P08".
 fn Round.hand_over(edit self, time: Int, text: Str) {
-  (address, list) = around(text, ": ")
-  @walk(time, address)
-  for name in names(list) {
+  (heading, list) = around(text, ": ")
+  (address, shown) = heading.cut_text(" (open ")
+  demand(@state is :walking, "no loop has begun")
+  _ = @travel(is_walking: true, address)
+  open = @wait_for_door(address)
+  demand(
+    shown == open.map(((opens, closes)) => "{watch(opens)}-{watch(closes)})"),
+    "the hours are wrong",
+  )
+  @keep_to(time)
+  for entry in names(list) {
+    (quoted, by) = entry.cut_text(" (by ")
+    name: Text = if by is none { quoted } else { unquoted(quoted) }
+    demand(by == @parcel(name).promise.map(due => "{watch(due)})"), "the promise is wrong")
     demand(@truck.has(name), "a parcel isn't on the hand truck")
     demand(@parcel(name).address == address, "a parcel is for another address")
     @truck.retain(other => other != name)
+    @parcels[name].handed_over = @now + @case.handover
   }
 
   @now += @case.handover
+}
+
+// Reads "P05 (340 Pine St): promised by 08:45, 6 min 10 s late".
+fn Round.list_late(edit self, line: Str) {
+  name = around(line, " (").0
+  parcel = @parcel(name)
+  promise = parcel.promise else fail Complaint { message: "the parcel wasn't promised" }
+  delay = around(line, " ({parcel.address}): promised by {watch(promise)}, ").1
+  @late.push((name, span_seconds(around(delay, " late").0)))
 }
 
 // Reads "P10 (220 Pine St, 85 kg): too heavy for the hand truck".
@@ -369,16 +484,27 @@ fn Round.list_undeliverable(edit self, line: Str) {
   )
   is_heavy = parcel.grams > 1000 * @case.kilograms
   demand(reason.starts_with("too heavy") == is_heavy, "the reason is wrong")
+  demand(@hours.has(parcel.address) or not reason.contains("closed"), "the reason is wrong")
   @parcels[name].times_listed += 1
 }
 
 fn Round.finish(self, summary: Str) {
-  demand(@state is :not_started | :finished | :listing, "the van isn't back")
+  demand(@state is :not_started | :finished | :late | :listing, "the van isn't back")
   for name, parcel in @parcels {
     demand(parcel.times_listed == 1, "{name} is listed {parcel.times_listed} times")
   }
 
-  demand(summary == @totals.summary(@parcels.size), "the summary is wrong")
+  late = @parcels.filter_map((name, parcel) => parcel.delay().map(delay => ("{name}", delay)))
+  demand(@late == late, "the late list is wrong")
+
+  promised = @parcels.values().filter(parcel => parcel.promise is not none)
+  kept = promised.count(parcel => parcel.handed_over is not none and parcel.delay() is none)
+  var expected = @totals.summary(@parcels.size)
+  if promised.size > 0 {
+    expected.add("\nPromised times kept: {kept.with_commas()} of {promised.size.with_commas()}.")
+  }
+
+  demand(summary == expected, "the summary is wrong")
 }
 
 fn Totals.summary(self, parcel_count: Int) -> Text {

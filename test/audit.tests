@@ -94,3 +94,81 @@ test spoiled {
   "too heavy", "no room"                                 => "the reason is wrong"
   "28 min parked", "27 min parked"                       => "the summary is wrong"
 }
+
+fn timed_case() -> Case {
+  Case {
+    drive: "from,to,seconds,one_way\nDepot,West,600,",
+    walk: "from,to,seconds\nWest,A,60\nA,B,70",
+    zones: "zone,place,opens,closes,limit_minutes\nW,West,07:00,18:00,30",
+    parcels: "parcel,address,kg,deliver_by\nb,B,1,08:46\na,A,1,08:25\na2,A,1,08:26\nanvil,A,70,12:00",
+    hours: "address,opens,closes\nB,08:46,08:47\nA,22:00,08:27\nB,08:45,08:46",
+    kilograms: 50,
+  }
+}
+
+const timed_sheet = """
+  3 of 4 parcels to deliver, in 1 stop and 1 loop.
+  50 min in all: 20 min driving, 30 min parked, 10 s waiting.
+  Promised times kept: 0 of 4.
+
+  08:09  Start at Depot
+  08:09  Drive to West
+         Wait 10 s, outside any loading zone
+
+  08:19  Stop 1: park in zone W at West (07:00-18:00, 30 min limit)
+  08:22    Loop 1: take a, a2, b (3 kg)
+  08:24      A (open 00:00-08:27): a (by 08:25), a2 (by 08:26)
+             Wait 17 min 40 s at the door
+  08:45      B (open 08:45-08:47): b (by 08:46)
+               via A
+  08:49      Back at the van
+  08:49  Drive to Depot
+
+  08:59  Finish at Depot
+
+  Late:
+    b (B): promised by 08:46, 1 min late
+    a (A): promised by 08:25, 1 min 10 s late
+    a2 (A): promised by 08:26, 10 s late
+
+  Undeliverable:
+    anvil (A, 70 kg): too heavy for the hand truck
+  """
+
+expect complaint(timed_case(), timed_sheet) is none
+
+fn spoiled_times(phrase: Str, other: Str) -> Text {
+  var case = timed_case()
+  case.zones = case.zones.replace(phrase, other)
+  case.parcels = case.parcels.replace(phrase, other)
+  case.hours = case.hours.replace(phrase, other)
+  found = complaint(case, timed_sheet.replace(phrase, other)) else return "nothing"
+  found.cut(':').0
+}
+
+test spoiled_times {
+  "08:27", "08:26"                               => "the wait at the door is wrong"
+  "B,08:46,08:47\n", ""                          => "the address is closed"
+  "B,08:45", "B,08:44"                           => "the wait at the door is wrong"
+  "17 min 40 s", "17 min 39 s"                   => "the wait at the door is wrong"
+  "A,22:00", "A,08:25"                           => "the wait at the door is wrong"
+  "08:45      B", "08:44      B"                 => "there isn't time for this"
+  "B,08:46,08:47", "B,08:46,08:48"               => "the hours are wrong"
+  "A,22:00,08:27\n", ""                          => "the hours are wrong"
+  " (by 08:25)", ""                              => "the promise is wrong"
+  "a,A,1,08:25", "a,A,1,"                        => "the promise is wrong"
+  "1 min 10 s late", "1 min 11 s late"           => "the late list is wrong"
+  "\n  a2 (A): promised by 08:26, 10 s late", "" => "the late list is wrong"
+  "08:26", "08:27"                               => "the late list is wrong"
+  "0 of 4.", "1 of 4."                           => "the summary is wrong"
+}
+
+test "the van can't park later than it has to, nor leave the driver to wait at the first door" {
+  longer_limit = Case { ..timed_case(), zones: timed_case().zones.replace(",30", ",31") }
+  expect complaint(longer_limit, timed_sheet.replace("30 min limit", "31 min limit"))
+    == "the wait is wrong: 08:49  Drive to Depot"
+
+  opens_later = Case { ..timed_case(), hours: timed_case().hours.replace("22:00", "08:25") }
+  waits = timed_sheet.replace("08:24      A", "           Wait 50 s at the door\n08:25      A")
+  expect complaint(opens_later, waits)?.cut(':').0 == "the driver waits at the first door"
+}

@@ -6,11 +6,11 @@ const day_minutes = 24 * 60
 
 // A sign that goes right round the clock from a random minute. So its rows often
 // touch, with the same limit or another, and one usually runs past midnight.
-fn sign_rows(edit rng: Rng) -> List<Text> {
+fn sign_rows(edit rng: Rng, longest: Int = 90) -> List<Text> {
   var rows = List<Text>(), opens = if rng.chance(0.2) { 0 } else { rng.below(day_minutes) }
   last = opens + day_minutes
   while opens < last {
-    closes = min(opens + rng.between(1, 90), last)
+    closes = min(opens + rng.between(1, longest), last)
     limit = ["", "12", "12", "25"][rng.below(4)]
     closing = if closes == day_minutes { closes } else { closes % day_minutes }
     if rng.chance(0.7) {
@@ -78,4 +78,25 @@ pub fn random_case(seed: Int) -> Case {
     handover: pace(edit rng),
     away: rng.between(1, 2400),
   }
+}
+
+// The same town, where half of the corners have receiving hours and half of the parcels are
+// promised.
+pub fn random_timed_case(seed: Int) -> Case {
+  var case = random_case(seed), rng = random.stream(seed, 1), rows = List<Text>()
+  for number in 0..8 {
+    corner = name("c", number)
+    if not case.walk.contains("\n{corner},{corner},0") or rng.chance(0.5) { continue }
+    rows += sign_rows(edit rng, longest: 30).map(row => "{corner},{row.cut_last(',').0}")
+  }
+
+  rng.shuffle(edit rows)
+  case.hours.add(rows.join("\n"))
+  var parcels = "parcel,address,kg,deliver_by\n"
+  for row in case.parcels.lines()[1..] {
+    promise: Text = if rng.chance(0.5) { watch(rng.between(case.start, case.end)) } else { "" }
+    parcels.add("{row},{promise}\n")
+  }
+
+  Case { ..case, parcels }
 }
