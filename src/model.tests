@@ -34,51 +34,114 @@ pub fn Model.new(today: Day) -> Model {
 // A zone, and the parcels of each loop from it.
 data Visit { zone: Size, loops: List<List<Size>> }
 
-fn Model.loop_seconds(self, van: Size, parcels: [Size]) -> Int? {
-  if parcels.sum(id => @today.parcels[id].weight.units) > @today.shift.capacity.units {
-    return none
+// A handover, and the work since the one before it began, or since the van parked.
+data Handover { place: Size, parcels: List<Size>, lead: Int }
+
+// A stop's handovers, and the work from when the last of them begins.
+data Work { handovers: List<Handover>, rest: Int }
+
+fn Model.work(self, visit: Visit) -> Work? {
+  (shift, van) = (@today.shift, @today.zones[visit.zone].place)
+  var handovers = List<Handover>(), rest: Int = shift.park
+  for parcels in visit.loops {
+    if parcels.sum(id => @today.parcels[id].weight.units) > shift.capacity.units { return none }
+    var here = van
+    rest += shift.load
+    for at, id in parcels {
+      place = try @today.parcels[id].place
+      if at == 0 or place != here {
+        handovers.push(Handover { place, parcels: [], lead: rest + @walks[here][place] })
+        (here, rest) = (place, shift.handover)
+      }
+
+      handovers[handovers.size - 1].parcels.push(id)
+    }
+
+    rest += @walks[here][van]
   }
 
-  var seconds: Int = @today.shift.load, here = van
-  for at, id in parcels {
-    place = try @today.parcels[id].place
-    if at == 0 or place != here { seconds += @walks[here][place] + @today.shift.handover }
-    here = place
+  Work { handovers, rest }
+}
+
+data Outcome { ends: Int, kept: Int }
+
+// How a stop goes if the van parks at this time, and the driver waits at any door that's closed.
+fn Model.outcome(self, work: Work, parks: Int) -> Outcome? {
+  length = @today.shift.handover
+  var now = parks, kept = 0
+  for handover in work.handovers {
+    now += handover.lead
+    if @today.hours.get(handover.place) is some(hours) {
+      now = try hours.windows
+        .filter(open => max(now, open.opens) + length <= open.closes)
+        .map(open => max(now, open.opens))
+        .min()
+    }
+
+    kept += handover.parcels.count(
+      id => @today.parcels[id].promise is some(by) and now + length <= by
+    )
   }
 
-  seconds + @walks[here][van]
+  Outcome { ends: now + work.rest, kept }
+}
+
+// The times at which the van could leave, if a handover began just as its address opened.
+fn Model.ends_after_opening(self, work: Work) -> List<Int> {
+  var ends = List<Int>(), rest = work.rest
+  for handover in reverse work.handovers {
+    if @today.hours.get(handover.place) is some(hours) {
+      ends += hours.windows.map(open => open.opens + rest)
+    }
+
+    rest += handover.lead
+  }
+
+  ends
+}
+
+// The van parks as soon as it may, or else just late enough for a wait to fit within the limit. A
+// wait at the first door ends no differently from parking later.
+fn Model.best_stop(self, visit: Visit, ready: Int) -> Outcome? {
+  work = try @work(visit)
+  var legal = List<Outcome>()
+  for window in @today.zones[visit.zone].sign.windows {
+    limit = window.limit else no_route
+    for time in [ready] + @ends_after_opening(work).map(ends => ends - limit) {
+      parks = max(time, max(ready, window.opens))
+      outcome = @outcome(work, parks) else continue
+      if outcome.ends <= min(window.closes, parks + limit) { legal.push(outcome) }
+    }
+  }
+
+  legal.min_by(outcome => (outcome.ends, -outcome.kept))
 }
 
 // When the van is back from these visits, or none if they break a rule.
-fn Model.finish(self, visits: [Visit]) -> Int? {
+fn Model.finish(self, visits: [Visit]) -> Outcome? {
   shift = @today.shift
   var now: Int = shift.starts, here = @today.depot, allowed_from = List.filled(@today.zones.size, 0)
+  var kept = 0
   for visit in visits {
-    zone = @today.zones[visit.zone]
-    var length: Int = shift.park
-    for parcels in visit.loops { length += try @loop_seconds(zone.place, parcels) }
-
-    ready = max(now + @drives[here][zone.place], allowed_from[visit.zone])
-    now = try zone.sign.windows
-      .filter(window => length <= (window.limit else no_route))
-      .filter(window => max(ready, window.opens) + length <= window.closes)
-      .map(window => max(ready, window.opens) + length)
-      .min()
-    here = zone.place
+    van = @today.zones[visit.zone].place
+    stop = try @best_stop(visit, max(now + @drives[here][van], allowed_from[visit.zone]))
+    (now, here, kept) = (stop.ends, van, kept + stop.kept)
     allowed_from[visit.zone] = now + shift.away
   }
 
   now += @drives[here][@today.depot]
-  if now <= shift.ends { now } else { none }
+  if now <= shift.ends { Outcome { ends: now, kept } } else { none }
 }
 
-pub data Score { undelivered: Int, returns: Int }
+pub data Score { missed: Int, undelivered: Int, returns: Int }
 pub Score is Ordered
 
 // The best of the plans that begin with these visits. The next parcel joins the last loop, starts
 // another loop, or starts a stop at any zone.
 fn Model.best_after(self, visits: [Visit], waiting: [Size]) -> Score? {
-  var best = Score { undelivered: waiting.size, returns: try @finish(visits) }
+  Outcome { ends, kept } = try @finish(visits)
+  promised = @today.parcels.count(parcel => parcel.promise is not none)
+  var best = Score { missed: promised - kept, undelivered: waiting.size, returns: ends }
   for id in waiting {
     var choices =
       List.filled_by(@today.zones.size, zone => visits + [Visit { zone, loops: [[id]] }])
@@ -112,5 +175,7 @@ pub fn Model.reason(self, id: Size) -> Reason {
   if vans.is_empty() { return :no_walk }
   depot = @today.depot
   if vans.all(van => @drives[depot][van] + @drives[van][depot] >= no_route) { return :no_drive }
-  if @best_after([], [id])?.undelivered == 1 { :no_legal_stay } else { :day_is_full }
+  always_open = Model { ..self, today: Day { ..@today, hours: Map() } }
+  if always_open.best_after([], [id])?.undelivered == 1 { return :no_legal_stay }
+  if @best_after([], [id])?.undelivered == 1 { :closed } else { :day_is_full }
 }

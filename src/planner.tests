@@ -1,3 +1,5 @@
+import ./late
+import ./steps
 import ./model { Model, Score }
 import ./samples { at, day_of, random_day, random_timed_day, street }
 
@@ -48,11 +50,17 @@ test "any town gets a sound plan, with no empty stop or loop" (
 }
 
 test "each undeliverable parcel has the model's reason" (seed: u32, zone_count: Few) {
-  today = random_day(seed, 8, zone_count, 12)
+  today = each(random_day(seed, 8, zone_count, 12), random_timed_day(seed, 8, zone_count, 12))
   model = Model(today)
   for left in plan_day(today, effort: 0).undeliverable {
     expect left.reason == model.reason(left.parcel)
   }
+}
+
+fn score(today: Day, planned: Plan) -> Score {
+  left_out = planned.undeliverable.count(left => today.parcels[left.parcel].promise is not none)
+  missed = left_out + late.parcels(today, steps.of_plan(today, planned)).size
+  Score { missed, undelivered: planned.undeliverable.size, returns: planned.returns }
 }
 
 // The search doesn't promise the best plan, so these days are fixed and not generated. The last
@@ -63,10 +71,22 @@ test "on tiny days, no plan is better than the one that's found" {
   for seed in List.filled_by(150, i => i) + [306, 463, 661] {
     today = random_day(seed, 5, 3, 5)
     planned = plan_day(today)
-    score = Score { undelivered: planned.undeliverable.size, returns: planned.returns }
-    expect (seed, score) == (seed, Model(today).best())
+    expect (seed, score(today, planned)) == (seed, Model(today).best())
     reasons.extend(planned.undeliverable.map(left => left.reason))
   }
 
   expect reasons == Set.of(plan.Reason.all.filter(reason => reason is not :closed))
+}
+
+test "nor is one better on tiny days with hours and promises" {
+  set_time_limit(120s)
+  var reasons = Set<plan.Reason>()
+  for seed in 0..150 {
+    today = random_timed_day(seed, 5, 3, 5)
+    planned = plan_day(today)
+    expect (seed, score(today, planned)) == (seed, Model(today).best())
+    reasons.extend(planned.undeliverable.map(left => left.reason))
+  }
+
+  expect reasons.size == plan.Reason.all.size
 }

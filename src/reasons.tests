@@ -3,7 +3,7 @@ import ./input { Files }
 import ./model { Model }
 import ./plan { Reason, Undeliverable }
 import ./planner
-import ./samples { at, day_of, random_day, street, with_hours }
+import ./samples { at, day_of, random_day, random_timed_day, street, with_hours }
 
 // The reasons that the check would accept for the last parcel, if it were left out of this plan.
 fn accepted(today: Day, planned: Plan) -> List<Reason> {
@@ -75,7 +75,7 @@ test "the day is full if the address closes before one more stop could get there
 }
 
 test "the check accepts the model's reason, and no other" (seed: u32) {
-  today = random_day(seed, 8, 3, 1)
+  today = each(random_day(seed, 8, 3, 1), random_timed_day(seed, 8, 3, 1))
   reason = Model(today).reason(0)
   expect accepted(today, idle()) == if reason is :day_is_full { [] } else { List.filled(1, reason) }
 }
