@@ -10,8 +10,8 @@ pub data Load { items: List<Item>, weight: Weight, seconds: Int }
 // `loads` has an entry for each of the timetable's stays.
 pub type Draft { pub readonly timetable: Timetable, pub readonly loads: List<List<Load>> }
 
-// Where some parcels could go, and the timetable that would result.
-data Placement { slot: Slot, timetable: Timetable }
+// Where some parcels could go, and the stay that would result.
+data Placement { slot: Slot, stay: Stay }
 
 type Slot =
   | in_loop(stay: Size, load: Size, position: Size)
@@ -34,7 +34,7 @@ fn promise_count(items: [Item]) -> Int { items.count(item => item.promise is not
 // How many promises it keeps.
 pub fn Draft.kept(self) -> Int {
   @timetable.stays.sum(stay => stay.timed().count(door => door.promise is not none))
-    - @timetable.late()
+    - @timetable.late
 }
 
 // The parcels that could be delivered on a quieter day, but aren't in any loop.
@@ -209,7 +209,7 @@ fn with_batch(problem: Problem, stay: Stay, opening: Opening, batch: [Item]) -> 
 // What a timetable has to cost less than, once these parcels are added. They can't lose more
 // promises than they bring.
 fn Draft.cost_limit(self, batch: [Item], budget: Int?) -> Int {
-  one_more_late = late_weight * (@timetable.late() + 1)
+  one_more_late = late_weight * (@timetable.late + 1)
   limit = if budget is some(seconds) {
     min(@timetable.cost_after(seconds) + 1, one_more_late)
   } else {
@@ -239,9 +239,8 @@ fn Draft.cheapest_placement(
       for opening in @openings(problem, at, id, weight, overlooks) {
         if not @timetable.might_afford(problem, at, opening.work, to_beat) { break }
         fuller = with_batch(problem, stay, opening, batch)
-        timetable = @timetable.lengthened(problem, at, fuller, to_beat) else continue
-        to_beat = timetable.cost()
-        best = Placement { slot: opening.slot, timetable }
+        to_beat = @timetable.cost_if_lengthened(problem, at, fuller, to_beat) else continue
+        best = Placement { slot: opening.slot, stay: fuller }
       }
 
       continue
@@ -249,14 +248,10 @@ fn Draft.cheapest_placement(
 
     // If no call's time matters, the quickest slot is the best.
     (slot, work) = @cheapest_slot(problem, at, id, weight, overlooks)
-    timetable = @timetable.lengthened(
-      problem,
-      at,
-      Stay { ..stay, seconds: stay.seconds + work },
-      to_beat,
-    ) else continue
-    to_beat = timetable.cost()
-    best = Placement { slot, timetable }
+    if not @timetable.might_afford(problem, at, work, to_beat) { continue }
+    fuller = Stay { zone: stay.zone, seconds: stay.seconds + work }
+    to_beat = @timetable.cost_if_lengthened(problem, at, fuller, to_beat) else continue
+    best = Placement { slot, stay: fuller }
   }
 
   for zone in zones {
@@ -269,10 +264,10 @@ fn Draft.cheapest_placement(
       add_doors(edit timed, problem, batch, 0, offset)
     }
 
-    (at, timetable) =
-      @timetable.with_run(problem, [Stay(zone, seconds, timed)], to_beat) else continue
-    to_beat = timetable.cost()
-    best = Placement { slot: :new_stay(at), timetable }
+    run = [Stay(zone, seconds, timed)]
+    (at, cost) = @timetable.cheapest_position(problem, run, to_beat) else continue
+    to_beat = cost
+    best = Placement { slot: :new_stay(at), stay: run[0] }
   }
 
   best
@@ -295,17 +290,23 @@ pub fn Draft.add(
 ) -> Bool {
   require batch.size > 0
 
-  Placement { slot, timetable } =
+  Placement { slot, stay: fuller } =
     @cheapest_placement(problem, batch, zones, overlooks, budget) else return false
-  @timetable = timetable
   match slot {
     :in_loop(stay, at, position) => {
-      items = @loads[stay][at].items[..position] + batch + @loads[stay][at].items[position..]
-      @loads[stay][at] = Load(problem, @timetable.stays[stay].zone, items)
+      var items = replace(edit @loads[stay][at].items, [])
+      for offset, item in batch { items.insert(position + offset, item) }
+      @loads[stay][at] = Load(problem, fuller.zone, items)
+      @timetable.splice(problem, stay, stay + 1, [fuller])
     }
-    :new_loop(stay, at) =>
-      @loads[stay].insert(at, Load(problem, @timetable.stays[stay].zone, copy batch))
-    :new_stay(stay) => @loads.insert(stay, [Load(problem, @timetable.stays[stay].zone, copy batch)])
+    :new_loop(stay, at) => {
+      @loads[stay].insert(at, Load(problem, fuller.zone, copy batch))
+      @timetable.splice(problem, stay, stay + 1, [fuller])
+    }
+    :new_stay(stay) => {
+      @loads.insert(stay, [Load(problem, fuller.zone, copy batch)])
+      @timetable.splice(problem, stay, stay, [fuller])
+    }
   }
 
   true
@@ -352,7 +353,10 @@ pub fn Draft.withdraw(edit self, problem: Problem, addresses: [AddressId]) {
     for edit load in loads {
       if not load.items.any(item => is_withdrawn[item.address]) { continue }
       load.items.retain(item => not is_withdrawn[item.address])
-      if not load.items.is_empty() { load = Load(problem, stay.zone, load.items) }
+      if not load.items.is_empty() {
+        load = Load(problem, stay.zone, replace(edit load.items, []))
+      }
+
       has_changed = true
     }
 
@@ -368,9 +372,9 @@ pub fn Draft.withdraw(edit self, problem: Problem, addresses: [AddressId]) {
 // Adds a stay with nothing to do yet, if there's room for it. No one address may be worth a new
 // stop, but once the parking is paid for, several may move to it. `withdraw` drops it if none do.
 pub fn Draft.open_stay(edit self, problem: Problem, zone: ZoneId) {
-  (at, timetable) =
-    @timetable.with_run(problem, [stay_for(problem, zone, [])], any_cost) else return
-  @timetable = timetable
+  run = [stay_for(problem, zone, [])]
+  (at, _) = @timetable.cheapest_position(problem, run, any_cost) else return
+  @timetable.splice(problem, at, at, run)
   @loads.insert(at, [])
 }
 
@@ -383,9 +387,10 @@ fn Draft.with_replaced(
   run: [Stay],
   loads: [List<Load>],
 ) -> Draft? {
-  rest = Timetable.of(problem, @timetable.stays[..from] + @timetable.stays[to..])
+  var timetable = Timetable.of(problem, @timetable.stays[..from] + @timetable.stays[to..])
     else panic("doing less never takes longer")
-  (at, timetable) = try rest.with_run(problem, run, any_cost)
+  (at, _) = try timetable.cheapest_position(problem, run, any_cost)
+  timetable.splice(problem, at, at, run)
   var all_loads = @loads[..from] + @loads[to..]
   for offset, each in loads { all_loads.insert(at + offset, each) }
   Draft { timetable, loads: all_loads }

@@ -216,24 +216,34 @@ fn first_draft(problem: Problem, effort: Size, edit rng: Rng) -> Draft {
 }
 
 // Lower is better: the most promises, the most parcels, the earliest finish, then the least work.
-fn rank(draft: Draft) -> (Int, Int, Int, Int) {
-  (-draft.kept(), -draft.delivered(), draft.timetable.returns, draft.timetable.time_cost())
+data Rank { shortfall: (Int, Int), returns: Int, time_cost: Int }
+Rank is Ordered
+
+fn rank(draft: Draft) -> Rank {
+  Rank {
+    shortfall: (-draft.kept(), -draft.delivered()),
+    returns: draft.timetable.returns,
+    time_cost: draft.timetable.time_cost(),
+  }
 }
 
 fn anneal(problem: Problem, nearby: [List<AddressId>], effort: Size, chain: Int) -> Draft {
   rounds = round_count(problem, effort)
   var rng = random.stream(0, chain), current = first_draft(problem, effort, edit rng)
-  var best = copy current
+  var best = copy current, best_rank = rank(best), current_rank = best_rank
   for round in 0..rounds {
     progress = F64(round) / F64(rounds)
     temperature = first_temperature * (last_temperature / first_temperature).pow(progress)
     tolerance = -temperature * F64(timetable.finish_weight + 1) * (1.0 - rng.float()).ln()
 
     next = varied(problem, current, nearby, edit rng) else continue
-    if rank(next) < rank(best) { best = copy next }
-    gained = (next.kept() - current.kept(), next.delivered() - current.delivered())
-    added_cost = next.timetable.time_cost() - current.timetable.time_cost()
-    if gained > (0, 0) or (gained == (0, 0) and F64(added_cost) <= tolerance) { current = next }
+    next_rank = rank(next)
+    if next_rank < best_rank { (best, best_rank) = (copy next, next_rank) }
+    is_tolerable = next_rank.shortfall == current_rank.shortfall
+      and F64(next_rank.time_cost - current_rank.time_cost) <= tolerance
+    if next_rank.shortfall < current_rank.shortfall or is_tolerable {
+      (current, current_rank) = (next, next_rank)
+    }
   }
 
   best.fill(problem)

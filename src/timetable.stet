@@ -32,7 +32,7 @@ pub fn Stay.timed(self) -> [Door] {
 pub fn Stay.leaves(self) -> Int { @parks + @seconds + @door_wait }
 
 // The earliest that this stay can begin, from `ready` on.
-pub fn Stay.timing(self, problem: Problem, ready: Int) -> Timing? {
+pub inline fn Stay.timing(self, problem: Problem, ready: Int) -> Timing? {
   if @doors is some(timed) {
     return doors.earliest(problem, @zone, @seconds, timed.value, ready)
   }
@@ -42,7 +42,13 @@ pub fn Stay.timing(self, problem: Problem, ready: Int) -> Timing? {
 
 // One that obeys every sign and all receiving hours, and is back at the depot by the end of the
 // shift.
-pub type Timetable { pub readonly stays: List<Stay>, pub readonly returns: Int }
+pub type Timetable {
+  pub readonly stays: List<Stay>,
+  pub readonly returns: Int,
+  pub readonly waited: Int,  // for zones and doors
+  pub readonly late: Int,    // how many of the parcels are handed over late
+  pub readonly cost: Int,
+}
 
 // In the search's cost, a second of work counts once and a second of finishing later counts this
 // many times. Counting work too lets the search save time that a wait would otherwise hide.
@@ -52,16 +58,18 @@ pub const finish_weight = 3
 pub const late_weight = (finish_weight + 1) * clock.day_seconds + 1
 
 pub fn Timetable.empty(problem: Problem) -> Timetable {
-  Timetable { stays: [], returns: problem.shift.starts }
+  returns = problem.shift.starts
+  Timetable { stays: [], returns, waited: 0, late: 0, cost: cost_of(returns, 0, 0) }
 }
 
 // Works out the times of these stays, or returns none if they don't fit in the day.
 pub fn Timetable.of(problem: Problem, take stays: List<Stay>) -> Timetable? {
-  retimed(problem, stays, 0)
+  count = stays.size
+  retimed(problem, stays, 0, count)
 }
 
-// Keeps the times of the stays before `first`, and works out the rest.
-fn retimed(problem: Problem, take stays: List<Stay>, first: Size) -> Timetable? {
+// Works out the times again, when only the stays in `first..end` are new.
+fn retimed(problem: Problem, take stays: List<Stay>, first: Size, end: Size) -> Timetable? {
   var here = spot_before(problem, stays, first), waited = waited_before(stays, first)
   var now = free_before(problem, stays, first), late = late_before(stays, first)
   for at in first..stays.size {
@@ -80,15 +88,15 @@ fn retimed(problem: Problem, take stays: List<Stay>, first: Size) -> Timetable? 
 
   returns = now + problem.drive(here, problem.depot())
   if returns > problem.shift.ends { return none }
-  set_latest(problem, edit stays)
-  Timetable { stays, returns }
+  set_latest(problem, edit stays, end)
+  Timetable { stays, returns, waited, late, cost: cost_of(returns, waited, late) }
 }
 
 // This leaves out the doors and the time that the van has to stay away, so `latest` errs on the
 // late side.
-fn set_latest(problem: Problem, edit stays: [Stay]) {
-  var next = problem.depot(), due: Int = problem.shift.ends
-  for at in reverse 0..stays.size {
+fn set_latest(problem: Problem, edit stays: [Stay], end: Size) {
+  var next = spot_at(problem, stays, end), due: Int = stays.get(end)?.latest else problem.shift.ends
+  for at in reverse 0..end {
     edit stay = stays[at]
     deadline = due - problem.drive(stay.zone, next)
     stay.latest = zones.latest_start(problem.windows[stay.zone], deadline, stay.seconds)
@@ -127,24 +135,27 @@ fn late_before(stays: [Stay], at: Size) -> Int {
   if at == 0 { 0 } else { stays[at - 1].late }
 }
 
-// The time that the driver spends waiting for zones and doors.
-pub fn Timetable.waited(self) -> Int { waited_before(@stays, @stays.size) }
+fn cost_of(returns: Int, waited: Int, late: Int) -> Int {
+  late_weight * late + finish_weight * returns + (returns - waited)
+}
 
-// How many of the parcels are handed over late.
-pub fn Timetable.late(self) -> Int { late_before(@stays, @stays.size) }
-
-pub fn Timetable.time_cost(self) -> Int { finish_weight * @returns + (@returns - @waited()) }
-
-pub fn Timetable.cost(self) -> Int { late_weight * @late() + @time_cost() }
+// The cost, leaving promises aside.
+pub fn Timetable.time_cost(self) -> Int { cost_of(@returns, @waited, 0) }
 
 // The cost if there were this much more work, and the van were back that much later.
-pub fn Timetable.cost_after(self, work: Int) -> Int { @cost() + (finish_weight + 1) * work }
+pub fn Timetable.cost_after(self, work: Int) -> Int { @cost + (finish_weight + 1) * work }
 
 // Whether adding this much work at a position could fit in the shift and cost less than `to_beat`.
 // At best, the work takes the place of the waits from there on.
-pub fn Timetable.might_afford(self, problem: Problem, at: Size, work: Int, to_beat: Int) -> Bool {
-  delay = max(work - (@waited() - waited_before(@stays, at)), 0)
-  @returns + delay <= problem.shift.ends and @cost() + work + finish_weight * delay < to_beat
+pub inline fn Timetable.might_afford(
+  self,
+  problem: Problem,
+  at: Size,
+  work: Int,
+  to_beat: Int,
+) -> Bool {
+  delay = max(work - (@waited - waited_before(@stays, at)), 0)
+  @returns + delay <= problem.shift.ends and @cost + work + finish_weight * delay < to_beat
 }
 
 // Whether the stays from `at` on could still fit, and cost less than `to_beat`, if added work meant
@@ -158,22 +169,68 @@ fn Timetable.might_resume(
   to_beat: Int,
 ) -> Bool {
   (latest, delay) = if @stays.get(at) is some(next) {
-    (next.latest, arrives - next.parks - (@waited() - next.waited + next.door_wait))
+    (next.latest, arrives - next.parks - (@waited - next.waited + next.door_wait))
   } else {
     (Int(problem.shift.ends), arrives - @returns)
   }
 
-  arrives <= latest and @cost() + work + finish_weight * max(delay, 0) < to_beat
+  arrives <= latest and @cost + work + finish_weight * max(delay, 0) < to_beat
 }
 
-// The timetable with more work in one stay, if that works and costs less than `to_beat`.
-pub fn Timetable.lengthened(
+// The cost if the stays in `from..to` gave way to a run that has all their work and more, if that
+// fits and is less than `to_beat`. The search tries far more changes than it makes, so this builds
+// no timetable.
+fn Timetable.cost_with(
+  self,
+  problem: Problem,
+  from: Size,
+  to: Size,
+  run: [Stay],
+  to_beat: Int,
+) -> Int? {
+  var here = spot_before(problem, @stays, from), now = free_before(problem, @stays, from)
+  var waited = waited_before(@stays, from), late = late_before(@stays, from), moved = List<Stay>()
+  moved.reserve(run.size + @stays.size - to)
+  for step in 0..run.size + @stays.size - to {
+    is_added = step < run.size
+    stay = if is_added { run[step] } else { @stays[to + step - run.size] }
+    arrives = now + problem.drive(here, stay.zone)
+    var ready = ready_to_return(moved, stay.zone, arrives, problem.shift.away)
+    here = stay.zone
+    if is_added {
+      ready = ready_to_return(@stays[..from], here, ready, problem.shift.away)
+    } else if ready <= stay.parks {
+      // More work never lets the van get here sooner, so a stay that isn't held up keeps its times.
+      waited += stay.parks - arrives + stay.door_wait
+      late += stay.late - late_before(@stays, to + step - run.size)
+      now = stay.leaves()
+      continue
+    }
+
+    Timing { parks, door_wait, late: missed } = try stay.timing(problem, ready)
+    waited += parks - arrives + door_wait
+    late += missed
+    now = parks + stay.seconds + door_wait
+    moved.push(Stay { zone: here, seconds: stay.seconds, parks, door_wait })
+    if not is_added
+        and (parks > stay.latest or @cost + late_weight * (late - stay.late) >= to_beat) {
+      return none
+    }
+  }
+
+  returns = now + problem.drive(here, problem.depot())
+  total = cost_of(returns, waited, late)
+  if returns <= problem.shift.ends and total < to_beat { total } else { none }
+}
+
+// The cost with more work in one stay, if that fits and is less than `to_beat`.
+pub fn Timetable.cost_if_lengthened(
   self,
   problem: Problem,
   at: Size,
   fuller: Stay,
   to_beat: Int,
-) -> Timetable? {
+) -> Int? {
   stay = @stays[at]
   work = fuller.seconds - stay.seconds
 
@@ -192,20 +249,22 @@ pub fn Timetable.lengthened(
     return none
   }
 
-  var stays = copy @stays
-  stays[at] = fuller
-  longer = try retimed(problem, stays, at)
-  if longer.cost() < to_beat { longer } else { none }
+  @cost_with(problem, at, at + 1, [fuller], to_beat)
 }
 
-// Finds the cheapest position for a run of stays, if any works and costs less than `to_beat`.
-pub fn Timetable.with_run(self, problem: Problem, run: [Stay], to_beat: Int) -> (Size, Timetable)? {
+// Finds the cheapest position for a run of stays and its cost, if any fits for less than `to_beat`.
+pub fn Timetable.cheapest_position(
+  self,
+  problem: Problem,
+  run: [Stay],
+  to_beat: Int,
+) -> (Size, Int)? {
   require run.size > 0
 
   var run_seconds = run.sum(stay => stay.seconds)
   for at in 1..run.size { run_seconds += problem.drive(run[at - 1].zone, run[at].zone) }
 
-  var best: (Size, Timetable)? = none, best_cost = to_beat
+  var best: (Size, Int)? = none, best_cost = to_beat
   for at in 0..=@stays.size {
     before = spot_before(problem, @stays, at)
     after = spot_at(problem, @stays, at)
@@ -221,12 +280,17 @@ pub fn Timetable.with_run(self, problem: Problem, run: [Stay], to_beat: Int) -> 
       continue
     }
 
-    fuller = retimed(problem, @stays[..at] + run + @stays[at..], at) else continue
-    if fuller.cost() < best_cost {
-      best_cost = fuller.cost()
-      best = (at, fuller)
-    }
+    best_cost = @cost_with(problem, at, at, run, best_cost) else continue
+    best = (at, best_cost)
   }
 
   best
+}
+
+// Puts a run in place of the stays in `from..to`. It has to be a change that was found to fit.
+pub fn Timetable.splice(edit self, problem: Problem, from: Size, to: Size, run: [Stay]) {
+  var stays = replace(edit @stays, [])
+  stays.remove_range(from, to)
+  for offset, stay in run { stays.insert(from + offset, stay) }
+  self = retimed(problem, stays, from, from + run.size) else panic("the change was found to fit")
 }

@@ -21,7 +21,7 @@ test "the van waits for a zone to open" {
   problem = signs("W,West,07:00,19:00,30\nE,East,09:00,19:00,30")
   timetable = Timetable.of(problem, [stay(west, 10), stay(east, 20)])
   expect times(timetable) == [at("08:10"), at("09:00"), at("09:30")]
-  expect timetable?.waited() == 38 * 60
+  expect timetable?.waited == 38 * 60
 }
 
 test "the van stays away before it uses a zone again" {
@@ -47,8 +47,8 @@ test "a wait at a door holds up the stays after it, and can make them late" {
   second = Stay(east, 480, [promised])
   timetable = Timetable.of(problem, [first, second])
   expect times(timetable) == [at("08:10"), at("08:37"), at("08:55")]
-  expect timetable?.waited() == 15 * 60 and timetable?.late() == 1
-  expect Timetable.of(problem, [stay(west, 10), second])?.late() == 0
+  expect timetable?.waited == 15 * 60 and timetable?.late == 1
+  expect Timetable.of(problem, [stay(west, 10), second])?.late == 0
 }
 
 type Minutes = Int where 0 <= it <= 60
@@ -96,18 +96,28 @@ test "skipping what can't be afforded never misses the cheapest change" (
   for position in 0..=timetable.stays.size {
     var stays = copy timetable.stays
     stays.insert(position, added.stay())
-    if Timetable.of(problem, stays) is some(fuller) { costs.push(fuller.cost()) }
+    if Timetable.of(problem, stays) is some(fuller) { costs.push(fuller.cost) }
   }
 
-  expect timetable.with_run(problem, [added.stay()], any_cost).map(best => best.1.cost())
-    == costs.min()
+  cheapest = timetable.cheapest_position(problem, [added.stay()], any_cost)
+  expect cheapest?.1 == costs.min()
+  if cheapest is some((position, cost)) {
+    var spliced = copy timetable
+    spliced.splice(problem, position, position, [added.stay()])
+    expect spliced.cost == cost and Timetable.of(problem, spliced.stays) == spliced
+  }
 
   for position in 0..timetable.stays.size {
     var stays = copy timetable.stays
     fuller = added.added_to(stays[position])
     stays[position] = fuller
     plain = Timetable.of(problem, stays)
-    to_beat = if plain is some(longer) { longer.cost() + 1 } else { any_cost }
-    expect timetable.lengthened(problem, position, fuller, to_beat) == plain
+    to_beat = if plain is some(longer) { longer.cost + 1 } else { any_cost }
+    expect timetable.cost_if_lengthened(problem, position, fuller, to_beat) == plain?.cost
+    if plain is not none {
+      var spliced = copy timetable
+      spliced.splice(problem, position, position + 1, [fuller])
+      expect spliced == plain
+    }
   }
 }
