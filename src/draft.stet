@@ -1,5 +1,5 @@
 // A plan in the making: the van's stays, and what goes on the hand truck at each.
-import ./day { Shift, Weight, ZoneId }
+import ./day { ParcelId, Shift, Weight, ZoneId }
 import ./doors { Door }
 import ./problem { Address, AddressId, Item, Problem }
 import ./timetable { Stay, Timetable, late_weight }
@@ -29,21 +29,24 @@ pub fn Draft.empty(problem: Problem) -> Draft {
 
 pub fn Draft.delivered(self) -> Int { @loads.sum(loads => loads.sum(load => load.items.size)) }
 
-fn promise_count(items: [Item]) -> Int { items.count(item => item.promise is not none) }
-
 // How many promises it keeps.
 pub fn Draft.kept(self) -> Int {
   @timetable.stays.sum(stay => stay.timed().count(door => door.promise is not none))
     - @timetable.late
 }
 
-// The parcels that could be delivered on a quieter day, but aren't in any loop.
-pub fn Draft.left_out(self, problem: Problem) -> List<Item> {
-  var loaded = Set<Size>()
+pub fn Draft.parcels(self) -> Set<ParcelId> {
+  var loaded = Set<ParcelId>()
   for loads in @loads {
     for load in loads { loaded.extend(load.items.map(item => item.parcel)) }
   }
 
+  loaded
+}
+
+// The parcels that could be delivered on a quieter day, but aren't in any loop.
+pub fn Draft.left_out(self, problem: Problem) -> List<Item> {
+  loaded = @parcels()
   problem.addresses.flat_map(address => address.items.filter(item => not loaded.has(item.parcel)))
 }
 
@@ -208,7 +211,7 @@ fn with_batch(problem: Problem, stay: Stay, opening: Opening, batch: [Item]) -> 
 
 // What a timetable has to cost less than, once these parcels are added. They can't lose more
 // promises than they bring.
-fn Draft.cost_limit(self, batch: [Item], budget: Int?) -> Int {
+fn Draft.cost_limit(self, problem: Problem, batch: [Item], budget: Int?) -> Int {
   one_more_late = late_weight * (@timetable.late + 1)
   limit = if budget is some(seconds) {
     min(@timetable.cost_after(seconds) + 1, one_more_late)
@@ -216,7 +219,11 @@ fn Draft.cost_limit(self, batch: [Item], budget: Int?) -> Int {
     one_more_late
   }
 
-  limit + late_weight * promise_count(batch)
+  if problem.allows_late {
+    limit + late_weight * batch.count(item => item.is_promised())
+  } else {
+    limit
+  }
 }
 
 fn Draft.cheapest_placement(
@@ -230,7 +237,7 @@ fn Draft.cheapest_placement(
   id = batch[0].address
   weight: Weight = batch.sum(item => item.weight)
   is_timed = batch.any(item => problem.is_timed(item))
-  var best: Placement? = none, to_beat = @cost_limit(batch, budget)
+  var best: Placement? = none, to_beat = @cost_limit(problem, batch, budget)
   for at, stay in @timetable.stays {
     // However the address is added, the stay takes at least as long as one for it alone.
     least = problem.shift.park + problem.lone_loop_seconds(id, stay.zone) - stay.seconds
@@ -341,8 +348,14 @@ fn stay_for(problem: Problem, zone: ZoneId, loads: [Load]) -> Stay {
   Stay(zone, starts, timed)
 }
 
-// Takes out every parcel for these addresses, and then any loop or stay that has nothing to do.
-pub fn Draft.withdraw(edit self, problem: Problem, addresses: [AddressId]) {
+// Takes out every parcel for these addresses that isn't spared, and then any loop or stay that has
+// nothing to do.
+pub fn Draft.withdraw(
+  edit self,
+  problem: Problem,
+  addresses: [AddressId],
+  spared: Set<ParcelId> = Set(),
+) {
   var is_withdrawn = List.filled(problem.addresses.size, false)
   for id in addresses { is_withdrawn[id] = true }
 
@@ -352,7 +365,7 @@ pub fn Draft.withdraw(edit self, problem: Problem, addresses: [AddressId]) {
     var has_changed = false
     for edit load in loads {
       if not load.items.any(item => is_withdrawn[item.address]) { continue }
-      load.items.retain(item => not is_withdrawn[item.address])
+      load.items.retain(item => not is_withdrawn[item.address] or spared.has(item.parcel))
       if not load.items.is_empty() {
         load = Load(problem, stay.zone, replace(edit load.items, []))
       }

@@ -109,6 +109,21 @@ test "a parcel isn't added at the cost of a promise, but may be late itself" {
   expect both.delivered() == 2 and both.kept() == 1
 }
 
+test "on a day of only the promised parcels, none goes late" {
+  files = with_promises(street(), "a,A,1,08:17\nb,B,1,08:18\nc,C,1,")
+  problem = Problem(day_of(files)).promised_only()
+  var draft = Draft.empty(problem)
+  draft.fill(problem)
+  expect draft.order() == [0]
+}
+
+test "a parcel that's spared isn't withdrawn" {
+  files = street(parcels: "a,A,30\nb,B,10\na2,A,30")
+  var draft = filled(files)
+  draft.withdraw(Problem(day_of(files)), [0, 1], spared: Set.of([Size(2)]))
+  expect draft.order() == [2]
+}
+
 test "loops follow the parcels file, unless their order matters" {
   promise = each("", "08:30", "08:18")
   files = with_promises(street(), "a,A,50,\nb,B,50,{promise}")

@@ -14,6 +14,8 @@ pub type Spot = Size
 // A promise that no plan could keep is left off, since the parcel then goes like any other.
 pub data Item { parcel: ParcelId, address: AddressId, weight: Weight, promise: Time? = none }
 
+pub fn Item.is_promised(self) -> Bool { @promise is not none }
+
 pub data Address {
   place: Place,
   items: List<Item>,           // lightest first
@@ -29,13 +31,14 @@ pub data Problem {
   addresses: List<Address>,
   drives: List<List<TravelTime>>,      // between spots, with no row for a zone that's of no use
   undeliverable: List<Undeliverable>,  // the parcels that no plan could deliver
+  allows_late: Bool = true,
 }
 
 pub fn Problem.depot(self) -> Spot { @windows.size }
 
 // Whether it matters when this parcel is handed over.
 pub fn Problem.is_timed(self, item: Item) -> Bool {
-  item.promise is not none or @addresses[item.address].hours is not none
+  item.is_promised() or @addresses[item.address].hours is not none
 }
 
 pub fn Problem.drive(self, from: Spot, to: Spot) -> Int { @drives[from][to] }
@@ -196,4 +199,12 @@ pub fn Problem.new(day: Day) -> Problem {
     addresses,
     undeliverable,
   }
+}
+
+// The same day with only its promised parcels, which go on time or not at all. Some addresses are
+// left with none.
+pub fn Problem.promised_only(self) -> Problem {
+  var only = Problem { ..self, allows_late: false }
+  for edit address in only.addresses { address.items.retain(item => item.is_promised()) }
+  only
 }

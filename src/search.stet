@@ -2,12 +2,15 @@
 // back, and a slightly worse draft is sometimes kept, less often as the search goes on. If the day
 // is overfull, some larger changes come first, to choose which of the work to take on.
 //
+// Promises come before all else, so they get a search of their own first. The other parcels are
+// then fitted around those that it keeps, which later rounds may still move, or trade for others.
+//
 // The seeds and the number of rounds are fixed, so the same day always gets the same plan.
 import parallel
 import random { Rng }
-import ./day { Weight, ZoneId }
+import ./day { ParcelId, Weight, ZoneId }
 import ./draft { Draft }
-import ./problem { Address, AddressId, Item, Problem }
+import ./problem { AddressId, Item, Problem }
 import ./timetable
 
 pub const usual_effort = 5
@@ -35,15 +38,17 @@ const last_temperature = 6.0
 
 // Rounds are cheap on a tiny day, so it gets some extra. They get slower as the day grows, so a
 // very large one doesn't get more of them.
-fn round_count(problem: Problem, effort: Size) -> Int {
-  if problem.addresses.is_empty() { 0 } else { effort * 80 * min(problem.addresses.size + 5, 200) }
+fn round_count(address_count: Size, effort: Size) -> Int {
+  if address_count == 0 { 0 } else { effort * 80 * min(address_count + 5, 200) }
 }
 
-// Each address's nearest addresses on foot, beginning with itself.
+// Each address's nearest addresses on foot, beginning with itself. Those with no parcels don't
+// count.
 fn neighborhoods(problem: Problem) -> List<List<AddressId>> {
-  parallel.filled_by(problem.addresses.size, id => {
+  ids = problem.addresses.filter_map(address => address.items.first()?.address)
+  parallel.map(ids, id => {
     walks = problem.addresses[id].to_addresses
-    var nearest = List.filled_by(walks.size, other => AddressId(other))
+    var nearest = copy ids
     nearest.sort_by_int(other => if other == id { -1 } else { Int(walks[other]) })
     copy nearest.first_items(max_neighbors)
   })
@@ -66,10 +71,16 @@ fn packed(items: [Item], capacity: Weight) -> List<List<Item>> {
   batches
 }
 
+// Packs each promised time's parcels apart from the rest, with the most urgent first.
+fn packed_by_promise(items: [Item], capacity: Weight) -> List<List<Item>> {
+  in_order = items.sorted_by(item => (not item.is_promised(), item.promise else 0))
+  in_order.chunks_by(item => item.promise).list().flat_map(alike => packed(alike, capacity))
+}
+
 // Adds as many of an address's parcels as there's room for. It's usually best to keep them
 // together, but apart they can fill the gaps in other loops.
-fn serve(problem: Problem, edit draft: Draft, id: AddressId, edit rng: Rng) {
-  Address { items, zones: all_zones, .. } = problem.addresses[id]
+fn serve(problem: Problem, edit draft: Draft, items: [Item], edit rng: Rng) {
+  all_zones = problem.addresses[items.first()?.address else return].zones
   zones = all_zones.first_items(if rng.chance(0.02) { all_zones.size } else { usual_zone_count })
   var batches = List<List<Item>>(), singles = List<Item>()
   match rng.below(10) {
@@ -78,6 +89,8 @@ fn serve(problem: Problem, edit draft: Draft, id: AddressId, edit rng: Rng) {
       batches = items.map(item => List.filled(1, item))
       rng.shuffle(edit batches)
     }
+    2..=5 if items.any(item => item.is_promised()) =>
+      batches = packed_by_promise(items, problem.shift.capacity)
     else => batches = packed(items, problem.shift.capacity)
   }
 
@@ -87,15 +100,29 @@ fn serve(problem: Problem, edit draft: Draft, id: AddressId, edit rng: Rng) {
     }
   }
 
-  // If there's no room for one, there's none for a heavier one.
+  // If there's no room for one, there's none for a heavier one, unless it was only out of time.
   for item in singles.sorted_by(each => each.weight) {
-    if not draft.add(problem, [item], zones, () => false) { break }
+    if not draft.add(problem, [item], zones, () => false) and not item.is_promised() { break }
   }
 }
 
-fn serve_all(problem: Problem, edit draft: Draft, take addresses: List<AddressId>, edit rng: Rng) {
+// Serves these addresses in a random order, apart from their parcels that were spared.
+fn serve_all(
+  problem: Problem,
+  edit draft: Draft,
+  take addresses: List<AddressId>,
+  spared: Set<ParcelId>,
+  edit rng: Rng,
+) {
   rng.shuffle(edit addresses)
-  for id in addresses { serve(problem, edit draft, id, edit rng) }
+  for id in addresses {
+    items = problem.addresses[id].items
+    if spared.is_empty() {
+      serve(problem, edit draft, items, edit rng)
+    } else {
+      serve(problem, edit draft, items.filter(item => not spared.has(item.parcel)), edit rng)
+    }
+  }
 }
 
 // Picks some addresses to place again: a neighborhood, and sometimes a whole stop. Giving up a stop
@@ -111,16 +138,22 @@ fn pick_addresses(draft: Draft, neighborhood: [AddressId], edit rng: Rng) -> Lis
   picked
 }
 
-fn rebuilt(problem: Problem, draft: Draft, neighborhood: [AddressId], edit rng: Rng) -> Draft {
+fn rebuilt(
+  problem: Problem,
+  draft: Draft,
+  neighborhood: [AddressId],
+  spared: Set<ParcelId>,
+  edit rng: Rng,
+) -> Draft {
   addresses = pick_addresses(draft, neighborhood, edit rng)
   var next = copy draft
-  next.withdraw(problem, addresses)
+  next.withdraw(problem, addresses, spared)
   is_opening = rng.chance(0.3)
   if is_opening {
     next.open_stay(problem, zone_near(problem, neighborhood[0], edit rng))
   }
 
-  serve_all(problem, edit next, addresses, edit rng)
+  serve_all(problem, edit next, addresses, spared, edit rng)
   if is_opening { next.withdraw(problem, []) }
   next
 }
@@ -134,10 +167,22 @@ fn zone_near(problem: Problem, id: AddressId, edit rng: Rng) -> ZoneId {
 }
 
 // A draft that differs a little from this one, or none if the change that was tried doesn't fit.
-fn varied(problem: Problem, draft: Draft, nearby: [List<AddressId>], edit rng: Rng) -> Draft? {
+// Half of the time, a rebuild leaves the promised parcels where they are.
+fn varied(
+  problem: Problem,
+  draft: Draft,
+  nearby: [List<AddressId>],
+  promised: Set<ParcelId>,
+  edit rng: Rng,
+) -> Draft? {
   stay_count = draft.loads.size
   if stay_count == 0 or rng.chance(0.7) {
-    return rebuilt(problem, draft, nearby[rng.below(nearby.size)], edit rng)
+    neighborhood = nearby[rng.below(nearby.size)]
+    if promised.is_empty() or rng.chance(0.5) {
+      return rebuilt(problem, draft, neighborhood, promised, edit rng)
+    }
+
+    return rebuilt(problem, draft, neighborhood, Set(), edit rng)
   }
 
   at = rng.below(stay_count)
@@ -185,7 +230,13 @@ fn serve_quickest(problem: Problem, edit draft: Draft, edit rng: Rng) {
 
 // Gives up a run of stops, which may be all of them, to make room for a parcel that's left out.
 // Once the van is going there, the parcels around it are quick to add too.
-fn overhauled(problem: Problem, draft: Draft, wanted: Item, edit rng: Rng) -> Draft {
+fn overhauled(
+  problem: Problem,
+  draft: Draft,
+  wanted: Item,
+  promised: Set<ParcelId>,
+  edit rng: Rng,
+) -> Draft {
   from = if rng.chance(0.5) { 0 } else { rng.between(0, draft.loads.size) }
   to = if rng.chance(0.5) { draft.loads.size } else { rng.between(from, draft.loads.size) }
   var next = copy draft, given_up = List<AddressId>()
@@ -193,7 +244,7 @@ fn overhauled(problem: Problem, draft: Draft, wanted: Item, edit rng: Rng) -> Dr
     for load in loads { given_up.extend(load.items.map(item => item.address)) }
   }
 
-  next.withdraw(problem, given_up)
+  next.withdraw(problem, given_up, spared: promised)
   _ = next.add(problem, [wanted], problem.addresses[wanted.address].zones, () => false)
   serve_quickest(problem, edit next, edit rng)
   next
@@ -201,14 +252,15 @@ fn overhauled(problem: Problem, draft: Draft, wanted: Item, edit rng: Rng) -> Dr
 
 // Once the day is full, a round can't free the time for a long drive or for many reloads, however
 // many parcels they would deliver. So the first draft has to be of roughly the right work.
-fn first_draft(problem: Problem, effort: Size, edit rng: Rng) -> Draft {
-  var draft = Draft.empty(problem)
+fn first_draft(problem: Problem, start: Draft, effort: Size, edit rng: Rng) -> Draft {
+  var draft = copy start
+  promised = start.parcels()
   everywhere = List.filled_by(problem.addresses.size, id => AddressId(id))
-  serve_all(problem, edit draft, everywhere, edit rng)
+  serve_all(problem, edit draft, everywhere, spared: promised, edit rng)
   for _ in 0..effort * overhaul_count {
     left_out = draft.left_out(problem)
     wanted = rng.choice(left_out) else break
-    next = overhauled(problem, draft, wanted, edit rng)
+    next = overhauled(problem, draft, wanted, promised, edit rng)
     if rank(next) < rank(draft) { draft = next }
   }
 
@@ -227,16 +279,23 @@ fn rank(draft: Draft) -> Rank {
   }
 }
 
-fn anneal(problem: Problem, nearby: [List<AddressId>], effort: Size, chain: Int) -> Draft {
-  rounds = round_count(problem, effort)
-  var rng = random.stream(0, chain), current = first_draft(problem, effort, edit rng)
+fn anneal(
+  problem: Problem,
+  nearby: [List<AddressId>],
+  start: Draft,
+  effort: Size,
+  chain: Int,
+) -> Draft {
+  rounds = round_count(nearby.size, effort)
+  promised = start.parcels()
+  var rng = random.stream(0, chain), current = first_draft(problem, start, effort, edit rng)
   var best = copy current, best_rank = rank(best), current_rank = best_rank
   for round in 0..rounds {
     progress = F64(round) / F64(rounds)
     temperature = first_temperature * (last_temperature / first_temperature).pow(progress)
     tolerance = -temperature * F64(timetable.finish_weight + 1) * (1.0 - rng.float()).ln()
 
-    next = varied(problem, current, nearby, edit rng) else continue
+    next = varied(problem, current, nearby, promised, edit rng) else continue
     next_rank = rank(next)
     if next_rank < best_rank { (best, best_rank) = (copy next, next_rank) }
     is_tolerable = next_rank.shortfall == current_rank.shortfall
@@ -250,9 +309,19 @@ fn anneal(problem: Problem, nearby: [List<AddressId>], effort: Size, chain: Int)
   best
 }
 
-pub fn best_draft(problem: Problem, effort: Size) -> Draft {
+// `start` has just the promised parcels that have been found room for, if any.
+fn best_from(problem: Problem, start: Draft, effort: Size) -> Draft {
   nearby = neighborhoods(problem)
-  drafts = parallel.filled_by(chain_count, chain => anneal(problem, nearby, effort, chain))
+  drafts = parallel.filled_by(chain_count, chain => anneal(problem, nearby, start, effort, chain))
 
   drafts.min_by(draft => rank(draft)) else panic("there's at least one chain")
+}
+
+pub fn best_draft(problem: Problem, effort: Size) -> Draft {
+  var start = Draft.empty(problem)
+  if problem.addresses.any(address => address.items.any(item => item.is_promised())) {
+    start = best_from(problem.promised_only(), start, effort)
+  }
+
+  best_from(problem, start, effort)
 }

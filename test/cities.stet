@@ -5,7 +5,14 @@ import ./audit { Case }
 
 const city_maker: [u8] = embed "city.awk"
 
-data City { side: Int, zones: Int, doors: Int, parcels: Int, has_long_signs: Bool = false }
+data City {
+  side: Int,
+  zones: Int,
+  doors: Int,
+  parcels: Int,
+  has_long_signs: Bool = false,
+  is_timed: Bool = false,
+}
 
 data Failure { message: Text }
 
@@ -13,7 +20,7 @@ data Failure { message: Text }
 fn make(city: City, start_hour: Int, end_hour: Int) -> Case {
   io.save("city.awk", city_maker)
   _ = exec.output(
-    "awk -v side={city.side} -v zones={city.zones} -v doors={city.doors} -v parcels={city.parcels} -v long_signs={Int(city.has_long_signs)} -v seed=2 -f city.awk",
+    "awk -v side={city.side} -v zones={city.zones} -v doors={city.doors} -v parcels={city.parcels} -v long_signs={Int(city.has_long_signs)} -v timed={Int(city.is_timed)} -v seed=2 -f city.awk",
     timeout: 5m,
   )
   Case {
@@ -21,6 +28,7 @@ fn make(city: City, start_hour: Int, end_hour: Int) -> Case {
     walk: io.read_text("walk.csv"),
     zones: io.read_text("zones.csv"),
     parcels: io.read_text("parcels.csv"),
+    hours: io.read_text("hours.csv"),
     kilograms: 70,
     start: 3600 * start_hour,
     end: 3600 * end_hour,
@@ -31,7 +39,7 @@ fn audited_sheet(case: Case, exit_code: Int) -> Text {
   program = Env.get("PROGRAM") else panic("stet test names the program")
   (start, end) = (audit.watch(case.start), audit.watch(case.end))
   run = exec.run(
-    "{program} . parcels.csv --depot Depot --capacity 70 --start {exec.any_argument(start)} --end {exec.any_argument(end)} --directions",
+    "{program} . parcels.csv --hours hours.csv --depot Depot --capacity 70 --start {exec.any_argument(start)} --end {exec.any_argument(end)} --directions",
     timeout: 5m,
   )
   sheet = run.unchecked_output.utf8_lossy()
@@ -59,4 +67,18 @@ fn main() {
   // A whole city of 120,000 places, and far more parcels than one driver can take.
   whole_city = make(City { side: 200, zones: 2000, doors: 1000, parcels: 5000 }, 8, 18)
   _ = audited_sheet(whole_city, exit_code: 1)
+
+  // A fifth of the parcels are promised, some for as early as 09:00, and a third of the doors have
+  // hours. A plan for the promised parcels alone keeps 44 of the 51, and so should this one.
+  timed_day = make(City { side: 8, zones: 25, doors: 90, parcels: 250, is_timed: true }, 8, 18)
+  sheet = audited_sheet(timed_day, exit_code: 1)
+  kept = sheet.cut_text("Promised times kept: ").1?.cut(' ').0.to_int()
+    else fail Failure { message: "the summary has no promises" }
+  if not sheet.starts_with("250 of 250") or kept < 44 {
+    fail Failure { message: "a better plan is known" }
+  }
+
+  // The whole city again, with hours and promises.
+  timed_city = City { side: 200, zones: 2000, doors: 1000, parcels: 5000, is_timed: true }
+  _ = audited_sheet(make(timed_city, 8, 18), exit_code: 1)
 }

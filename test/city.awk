@@ -3,7 +3,8 @@
 #
 #     awk -v side=20 -v zones=80 -v doors=150 -v parcels=300 -v seed=1 -f city.awk
 #
-# With -v long_signs=1, each zone has three rows.
+# With -v long_signs=1, each zone has three rows. With -v timed=1, a fifth of the parcels are
+# promised, and hours.csv has rows for a third of the addresses.
 
 # Every awk has its own rand(), so this stands in for it.
 function below(n) {
@@ -44,10 +45,20 @@ BEGIN {
   }
 
   for (i = 0; i < doors; i++) customers[i] = below(door_count)
-  print "parcel,address,kg" > "parcels.csv"
+  split("09:00 10:30 10:30 12:00 15:00", promises, " ")
+  print "parcel,address,kg" (timed ? ",deliver_by" : "") > "parcels.csv"
   for (i = 0; i < parcels; i++) {
     door = customers[i < doors ? i : below(doors)]
     heaviest = below(4) ? 80 : 300
-    print "P" i ",d" door "," (1 + below(heaviest)) / 10 > "parcels.csv"
+    promise = !timed ? "" : below(5) ? "," : "," promises[1 + below(5)]
+    print "P" i ",d" door "," (1 + below(heaviest)) / 10 promise > "parcels.csv"
+  }
+
+  split("10:00,18:00 11:00,20:00 08:30,12:00+13:00,17:00 09:00,12:30+14:00,16:00 22:00,11:00", shops, " ")
+  print "address,opens,closes" > "hours.csv"
+  for (i = 0; timed && i < doors; i++) {
+    if (is_seen[customers[i]]++ || below(3)) continue
+    row_count = split(shops[1 + below(5)], rows, "+")
+    for (row = 1; row <= row_count; row++) print "d" customers[i] "," rows[row] > "hours.csv"
   }
 }

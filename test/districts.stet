@@ -2,12 +2,13 @@
 //
 // A plan for some of the parcels is also a plan for the whole day, so nobody should do much better
 // by crossing parcels off the list. The search doesn't promise the best plan, so the days are fixed
-// and not generated, and a tenth is left for luck.
+// and not generated, and a tenth is left for luck. The same goes for the promises that are kept.
 import exec
 import io
 import random
 
 const day_count = 24
+const promised_day_count = 12
 const district_count = 3
 
 // What a district is like: its zones, each zone's doors, and each door's parcels.
@@ -17,7 +18,7 @@ table District | zones: Int | doors: Int | parcels: Int {
   offices      | 2          | 1          | 120
 }
 
-data Parcel { district: Int, address: Text, tenths_of_kg: Int }
+data Parcel { district: Int, address: Text, tenths_of_kg: Int, deliver_by: Text = "" }
 
 // Writes a town's files to the current folder, and returns its parcels.
 fn make_town(seed: Int) -> List<Parcel> {
@@ -50,16 +51,52 @@ fn make_town(seed: Int) -> List<Parcel> {
   parcels
 }
 
-fn delivered(parcels: [Parcel]) -> Int {
-  var file = "parcel,address,kg\n"
+fn sheet_for(parcels: [Parcel]) -> Text {
+  var file = "parcel,address,kg,deliver_by\n"
   for number, parcel in parcels {
-    file.add("P{number},{parcel.address},{parcel.tenths_of_kg / 10}.{parcel.tenths_of_kg % 10}\n")
+    kg = "{parcel.tenths_of_kg / 10}.{parcel.tenths_of_kg % 10}"
+    file.add("P{number},{parcel.address},{kg},{parcel.deliver_by}\n")
   }
 
   io.save("parcels.csv", file, durable: false)
   program = Env.get("PROGRAM") else panic("stet test names the program")
   run = exec.run("{program} . parcels.csv --depot Depot --capacity 50 --effort 1", timeout: 5m)
-  run.unchecked_output.utf8_lossy().cut(' ').0.to_int() else panic("a sheet begins with its count")
+  run.unchecked_output.utf8_lossy()
+}
+
+fn first_number(text: Str) -> Int {
+  text.cut(' ').0.to_int() else panic("the summary has its counts")
+}
+
+fn delivered(parcels: [Parcel]) -> Int { first_number(sheet_for(parcels)) }
+
+fn kept(parcels: [Parcel]) -> Int {
+  if parcels.is_empty() { return 0 }
+  first_number(
+    sheet_for(parcels).cut_text("Promised times kept: ").1 else panic("a parcel is promised")
+  )
+}
+
+// Promises a fifth of a town's parcels, and says whether a plan for some of those keeps far more.
+fn misses_promises(seed: Int) -> Bool {
+  var parcels = make_town(seed), rng = random.stream(seed, 1)
+  for edit parcel in parcels {
+    if rng.chance(0.2) {
+      parcel.deliver_by = ["10:00", "10:30", "12:00"][rng.below(3)]
+    }
+  }
+
+  whole = kept(parcels)
+  promised = parcels.filter(parcel => not parcel.deliver_by.is_empty())
+  var part = kept(promised)
+  for district in 0..district_count {
+    part = max(part, kept(promised.filter(parcel => parcel.district == district)))
+    part = max(part, kept(promised.filter(parcel => parcel.district != district)))
+  }
+
+  if 10 * whole >= 9 * part { return false }
+  Console.print("day {seed} keeps {whole} promises, but a part of it alone keeps {part}")
+  true
 }
 
 // The most that's delivered of one district, all but one, or the lighter half of the parcels.
@@ -84,6 +121,10 @@ fn main() -> u8 {
       Console.print("day {seed} delivers {whole} parcels, but a part of it alone delivers {part}")
       has_failed = true
     }
+  }
+
+  for seed in 0..promised_day_count {
+    if misses_promises(seed) { has_failed = true }
   }
 
   if has_failed { 1 } else { 0 }
