@@ -23,15 +23,17 @@ pub fn parcels(day: Day, steps: [Step]) -> List<Late> {
 
   claim every at in 1..result.size { result[at - 1].parcel <= result[at].parcel }
 
-  var found = List<Late>()
-  for step in steps {
-    :deliver(_, _, handed, _, _) = step.action else continue
-    for parcel in handed {
-      promise = day.parcels[parcel].promise else continue
-      seconds = step.time + day.shift.handover - promise
-      if seconds > 0 { found.push(Late { parcel, seconds }) }
-    }
+  steps.flat_map(step => late_at(day, step)).sorted_by(late => late.parcel)
+}
+
+fn late_at(day: Day, step: Step) -> List<Late> {
+  claim every late: Late {
+    result.has(late) == is_late_at(day, step, late.parcel, late.seconds)
   }
 
-  found.sorted_by(late => late.parcel)
+  :deliver(_, _, handed, _, _) = step.action else return []
+  handed.filter_map(parcel => {
+    seconds = step.time + day.shift.handover - try day.parcels[parcel].promise
+    if seconds > 0 { Late { parcel, seconds } } else { none }
+  })
 }

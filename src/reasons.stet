@@ -3,7 +3,7 @@
 // has hours of its own.
 import parallel
 import ./clock { Seconds, Time, day_seconds }
-import ./day { Day, Shift, Zone, ZoneId }
+import ./day { Day, Shift, ZoneId }
 import ./network { Network, Place }
 import ./plan { Plan, Stop }
 import ./reach { Start }
@@ -20,15 +20,11 @@ pub fn are_true(day: Day, plan: Plan) -> Bool {
   has_drive = has_drive_and_walk(day, home)
   alone = gaps_after(day, home, [])
   last = gaps_after(day, home, plan.stops)
-  fits_alone = has_room_in(day, alone, all_day)
-  fits_last = has_room_in(day, last, all_day)
-
+  fits_alone = has_room_after(day, [], alone, all_day)
+  fits_last = has_room_after(day, plan.stops, last, all_day)
   doors = doors_left_out(day, plan)
-  fits_hours = parallel.map(doors, place => {
-    hours = day.hours_at(place)
-    (has_room_in(day, alone, hours)[place], has_room_in(day, last, hours)[place])
-  })
-
+  door_fits_alone = has_room_at_doors(day, [], alone, doors)
+  door_fits_last = has_room_at_doors(day, plan.stops, last, doors)
   plan.undeliverable.all(left => {
     parcel = day.parcels.get(left.parcel) else return false
     if parcel.weight > day.shift.capacity { return left.reason is :too_heavy }
@@ -37,10 +33,9 @@ pub fn are_true(day: Day, plan: Plan) -> Bool {
     if not has_drive[place] { return left.reason is :no_drive }
     if not fits_alone[place] { return left.reason is :no_legal_stay }
     if not day.hours.has(place) { return left.reason is :day_is_full and not fits_last[place] }
-    (is_open_alone, is_open_last) =
-      fits_hours[doors.find(place) else panic("its parcel is left out")]
-    if not is_open_alone { return left.reason is :closed }
-    left.reason is :day_is_full and not is_open_last
+    door = doors.find(place) else panic("it has hours, and this parcel is left out")
+    if not door_fits_alone[door] { return left.reason is :closed }
+    left.reason is :day_is_full and not door_fits_last[door]
   })
 }
 
@@ -179,39 +174,41 @@ fn gaps_after(day: Day, home: [Int], stops: [Stop]) -> List<Gap> {
   gaps
 }
 
-// Whether each place, if it had these hours, could be served in one of the gaps.
-fn has_room_in(day: Day, gaps: [Gap], hours: [Window]) -> List<Bool> {
-  require gaps.size == day.zones.size
-  claim every place, has in result {
-    has == any id, zone in day.zones { can_serve_in(day, zone, gaps[id], place, hours) }
+// Whether each of these addresses could be served within its own hours, after these stops.
+fn has_room_at_doors(day: Day, stops: [Stop], gaps: [Gap], doors: [Place]) -> List<Bool> {
+  proved require are_gaps_after(day, stops, gaps)
+  claim result.size == doors.size
+  claim every at, has in result {
+    has == rules.has_room_after(day, stops, doors[at], rules.hours_at(day, doors[at]))
   }
+
+  parallel.map(doors, place => has_room_after(day, stops, gaps, day.hours_at(place))[place])
+}
+
+// Whether each place could be served after these stops, if it had these hours.
+fn has_room_after(day: Day, stops: [Stop], gaps: [Gap], hours: [Window]) -> List<Bool> {
+  proved require are_gaps_after(day, stops, gaps)
+  claim every place, has in result { has == rules.has_room_after(day, stops, place, hours) }
 
   var ranges = List<Int>()
   for id, zone in day.zones {
     invariant ranges.size == id
-    invariant every done, range in ranges {
-      is_range(day, day.zones[done], gaps[done], hours, range)
-    }
+    invariant every done, range in ranges { is_range(day, stops, done, hours, range) }
 
     range = longest_walk(day.shift, zone.sign.windows, gaps[id], hours)
-    prove is_range(day, zone, gaps[id], hours, range)
+    prove is_gap(day, stops, id, gaps[id])
+    prove is_range(day, stops, id, hours, range)
     ranges.push(range)
   }
 
   in_walking_range(day, ranges)
 }
 
-spec fn can_serve_in(day: Day, zone: Zone, gap: Gap, place: Place, hours: [Window]) -> Bool {
-  any visit: Visit {
-    is_possible(day.shift, zone.sign.windows, gap, hours, visit)
-      and is_within(day.walk, zone.place, place, walk_seconds(day.shift, visit))
-  }
-}
-
 // Whether this is the longest walk that one more stop, in this zone, leaves time for.
-spec fn is_range(day: Day, zone: Zone, gap: Gap, hours: [Window], range: Int) -> Bool {
-  every place: Place {
-    is_within(day.walk, zone.place, place, range) == can_serve_in(day, zone, gap, place, hours)
+spec fn is_range(day: Day, stops: [Stop], zone: ZoneId, hours: [Window], range: Int) -> Bool {
+  zone < day.zones.size and every place: Place {
+    is_within(day.walk, day.zones[zone].place, place, range)
+      == rules.can_serve_after(day, stops, zone, place, hours)
   }
 }
 
@@ -248,27 +245,52 @@ spec fn is_possible(
     and rules.is_allowed(hours, visit.begins, visit.begins + shift.handover)
 }
 
+spec fn allows_walk(
+  shift: Shift,
+  windows: [Window],
+  gap: Gap,
+  hours: [Window],
+  seconds: Int,
+) -> Bool {
+  any visit: Visit {
+    is_possible(shift, windows, gap, hours, visit) and walk_seconds(shift, visit) == seconds
+  }
+}
+
 // The longest walk, each way, that a legal stay in the gap allows to an address with these hours.
 fn longest_walk(shift: Shift, windows: [Window], gap: Gap, hours: [Window]) -> Int {
-  claim result == no_range or any visit: Visit {
-    is_possible(shift, windows, gap, hours, visit) and walk_seconds(shift, visit) == result
-  }
-
+  claim result == no_range or allows_walk(shift, windows, gap, hours, result)
   claim every visit: Visit {
     if is_possible(shift, windows, gap, hours, visit) { walk_seconds(shift, visit) <= result }
   }
 
+  setting_out = shift.park + shift.load
   var longest = no_range
   for window in windows {
+    invariant longest == no_range or allows_walk(shift, windows, gap, hours, longest)
+
     (first, last) = (max(gap.ready, window.opens), min(gap.due, window.closes))
     stay = min(last - first, window.limit else day_seconds)
-    setting_out = shift.park + shift.load
     for open in hours {
+      invariant longest == no_range or allows_walk(shift, windows, gap, hours, longest)
+
       if not open.allows(open.opens, open.opens + shift.handover) { continue }
       before_closing = open.closes - shift.handover - setting_out - first
       after_opening = last - shift.handover - open.opens
       half_of_stay = (stay - setting_out - shift.handover).floor_div(2)
-      longest = max(longest, min(half_of_stay, min(before_closing, after_opening)))
+      walk = min(half_of_stay, min(before_closing, after_opening))
+      if walk <= longest { continue }
+
+      // The van can park just in time for the earliest handover.
+      spec begins = max(open.opens, first + setting_out + walk)
+      spec visit = Visit {
+        parks: begins - walk - setting_out,
+        begins,
+        leaves: begins + shift.handover + walk,
+      }
+
+      prove is_possible(shift, windows, gap, hours, visit) and walk_seconds(shift, visit) == walk
+      longest = walk
     }
   }
 

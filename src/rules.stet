@@ -323,6 +323,23 @@ pub proof fn printed_times_are_legal(day: Day, plan: Plan, stop: Stop) {
   }
 }
 
+// The shopkeeper goes by the rows of the hours file. One of them covers each second of a handover.
+pub proof fn no_door_is_closed(day: Day, plan: Plan, stop: Stop, walk: Loop, call: Call, now: Int) {
+  require is_sound(day, plan), plan.stops.has(stop), stop.loops.has(walk), walk.calls.has(call)
+  require call.begins <= now < call.begins + day.shift.handover
+  claim if day.hours.get(call.place) is some(hours) {
+    any row in hours.rows { row.covers(now) }
+  }
+
+  prove is_sound_stop(day, stop)
+  prove keeps_to_hours(day, walk)
+
+  if day.hours.get(call.place) is some(hours) {
+    prove is_allowed(hours.windows, call.begins, call.begins + day.shift.handover)
+    sign.windows_match_rows(hours, call.begins, call.begins + day.shift.handover)
+  }
+}
+
 // The van is never due at a stop before it has left the last one.
 pub proof fn never_in_two_places(day: Day, plan: Plan) {
   require is_sound(day, plan)
