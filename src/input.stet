@@ -219,6 +219,10 @@ fn read_zones(text: Str, places: Places) -> List<Zone> {
 }
 
 fn ParcelRow.promise(self) -> Time? {
+  claim if succeeds {
+    result == if @deliver_by.is_empty() { none } else { clock.parse(@deliver_by) }
+  }
+
   if @deliver_by.is_empty() { return none }
   time = clock.parse(@deliver_by)
     else fail BadRow { message: "deliver_by must be a time such as 10:30, or blank" }
