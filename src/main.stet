@@ -6,8 +6,10 @@ import ./clock { Seconds, Time }
 import ./day { Day, Kilograms, Shift }
 import ./input
 import ./late
+import ./plan { Plan }
 import ./planner
 import ./report
+import ./rules
 import ./search
 import ./steps
 
@@ -99,6 +101,19 @@ fn read_day(options: Options) -> Day {
   }
 }
 
+fn has_late(day: Day, planned: Plan) -> Bool {
+  proved require rules.is_sound(day, planned)
+  claim any steps.of_plan(listed, source) returned made {
+    identical(listed, day)
+      and identical(source, planned)
+      and result == any missed: late.Late {
+        any step in made { late.is_late_at(day, step, missed.parcel, missed.seconds) }
+      }
+  }
+
+  not late.parcels(day, steps.of_plan(day, planned)).is_empty()
+}
+
 fn main() -> u8 {
   // Once a day has been read, the output is its sheet and nothing else, unless that's lost. The
   // exit code says whether the plan leaves anything out, or has anything late.
@@ -107,13 +122,10 @@ fn main() -> u8 {
     any report.sheet(shown, planned, _) returned text {
       identical(shown, day_read)
         and (result == 3
-          or (io.printed() == text.bytes and any late.parcels(judged, followed) returned missed {
+          or (io.printed() == text.bytes and any has_late(judged, source) returned found {
             identical(judged, shown)
-              and (any steps.of_plan(listed, source) returned made {
-                identical(listed, shown) and source == planned and made == followed
-              })
-              and result
-                == if planned.undeliverable.is_empty() and missed.is_empty() { 0 } else { 1 }
+              and identical(source, planned)
+              and result == if planned.undeliverable.is_empty() and not found { 0 } else { 1 }
           }))
     }
   }
@@ -129,6 +141,6 @@ fn main() -> u8 {
     return io.report(3, "parkwalk: the plan is incomplete: {e}")
   }
 
-  late_parcels = late.parcels(today, steps.of_plan(today, plan))
-  if plan.undeliverable.is_empty() and late_parcels.is_empty() { 0 } else { 1 }
+  is_late = has_late(today, plan)
+  if plan.undeliverable.is_empty() and not is_late { 0 } else { 1 }
 }

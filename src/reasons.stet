@@ -91,6 +91,7 @@ fn times_to(network: Network, to: Place) -> List<Int> {
       trips.retrace(network, backward, place, to, seconds)
     }
 
+    // The prover can find this half for itself, but it's the other half of the reason.
     if is_within(backward, to, place, seconds) {
       trips.retrace(backward, network, to, place, seconds)
     }
@@ -167,7 +168,6 @@ fn gaps_after(day: Day, home: [Int], stops: [Stop]) -> List<Gap> {
 
     ready = ready_to_return(stops, id, free + out[zone.place], day.shift.away)
     gap = Gap { ready, due: day.shift.ends - home[zone.place] }
-    prove is_gap(day, stops, id, gap)
     gaps.push(gap)
   }
 
@@ -196,8 +196,6 @@ fn has_room_after(day: Day, stops: [Stop], gaps: [Gap], hours: [Window]) -> List
     invariant every done, range in ranges { is_range(day, stops, done, hours, range) }
 
     range = longest_walk(day.shift, zone.sign.windows, gaps[id], hours)
-    prove is_gap(day, stops, id, gaps[id])
-    prove is_range(day, stops, id, hours, range)
     ranges.push(range)
   }
 

@@ -331,11 +331,9 @@ pub proof fn no_door_is_closed(day: Day, plan: Plan, stop: Stop, walk: Loop, cal
     any row in hours.rows { row.covers(now) }
   }
 
-  prove is_sound_stop(day, stop)
   prove keeps_to_hours(day, walk)
 
   if day.hours.get(call.place) is some(hours) {
-    prove is_allowed(hours.windows, call.begins, call.begins + day.shift.handover)
     sign.windows_match_rows(hours, call.begins, call.begins + day.shift.handover)
   }
 }
