@@ -2,7 +2,8 @@
 
 Plans a downtown parcel driver's day: where to park, and which parcels to walk from each spot on the
 hand truck. It goes back to reload when that beats moving the van, and it obeys each loading zone's
-hours and time limit. It aims to deliver as many parcels as it can, and then to finish early.
+hours and time limit, and each address's receiving hours. It aims to keep as many promised times as
+it can, then to deliver as many parcels, and then to finish early.
 
     stet build
     tmp/main example/downtown example/parcels.csv --depot Depot --capacity 60
@@ -39,8 +40,65 @@ Undeliverable:
   P11 (9 Elm St, 1.4 kg): the address isn't on the walking network
 ```
 
-It exits with 0 if every parcel is delivered, 1 if the plan lists any as undeliverable, 2 for a bad
-option or file, and 3 if the plan couldn't be written.
+It exits with 0 if every parcel is delivered and none is late, 1 if the plan lists any as late or
+undeliverable, 2 for a bad option or file, and 3 if the plan couldn't be written.
+
+## Receiving hours and promised times
+
+Give the hours of the addresses that aren't always open in a file such as example/hours.csv:
+
+```csv
+address,opens,closes
+Market Arcade,08:30,12:00
+Market Arcade,13:00,17:00
+150 Oak St,19:00,23:00
+```
+
+Give a parcel's promised time in a `deliver_by` column, as in example/promised.csv:
+
+```csv
+parcel,address,kg,deliver_by
+P01,110 Pine St,12,08:20
+P02,Market Arcade,24,10:30
+P03,Market Arcade,6,
+P04,220 Pine St,9,08:20
+P05,150 Oak St,3.2,
+```
+
+    tmp/main example/downtown example/promised.csv --depot Depot --capacity 60 --hours example/hours.csv
+
+```text
+4 of 5 parcels to deliver, in 1 stop and 1 loop.
+49 min in all: 28 min driving, 22 min parked.
+Promised times kept: 2 of 3.
+
+08:00  Start at Depot
+08:00  Drive to 2nd & Pine
+
+08:13  Stop 1: park in zone LZ-2 at 2nd & Pine (07:00-10:00, 30 min limit)
+08:16    Loop 1: take P04, P01, P02, P03 (51 kg)
+08:17      220 Pine St: P04 (by 08:20)
+08:21      110 Pine St: P01 (by 08:20)
+           Wait 2 min 40 s at the door
+08:30      Market Arcade (open 08:30-12:00): P02 (by 10:30), P03
+08:34      Back at the van
+08:34  Drive to Depot
+
+08:49  Finish at Depot
+
+Late:
+  P01 (110 Pine St): promised by 08:20, 3 min 40 s late
+
+Undeliverable:
+  P05 (150 Oak St, 3.2 kg): the address is closed whenever it can be reached
+```
+
+A call's time is when its handover begins. The whole handover has to lie within the address's hours,
+and a promise is kept if it's over by the promised time, to the second. A parcel whose promise is
+missed still goes, like any other. An undeliverable parcel's promise counts as missed.
+
+The driver may wait at a door until it opens, which counts toward the zone's limit. There's never a
+wait at a stop's first door, since the van parks later instead.
 
 ## Input
 
@@ -52,15 +110,21 @@ The first operand is a folder with the city's three CSV files. The second is the
 | drive.csv | `from,to,seconds,one_way` | A stretch of street. `one_way` is `yes`, `no` or blank. |
 | walk.csv | `from,to,seconds` | A stretch of sidewalk, which takes as long either way. |
 | zones.csv | `zone,place,opens,closes,limit_minutes` | One line of a zone's sign. Repeat the zone for more hours. A blank limit means none. |
-| parcels | `parcel,address,kg` | Each parcel has its own name. Weights go down to the gram. |
+| parcels | `parcel,address,kg` | Each parcel has its own name. Weights go down to the gram. There may also be a column `deliver_by`, with a time or a blank. |
+| `--hours` | `address,opens,closes` | Repeat the address for more hours. An address with no row is always open. |
 
 Places are just names. The depot has to be in drive.csv, an address in walk.csv, and a zone's place
 in both.
+
+Every row of a sign applies on the day that's planned, and so does every row of hours. There are no
+weekdays, so leave out the rows for other days. Rows that touch are joined, unless their limits
+differ, and hours that run past midnight apply at both ends of the day.
 
 | Option | Default | |
 |-|-|-|
 | `--depot PLACE` | required | Where the van starts and finishes |
 | `--capacity KG` | required | How much the hand truck holds |
+| `--hours FILE` | | The addresses' receiving hours |
 | `--start`, `--end` | 08:00, 18:00 | The shift |
 | `--park` | 3m | Time to pull in and out, which counts toward the zone's limit |
 | `--load` | 1m | Time to load the hand truck for a loop |
@@ -71,7 +135,9 @@ in both.
 
 On four cores, a day of 250 parcels takes about a second. An overfull day with a long wait in it,
 such as a midday ban, takes about ten. The slowest day that was tried, with such a ban and over 200
-stops, took two minutes. The same input always gets the same plan.
+stops, took two minutes. With a fifth of 250 parcels promised and hours at a third of the addresses,
+a day takes about three seconds, or twelve if it has 60 stops. With all 250 promised, it took up to
+50. The same input always gets the same plan.
 
 ## What's proved, and what isn't
 
@@ -82,13 +148,16 @@ check. That check is proved to accept exactly the plans that keep these rules (s
 - No loop carries more than the hand truck holds.
 - Each loop starts at the van, takes its parcels to their addresses, and ends back at the van.
 - The van is in a zone only during its hours and within its limit, and doesn't come back to it
-  sooner than `--away`.
+  sooner than `--away`. Waits at doors are part of the stay.
+- Each handover lies wholly within its address's hours.
 - Every drive and walk follows the networks and has the time that it needs, all within the shift.
-- An undeliverable parcel's reason is true, for all six reasons. Where it says that there's no walk,
-  no drive or no legal stay, that holds for every possible route and time.
+- An undeliverable parcel's reason is true, for all seven reasons. Where it says that there's no
+  walk, no drive or no legal stay, or that the address is closed, that holds for every possible
+  route and time.
 - "No room was found" is only given if the parcel could be delivered alone, every stop delivers
-  something, and there's no time for one more stop after the last. A different plan may still fit
-  the parcel in, and the check puts no limit on how many more it could deliver.
+  something, and no further stop after the last could deliver it, even late. A different plan may
+  still fit the parcel in, and the check puts no limit on how many more it could deliver, or how
+  many more promises it could keep.
 
 The check works out travel times for itself, and tests on each run that no link improves on them.
 
@@ -100,25 +169,36 @@ The check works out travel times for itself, and tests on each run that no link 
   have no limit, given that a stay can't run across a change of limit. A sign takes a row unless it
   overlaps another, and the row has the hours and the limit that were in its cells (src/sign.stet,
   src/input.stet). This starts once a row has been split into cells.
+- Each second of a handover is covered by one of its address's rows of hours, if it has any
+  (src/rules.stet). A row's hours and a parcel's promise are those that were in their cells.
 - The sheet is made from a list of steps, and a driver who follows those in order keeps the rules
-  (src/driver.stet). Each step has the time that it needs, each wait ends just as the van parks,
-  each loop's weight is right and fits the hand truck, each parcel that isn't undeliverable is taken
-  once and handed over at its address, each stay is within the sign that's shown for it, and the van
-  is back by the end of the shift. This stops before the steps are put into words.
+  (src/driver.stet). Each step has the time that it needs, each wait ends just as the van parks or
+  the handover begins, each loop's weight is right and fits the hand truck, each parcel that isn't
+  undeliverable is taken once and handed over at its address, each stay and each handover is within
+  the hours that are shown for it, and the van is back by the end of the shift. This stops before
+  the steps are put into words.
+- The list of late parcels has just those whose handover, in those steps, ends after the promised
+  time, with how late each is, in the parcels file's order (src/late.stet). This too stops before
+  it's put into words.
 - A printed time is the planned one with its seconds dropped, and a van that parks and leaves at the
   printed times still obeys the sign.
 - Once a day has been read, the command prints that day's sheet and nothing else, and exits with 0
   or 1 as described above, unless it exits with 3 or crashes.
-- The calculation of when the van can next park in a zone gives the earliest legal time.
+- The calculation of when the van can next park in a zone gives the earliest legal time, for a stop
+  that has no receiving hours to keep to.
 
 **Only tested.**
 
 - Reading the options and the files: splitting the CSV into cells, using every row, and numbering
   the places. Signs that are read from generated files are compared with a simple model.
-- The sheet's wording, names, directions, summary and list of undeliverable parcels. An audit that
-  shares no code with the program (test/audit.stet) follows the printed sheet against the input
-  files, to the second. It runs on generated towns at any time of day, and on large made-up cities.
+- The sheet's wording, names, directions, summary and lists of late and undeliverable parcels. An
+  audit that shares no code with the program (test/audit.stet) follows the printed sheet against the
+  input files, to the second. It runs on generated towns at any time of day, and on large made-up
+  cities, with and without hours and promises.
+- That a stop with receiving hours begins as early as it can, and has no wait at its first door.
 - That the search's plan passes the check. If it didn't, the program would crash and print no plan.
-- How good the plan is. It matches an exhaustive search on 153 days of five parcels. On 24 days in
-  towns of unlike districts, it delivers at least nine tenths of what the plans for parts of the
-  list do. A better plan may exist, and a higher `--effort` may deliver more on an overfull day.
+- How good the plan is. It matches an exhaustive search on 153 days of five parcels, and on 150 more
+  with hours and promises. On 24 days in towns of unlike districts, it delivers at least nine tenths
+  of what the plans for parts of the list do, and on 12 it keeps at least nine tenths as many
+  promises. A better plan may exist, and a higher `--effort` may keep more promises or deliver more
+  on a hard day.
