@@ -2,11 +2,11 @@
 
 ## Open questions about the spec
 
-- **Does it matter how late a late parcel is?** It doesn't now. Once a promise is missed, the parcel
-  goes like any other, which may be hours later, or not at all on a full day.
-- **Should the van park later to shorten a wait at a later door?** It doesn't now, since each stop
-  begins as early as it can. In a zone with no limit, the driver can make one call at 08:15 and then
-  wait at the next door until 13:00.
+- **Is an address closed on a day that none of its rows cover?** It is now: a shop that only has
+  `Mon-Fri` hours gets nothing on Sunday, and its parcels are listed as closed. The ticket has other
+  days' rows skipped as if they were deleted, but an address with no row is always open. That would
+  send me to a shut shop, so rule 7 wins here. To have it open all Sunday, add a row for 00:00 to
+  24:00 on `Sun`.
 
 ## Rules that must always hold
 
@@ -20,20 +20,31 @@
 6. A parcel is only called undeliverable for a reason that's true. I'm never told that there's no
    room for it while one more stop, after the last, could deliver it, even late.
 7. No parcel is handed over while its address is closed. The whole handover lies within the hours,
-   and may end just as they do.
+   and may end just as they do. An address that has rows is only open when one of them says so.
 8. A parcel is listed as late exactly when its handover ends after its promised time, to the second.
+9. The hours and limits on the sheet are those of the day planned.
+10. Files that give no days get the same sheet with any `--day`, or with none.
 
 ## Other rules
 
 - The best plan keeps the most promises, then delivers the most parcels, then is back at the depot
   first. So one promise outweighs any number of other parcels. Going back to reload is "worthwhile"
   when it helps with that.
-- A plan covers one day, so a shift can't cross midnight. A zone's or an address's hours that do,
-  such as 22:00 to 06:00, apply at both ends of the day. A promise for 00:00 is for its start.
+- How late a late parcel is doesn't count. Once its promise is missed, it goes like any other, which
+  may be hours later, or not at all on a full day.
+- A plan covers one day, so a shift can't cross midnight. A promise for 00:00 is for its start.
+- Hours that cross midnight belong to the day on which they open, and 24:00 is the end of that day.
+  So 24:00 to 06:00 on `Sun` covers only Monday morning, and 22:00 to 00:00 only Sunday night.
+- A zone whose rows cover none of the day planned isn't a loading zone that day. If only it leads to
+  an address, the reason given is that there's no way to walk there from a loading zone.
+- Rows are joined, or refused as overlapping, only by what they cover on the day planned. Every
+  other check applies to every row, so a zone has to be at the same place all week.
+- `--day` is needed if any `days` cell isn't blank, even one that names all seven days.
 - A zone's limit is for one stay, and starts again once the van has been gone for `--away`.
 - Each stop begins as early as its calls and the rules allow, but never with a wait at its first
   door: the van parks later instead. It waits at the depot before the first stop, and after that
-  somewhere on the way that isn't a loading zone, which can be for hours.
+  somewhere on the way that isn't a loading zone, which can be for hours. In a zone with no limit,
+  a wait at a later door can be for hours too.
 - A zone's rows can't overlap. If two touch and have the same limit, a stay can run from one into
   the next. If their limits differ, it has to fit within one.
 - An address's rows can't overlap either, and those that touch are joined. If a handover wouldn't
