@@ -20,6 +20,20 @@ pub spec fn Row.is_in_minutes(self) -> Bool {
   @opens % 60 == 0 and @closes % 60 == 0 and if @limit is some(seconds) { seconds % 60 == 0 }
 }
 
+// What's left of the row today, given whether it opens today and whether it opened yesterday. It's
+// none if that's nothing.
+pub fn Row.part_today(self, opens_today: Bool, opened_yesterday: Bool) -> Row? {
+  if @opens < @closes {
+    return if opens_today { self } else { none }
+  }
+
+  has_evening = opens_today and @opens < day_seconds
+  has_morning = opened_yesterday and @closes > 0
+  if has_evening and has_morning { return self }
+  if has_evening { return Row { ..self, closes: day_seconds } }
+  if has_morning { Row { ..self, opens: 0 } } else { none }
+}
+
 pub spec fn rows_say(rows: [Row], second: Int, limit: Seconds?) -> Bool {
   any row in rows { row.covers(second) and row.limit == limit }
 }
