@@ -4,6 +4,7 @@ import ./clock { Seconds, Time }
 import ./day { Day, Parcel, Shift, Weight, Zone }
 import ./network { Link, Network, Place }
 import ./sign { Row, Sign }
+import ./week { Weekday }
 
 // The text of each file.
 pub data Files { drive: Text, walk: Text, zones: Text, parcels: Text, hours: Text? = none }
@@ -21,7 +22,16 @@ type YesOrNo = yes | no
 
 data DriveRow { from: Name, to: Name, seconds: Seconds, one_way: YesOrNo? }
 data WalkRow { from: Name, to: Name, seconds: Seconds }
-data ZoneRow { zone: Name, place: Name, opens: Text, closes: Text, limit_minutes: Minutes? }
+
+data ZoneRow {
+  zone: Name,
+  place: Name,
+  opens: Text,
+  closes: Text,
+  limit_minutes: Minutes?,
+  days: Text = "",
+}
+
 data ParcelRow { parcel: Name, address: Text, kg: Weight, deliver_by: Text = "" }
 data HoursRow { address: Name, opens: Text, closes: Text }
 
@@ -47,7 +57,7 @@ fn with_others_numbered<T: csv.Csv>(text: Str) -> Text {
   }
 }
 
-const optional_columns: [Str] = ["deliver_by"]
+const optional_columns: [Str] = ["deliver_by", "days"]
 
 fn for_each_row<T: csv.Csv + Owned>(file: File, text: Str, handle: fn(T) fails BadRow) {
   var line = 1
@@ -168,27 +178,71 @@ fn ZoneRow.sign_row(self) -> Row {
   Row { ..read_row(@opens, @closes), limit: @limit_minutes.map(minutes => Seconds(minutes * 60)) }
 }
 
-// A zone has a row for each line of its sign.
-fn add_zone_row(edit by_name: Map<Text, Zone>, row: ZoneRow, place: Place) {
-  // The row goes on its own zone's sign, after those that were there.
+// Whether a row that opens on these days is open at this second of the day planned.
+spec fn is_open(row: Row, days: [week.Range], today: Weekday, second: Int) -> Bool {
+  0 <= second < clock.day_seconds and any opening: Weekday {
+    (any range in days { range.has(opening) })
+      and row.lasts_through(clock.day_seconds * week.days_from(opening, today) + second)
+  }
+}
+
+// Whether `part` is just what a row with this `days` cell covers on the day planned.
+spec fn is_part(part: Row?, row: Row, days_cell: Str, weekday: Weekday?) -> Bool {
+  if days_cell.is_blank() { return part == row }
+  weekday is some(today)
+    and week.parse(days_cell) is some(days)
+    and if part is some(kept) {
+      kept.limit == row.limit
+        and (any second: Time { kept.covers(second) })
+        and every second: Time { kept.covers(second) == is_open(row, days, today, second) }
+    } else {
+      every second: Time { not is_open(row, days, today, second) }
+    }
+}
+
+// What the row covers on the day planned, if anything.
+fn part_on(weekday: Weekday?, row: Row, days_cell: Str) -> Row? {
+  claim succeeds
+    == (days_cell.is_blank() or (week.parse(days_cell) is not none and weekday is not none))
+  claim if succeeds { is_part(result, row, days_cell, weekday) }
+
+  if days_cell.is_blank() { return row }
+  days = week.parse(days_cell)
+    else fail BadRow { message: "days must be days or ranges such as Mon Wed-Fri, or blank" }
+  today = weekday else fail BadRow { message: "--day is needed, since days isn't blank" }
+  row.part_today(
+    opens_today: days.any(range => range.has(today)),
+    opened_yesterday: days.any(range => range.has(today.previous())),
+  )
+}
+
+// A zone has a row for each line of its sign that covers some of the day.
+fn add_zone_row(edit by_name: Map<Text, Zone>, row: ZoneRow, place: Place, weekday: Weekday?) {
+  proved require if by_name.get(row.zone) is some(zone) { zone.place == place }
+
+  // The day's part of the row goes on its own zone's sign, after those that were there.
   claim if succeeds {
-    by_name.get(row.zone) is some(zone)
-      and zone.place == place
-      and zone.sign.rows.last() is some(added)
-      and says(row, added)
-      and zone.sign.rows == rows_of(old by_name, row.zone) + [added]
+    any written: Row {
+      says(row, written)
+        and if is_part(none, written, row.days, weekday) {
+          identical(by_name, old by_name)
+        } else {
+          by_name.get(row.zone) is some(zone)
+            and zone.place == place
+            and zone.sign.rows.last() is some(added)
+            and is_part(added, written, row.days, weekday)
+            and zone.sign.rows == rows_of(old by_name, row.zone) + [added]
+        }
+    }
   }
 
   claim every other: Text {
     other == row.zone or by_name.get(other) == (old by_name).get(other)
   }
 
+  part = part_on(weekday, row.sign_row(), row.days) else return
   edit zone = by_name.get_or_insert(row.zone, Zone { name: row.zone, place, sign: Sign() })
-  if zone.place != place {
-    fail BadRow { message: "zone \"{row.zone}\" is at another place in an earlier row" }
-  }
-
-  if not zone.sign.add(row.sign_row()) {
+  if not zone.sign.add(part) {
     fail BadRow { message: "these hours overlap an earlier row of zone \"{row.zone}\"" }
   }
 }
@@ -197,14 +251,16 @@ spec fn rows_of(by_name: Map<Text, Zone>, name: Text) -> [Row] {
   if by_name.get(name) is some(zone) { zone.sign.rows } else { [] }
 }
 
-fn read_zones(text: Str, places: Places) -> List<Zone> {
+fn read_zones(text: Str, places: Places, weekday: Weekday?) -> List<Zone> {
   claim if succeeds {
     every zone in result { zone.sign.is_in_minutes() }
   }
 
   var by_name = Map<Text, Zone>()
+  var zone_places = Map<Text, Place>()  // This has the other days' zones too.
   for_each_row<ZoneRow>(:zones, text, row => {
     invariant every _, zone in by_name { zone.sign.is_in_minutes() }
+    invariant every name, zone in by_name { zone_places.get(name) == zone.place }
 
     place = places.on_drive(row.place)
       else fail BadRow { message: "\"{row.place}\" isn't on the driving network" }
@@ -212,7 +268,11 @@ fn read_zones(text: Str, places: Places) -> List<Zone> {
       fail BadRow { message: "\"{row.place}\" isn't on the walking network" }
     }
 
-    add_zone_row(edit by_name, row, place)
+    if zone_places.get_or_insert(row.zone, place) != place {
+      fail BadRow { message: "zone \"{row.zone}\" is at another place in an earlier row" }
+    }
+
+    add_zone_row(edit by_name, row, place, weekday)
   })
 
   by_name.values()
@@ -282,7 +342,7 @@ fn read_hours(text: Str, places: Places) -> Map<Place, Sign> {
   hours
 }
 
-pub fn read_day(files: Files, depot: Str, shift: Shift) -> Day {
+pub fn read_day(files: Files, depot: Str, shift: Shift, weekday: Weekday? = none) -> Day {
   claim if succeeds { result.has_two_way_walks() and result.has_signs_in_minutes() }
   claim if succeeds { result.shift == shift }
 
@@ -294,7 +354,7 @@ pub fn read_day(files: Files, depot: Str, shift: Shift) -> Day {
     drive: Network.new(places.all.size, drive_links),
     walk: Network.new(places.all.size, walk_links),
     depot: places.on_drive(depot) else fail UnknownDepot {},
-    zones: read_zones(files.zones, places),
+    zones: read_zones(files.zones, places, weekday),
     parcels: read_parcels(files.parcels, places),
     hours: if files.hours is some(text) { read_hours(text, places) } else { Map() },
     shift,

@@ -1,8 +1,8 @@
-import ./samples { at, day_of, shift, street, with_hours, with_promises }
+import ./samples { at, day_of, shift, street, with_hours, with_promises, with_weekly_zones }
 import ./zones
 
-fn refusal(files: Files) -> Text {
-  _ = read_day(files, "Depot", shift()) catch e {
+fn refusal(files: Files, weekday: Weekday? = none) -> Text {
+  _ = read_day(files, "Depot", shift(), weekday) catch e {
     return match e {
       BadFile(bad) => "{bad.file.name}: {bad.message}"
       UnknownDepot(_) => "no depot"
@@ -259,4 +259,45 @@ test "a file with no header is refused" {
 
 test "the depot has to be on the driving network" {
   expect read_day(street(), each("A", "Nowhere"), shift()) fails UnknownDepot {}
+}
+
+test "the day's zones are just those that deleting the other days' rows would leave" {
+  rows = "W,West,07:00,19:00,30,Mon-Fri\nX,West,07:00,19:00,,Sun\nE,East,07:00,19:00,20, \nW,West,09:00,13:00,60,Sat"
+  expect day_of(with_weekly_zones(street(), rows), weekday: :sat).zones
+    == day_of(street(zones: "E,East,07:00,19:00,20\nW,West,09:00,13:00,60")).zones
+}
+
+test "last night's row is joined to today's, or overlaps it, only on the morning after" {
+  touching = with_weekly_zones(street(), "W,West,22:00,06:00,,Sun\nW,West,06:00,09:00,,")
+  expect day_of(touching, weekday: :mon).zones[0].sign.windows
+    == [zones.Window { opens: 0, closes: at("09:00") }]
+
+  overlapping = with_weekly_zones(street(), "W,West,22:00,06:00,,Sun\nW,West,05:59,09:00,,")
+  expect refusal(overlapping, :mon)
+    == `zones: these hours overlap an earlier row of zone "W", on line 3`
+  expect refusal(overlapping, each(Weekday.sun, Weekday.tue)) == "accepted"
+}
+
+test "a zone's row for another day gets every check but the one for overlaps" {
+  weekday = each(Weekday.all)
+  for (row, message) in [
+    ("X,A,07:00,19:00,30,Sat", `"A" isn't on the driving network`),
+    ("X,Depot,07:00,19:00,30,Sat", `"Depot" isn't on the walking network`),
+    ("W,West,7am,19:00,30,Sat", "opens must be a time such as 07:00"),
+    ("W,West,07:00,07:00,30,Sat", "opens and closes are the same (all day is 00:00 to 24:00)"),
+    ("W,West,07:00,19:00,0,Sat", "limit_minutes: must be 1 to 1440"),
+    ("W,East,07:00,19:00,30,Sat", `zone "W" is at another place in an earlier row`),
+    (
+      "W,West,07:00,19:00,30,Sat Sunday",
+      "days must be days or ranges such as Mon Wed-Fri, or blank",
+    ),
+  ] {
+    files = with_weekly_zones(street(), "W,West,07:00,19:00,30,Mon\n{row}")
+    expect refusal(files, weekday) == "zones: {message}, on line 3"
+  }
+}
+
+test "only the zones and the hours have days" {
+  expect refusal(Files { ..street(), parcels: "parcel,address,kg,days,days\np1,A,1,3,Mon" })
+    == "accepted"
 }

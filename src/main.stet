@@ -12,6 +12,7 @@ import ./report
 import ./rules
 import ./search
 import ./steps
+import ./week { Weekday }
 
 // Chooses where a parcel van should park, and which parcels to walk from each spot.
 data Options {
@@ -20,6 +21,7 @@ data Options {
   depot: Text,  // the place where the van starts and finishes
   capacity: Capacity,  // how much the hand truck holds
   hours: cli.File?,  // a CSV file of the hours when addresses can receive parcels
+  day: Weekday?,  // the day of the week to plan, such as Mon, if the files give days
   start: TimeOption = TimeOption { time: 8 * 3600 },  // when the shift starts
   end: TimeOption = TimeOption { time: 18 * 3600 },  // when the van has to be back
   park: Span = 3m,  // time to pull in and out, at each stop
@@ -36,6 +38,7 @@ Options is cli.Cli {
   depot as "--depot PLACE"
   capacity as "--capacity KG"
   hours as "--hours FILE"
+  day as "--day DAY"
   start as "--start HH:MM"
   end as "--end HH:MM"
 }
@@ -85,7 +88,7 @@ fn read_files(options: Options) -> input.Files {
 }
 
 fn read_day(options: Options) -> Day {
-  input.read_day(read_files(options), options.depot, options.shift()) catch e {
+  input.read_day(read_files(options), options.depot, options.shift(), options.day) catch e {
     message: Text = match e {
       io.Error(error) => error.unquoted()
       input.BadFile { file: :parcels, message } => "the parcels file: {message}"

@@ -3,7 +3,7 @@ import server/scenarios { CommandResult, run_command, write_file }
 import /test/audit
 import /test/towns
 import ./input { Files }
-import ./samples { street, with_hours, with_promises }
+import ./samples { street, with_hours, with_promises, with_weekly_zones }
 
 fn with_files(files: Files, scene: fn()) {
   scenarios.run(
@@ -513,4 +513,138 @@ test "bad hours and promises are refused" with scenarios {
     expect refusal(in_town)
       == "parkwalk: the parcels file: deliver_by must be a time such as 10:30, or blank, on line 3"
   })
+}
+
+// The same town, where Shop has the only parcel and can be reached from South too.
+fn weekly_town(zones: Str) -> Files {
+  files = Files {
+    ..town(""),
+    walk: "from,to,seconds\nNorth,Office,60\nNorth,Shop,100\nOffice,Shop,70\nSouth,Shop,240\n",
+    parcels: "parcel,address,kg\nP1,Shop,5\n",
+  }
+
+  with_weekly_zones(files, zones)
+}
+
+test "--day picks the sign's row" with scenarios {
+  with_files(weekly_town("N1,North,07:00,18:00,30,Mon-Fri\nN1,North,09:00,13:00,60,Sat"), () => {
+    stdout = """
+      1 of 1 parcel to deliver, in 1 stop and 1 loop.
+      29 min in all: 20 min driving, 9 min parked.
+
+      08:50  Start at Depot
+      08:50  Drive to North
+
+      09:00  Stop 1: park in zone N1 at North (09:00-13:00, 1 h 00 min limit)
+      09:03    Loop 1: take P1 (5 kg)
+      09:05      Shop: P1
+      09:09      Back at the van
+      09:09  Drive to Depot
+
+      09:19  Finish at Depot
+
+      """
+    expect run_command("{in_town} --day Sat") == CommandResult { stdout }
+  })
+}
+
+test "a range of days can wrap, and a zone isn't used on its days off" with scenarios {
+  with_files(
+    weekly_town("N1,North,07:00,18:00,30,Mon-Fri\nS1,South,07:00,18:00,20,Fri-Mon"),
+    () => {
+      stdout = """
+        1 of 1 parcel to deliver, in 1 stop and 1 loop.
+        44 min in all: 30 min driving, 14 min parked.
+
+        08:00  Start at Depot
+        08:00  Drive to South
+
+        08:15  Stop 1: park in zone S1 at South (07:00-18:00, 20 min limit)
+        08:18    Loop 1: take P1 (5 kg)
+        08:23      Shop: P1
+        08:29      Back at the van
+        08:29  Drive to Depot
+
+        08:44  Finish at Depot
+
+        """
+      expect run_command("{in_town} --day Sun") == CommandResult { stdout }
+    },
+  )
+}
+
+const sunday_night = "N1,North,22:00,06:00,30,Sun\nN1,North,09:00,12:00,20,Mon"
+
+test "Sunday night's hours cover Monday morning" with scenarios {
+  with_files(weekly_town(sunday_night), () => {
+    stdout = """
+      1 of 1 parcel to deliver, in 1 stop and 1 loop.
+      29 min in all: 20 min driving, 9 min parked.
+
+      05:00  Start at Depot
+      05:00  Drive to North
+
+      05:10  Stop 1: park in zone N1 at North (00:00-06:00, 30 min limit)
+      05:13    Loop 1: take P1 (5 kg)
+      05:15      Shop: P1
+      05:19      Back at the van
+      05:19  Drive to Depot
+
+      05:29  Finish at Depot
+
+      """
+    expect run_command("{in_town} --start 05:00 --day Mon") == CommandResult { stdout }
+  })
+}
+
+test "Sunday night's hours don't cover Sunday morning" with scenarios {
+  with_files(weekly_town(sunday_night), () => {
+    stdout = """
+      1 of 1 parcel to deliver, in 1 stop and 1 loop.
+      29 min in all: 20 min driving, 9 min parked.
+
+      21:50  Start at Depot
+      21:50  Drive to North
+
+      22:00  Stop 1: park in zone N1 at North (22:00-24:00, 30 min limit)
+      22:03    Loop 1: take P1 (5 kg)
+      22:05      Shop: P1
+      22:09      Back at the van
+      22:09  Drive to Depot
+
+      22:19  Finish at Depot
+
+      """
+    expect run_command("{in_town} --start 05:00 --end 23:00 --day Sun") == CommandResult { stdout }
+  })
+}
+
+test "--day has to be one day, and is needed if any row gives days" with scenarios {
+  with_files(weekly_town("N1,North,07:00,18:00,30,{each("Mon-Fri", "Mon-Sun")}"), () => {
+    expect refusal(in_town)
+      == "parkwalk: zones.csv: --day is needed, since days isn't blank, on line 2"
+    expect refusal("{in_town} --day={each("Monday", "Mon-Fri", "Mon-Mon", "1", "")}")
+      == "parkwalk: --day must be Mon, Tue, Wed, Thu, Fri, Sat or Sun (see --help)"
+  })
+}
+
+test "a malformed days cell is refused" with scenarios {
+  with_files(
+    weekly_town("N1,North,07:00,18:00,30,Mon-Fri\nN1,North,09:00,13:00,60,Weekends"),
+    () => {
+      expect refusal("{in_town} --day Mon")
+        == "parkwalk: zones.csv: days must be days or ranges such as Mon Wed-Fri, or blank, on line 3"
+    },
+  )
+}
+
+test "rows are only refused on a day when they overlap" with scenarios {
+  with_files(
+    weekly_town("N1,North,07:00,18:00,30,Mon-Fri\nN1,North,09:00,13:00,60,Fri-Sat"),
+    () => {
+      expect refusal("{in_town} --day Fri")
+        == `parkwalk: zones.csv: these hours overlap an earlier row of zone "N1", on line 3`
+      expect run_command("{in_town} --day {each("THU", "sat")}").exit_code == 0
+    },
+  )
 }

@@ -4,6 +4,7 @@ import ./clock { Time }
 import ./day { Day, Shift }
 import ./input { Files }
 import ./sign { Row, Sign }
+import ./week { Weekday }
 
 pub fn at(text: Str) -> Time { clock.parse(text) else panic("a test's time is well formed") }
 
@@ -44,8 +45,13 @@ pub fn with_hours(files: Files, hours: Str) -> Files {
   Files { ..files, hours: "address,opens,closes\n{hours}\n" }
 }
 
-pub fn day_of(files: Files, with_shift: Shift = shift()) -> Day {
-  input.read_day(files, "Depot", with_shift) catch _ { panic("a sample is well formed") }
+// The same files, with zones that have a `days` cell.
+pub fn with_weekly_zones(files: Files, zones: Str) -> Files {
+  Files { ..files, zones: "zone,place,opens,closes,limit_minutes,days\n{zones}\n" }
+}
+
+pub fn day_of(files: Files, with_shift: Shift = shift(), weekday: Weekday? = none) -> Day {
+  input.read_day(files, "Depot", with_shift, weekday) catch _ { panic("a sample is well formed") }
 }
 
 // A small town that a seed picks, with one-way streets, missing sidewalks, awkward signs and a

@@ -16,6 +16,12 @@ pub spec fn Row.covers(self, second: Int) -> Bool {
     }
 }
 
+// Whether one opening of the row lasts through this second, which is counted from the start of the
+// day on which it opens.
+pub spec fn Row.lasts_through(self, second: Int) -> Bool {
+  @opens <= second < if @opens < @closes { @closes } else { day_seconds + @closes }
+}
+
 pub spec fn Row.is_in_minutes(self) -> Bool {
   @opens % 60 == 0 and @closes % 60 == 0 and if @limit is some(seconds) { seconds % 60 == 0 }
 }
