@@ -33,7 +33,7 @@ data ZoneRow {
 }
 
 data ParcelRow { parcel: Name, address: Text, kg: Weight, deliver_by: Text = "" }
-data HoursRow { address: Name, opens: Text, closes: Text }
+data HoursRow { address: Name, opens: Text, closes: Text, days: Text = "" }
 
 DriveRow is csv.Csv
 WalkRow is csv.Csv
@@ -309,20 +309,29 @@ fn read_parcels(text: Str, places: Places) -> List<Parcel> {
   parcels
 }
 
-fn add_hours_row(edit hours: Map<Place, Sign>, row: HoursRow, place: Place) {
-  // The row goes on its own address's sign, after those that were there.
+fn add_hours_row(edit hours: Map<Place, Sign>, row: HoursRow, place: Place, weekday: Weekday?) {
+  // The day's part of the row goes on its own address's sign, after those that were there.
   claim if succeeds {
-    hours.get(place) is some(sign)
-      and sign.rows.last() is some(added)
-      and clock.parse(row.opens) == added.opens
-      and clock.parse(row.closes) == added.closes
-      and added.limit is none
-      and sign.rows == rows_at(old hours, place) + [added]
+    hours.get(place) is some(sign) and any written: Row {
+      clock.parse(row.opens) == written.opens
+        and clock.parse(row.closes) == written.closes
+        and written.limit is none
+        and if is_part(none, written, row.days, weekday) {
+          sign.rows == rows_at(old hours, place)
+        } else {
+          sign.rows.last() is some(added)
+            and is_part(added, written, row.days, weekday)
+            and sign.rows == rows_at(old hours, place) + [added]
+        }
+    }
   }
 
   claim every other: Place { other == place or hours.get(other) == (old hours).get(other) }
 
-  if not hours.get_or_insert(place, Sign()).add(read_row(row.opens, row.closes)) {
+  // Even a row for another day gives the address a sign, or it would count as always open.
+  edit sign = hours.get_or_insert(place, Sign())
+  part = part_on(weekday, read_row(row.opens, row.closes), row.days) else return
+  if not sign.add(part) {
     fail BadRow { message: "these hours overlap an earlier row of \"{row.address}\"" }
   }
 }
@@ -331,12 +340,12 @@ spec fn rows_at(hours: Map<Place, Sign>, place: Place) -> [Row] {
   if hours.get(place) is some(sign) { sign.rows } else { [] }
 }
 
-fn read_hours(text: Str, places: Places) -> Map<Place, Sign> {
+fn read_hours(text: Str, places: Places, weekday: Weekday?) -> Map<Place, Sign> {
   var hours = Map<Place, Sign>()
   for_each_row<HoursRow>(:hours, text, row => {
     place = places.on_walk(row.address)
       else fail BadRow { message: "\"{row.address}\" isn't on the walking network" }
-    add_hours_row(edit hours, row, place)
+    add_hours_row(edit hours, row, place, weekday)
   })
 
   hours
@@ -356,7 +365,7 @@ pub fn read_day(files: Files, depot: Str, shift: Shift, weekday: Weekday? = none
     depot: places.on_drive(depot) else fail UnknownDepot {},
     zones: read_zones(files.zones, places, weekday),
     parcels: read_parcels(files.parcels, places),
-    hours: if files.hours is some(text) { read_hours(text, places) } else { Map() },
+    hours: if files.hours is some(text) { read_hours(text, places, weekday) } else { Map() },
     shift,
   }
 }

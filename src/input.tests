@@ -1,4 +1,6 @@
-import ./samples { at, day_of, shift, street, with_hours, with_promises, with_weekly_zones }
+import ./samples {
+  at, day_of, shift, street, with_hours, with_promises, with_weekly_hours, with_weekly_zones,
+}
 import ./zones
 
 fn refusal(files: Files, weekday: Weekday? = none) -> Text {
@@ -300,4 +302,20 @@ test "a zone's row for another day gets every check but the one for overlaps" {
 test "only the zones and the hours have days" {
   expect refusal(Files { ..street(), parcels: "parcel,address,kg,days,days\np1,A,1,3,Mon" })
     == "accepted"
+}
+
+test "an address's rows are joined, or overlap, by what they cover on the day" {
+  files =
+    with_weekly_hours(street(), "A,22:00,06:00,Fri-Sat\nA,06:00,09:00,Sun\nA,05:00,12:00,Fri-Sat")
+  expect day_of(files, weekday: :sun).hours[3].windows
+    == [zones.Window { opens: 0, closes: at("09:00") }]
+  expect refusal(files, :fri) == "accepted"
+  expect refusal(files, :sat) == `hours: these hours overlap an earlier row of "A", on line 4`
+}
+
+test "an address's row for another day is checked too" {
+  expect refusal(with_weekly_hours(street(), "Nowhere,09:00,12:00,Sat"), :mon)
+    == `hours: "Nowhere" isn't on the walking network, on line 2`
+  expect refusal(with_weekly_hours(street(), "A,09:00,noon,Sat"), :mon)
+    == "hours: closes must be a time such as 18:00, on line 2"
 }

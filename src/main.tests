@@ -3,7 +3,7 @@ import server/scenarios { CommandResult, run_command, write_file }
 import /test/audit
 import /test/towns
 import ./input { Files }
-import ./samples { street, with_hours, with_promises, with_weekly_zones }
+import ./samples { street, with_hours, with_promises, with_weekly_hours, with_weekly_zones }
 
 fn with_files(files: Files, scene: fn()) {
   scenarios.run(
@@ -645,6 +645,61 @@ test "rows are only refused on a day when they overlap" with scenarios {
       expect refusal("{in_town} --day Fri")
         == `parkwalk: zones.csv: these hours overlap an earlier row of zone "N1", on line 3`
       expect run_command("{in_town} --day {each("THU", "sat")}").exit_code == 0
+    },
+  )
+}
+
+test "--day picks an address's rows, and those are joined" with scenarios {
+  town_files = with_promises(weekly_town("N1,North,07:00,18:00,30,"), "P1,Shop,5,09:30")
+  hours = "Shop,08:00,17:00,Mon Wed-Fri\nShop,10:00,12:00,Tue Sat\nShop,12:00,14:00,TUE"
+  with_files(with_weekly_hours(town_files, hours), () => {
+    stdout = """
+      1 of 1 parcel to deliver, in 1 stop and 1 loop.
+      30 min in all: 20 min driving, 9 min parked, 20 s waiting.
+      Promised times kept: 0 of 1.
+
+      09:44  Start at Depot
+      09:44  Drive to North
+             Wait 20 s, outside any loading zone
+
+      09:54  Stop 1: park in zone N1 at North (07:00-18:00, 30 min limit)
+      09:57    Loop 1: take P1 (5 kg)
+      10:00      Shop (open 10:00-14:00): P1 (by 09:30)
+      10:03      Back at the van
+      10:03  Drive to Depot
+
+      10:13  Finish at Depot
+
+      Late:
+        P1 (Shop): promised by 09:30, 32 min late
+
+      """
+    expect run_command("{in_town} --hours hours.csv --day tue")
+      == CommandResult { exit_code: 1, stdout }
+  })
+}
+
+test "an address is closed on a day that none of its rows cover" with scenarios {
+  with_files(
+    with_weekly_hours(town("P1,Shop,5,\nP2,Office,2,"), "Shop,09:00,17:00,Mon-Fri"),
+    () => {
+      outcome = run_command("{in_town} --hours hours.csv --day Sun")
+      expect outcome.exit_code == 1 and outcome.stdout.contains("08:15      Office: P2\n")
+      expect outcome.stdout.ends_with(
+        "Undeliverable:\n  P1 (Shop, 5 kg): the address is closed whenever it can be reached\n"
+      )
+    },
+  )
+}
+
+test "the hours file's days need --day, and have to be well formed" with scenarios {
+  with_files(
+    with_weekly_hours(town("P1,Shop,5,"), "Shop,09:00,17:00,Sat\nBank,09:00,17:00,Sat-"),
+    () => {
+      expect refusal("{in_town} --hours hours.csv")
+        == "parkwalk: the hours file hours.csv: --day is needed, since days isn't blank, on line 2"
+      expect refusal("{in_town} --hours hours.csv --day Mon")
+        == "parkwalk: the hours file hours.csv: days must be days or ranges such as Mon Wed-Fri, or blank, on line 3"
     },
   )
 }

@@ -50,6 +50,11 @@ pub fn with_weekly_zones(files: Files, zones: Str) -> Files {
   Files { ..files, zones: "zone,place,opens,closes,limit_minutes,days\n{zones}\n" }
 }
 
+// The same files, and receiving hours that have a `days` cell.
+pub fn with_weekly_hours(files: Files, hours: Str) -> Files {
+  Files { ..files, hours: "address,opens,closes,days\n{hours}\n" }
+}
+
 pub fn day_of(files: Files, with_shift: Shift = shift(), weekday: Weekday? = none) -> Day {
   input.read_day(files, "Depot", with_shift, weekday) catch _ { panic("a sample is well formed") }
 }

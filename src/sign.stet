@@ -75,7 +75,7 @@ pub spec fn Sign.is_in_minutes(self) -> Bool {
   every row in @rows { row.is_in_minutes() }
 }
 
-// The sign of a zone that's never open.
+// A sign that's never open.
 pub fn Sign.new() -> Sign {
   claim result.rows.is_empty()
 
