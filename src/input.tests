@@ -105,6 +105,50 @@ test "any rows are refused if they overlap, and otherwise allow just the stays t
   }
 }
 
+data Weekly { row: Drawn, first: Weekday, more_days: Int where 0 <= it <= 6 }
+
+fn Weekly.line(self, midnight: Str) -> Text {
+  "{@row.line(midnight)},{@first}-{Weekday.all[(Int(@first) + @more_days) % 7]}"
+}
+
+// The rows that stand for it in a file that's kept for one day, one for each step that it covers.
+fn Weekly.lines_on(self, today: Weekday) -> Text {
+  var lines = ""
+  for opening_day in Int(@first)..=Int(@first) + @more_days {
+    for later in 0..@row.length {
+      now = 8 * opening_day + @row.opens + later
+      if now / 8 % 7 != Int(today) { continue }
+      lines.add("{Drawn { ..@row, opens: now % 8, length: 1 }.line("24:00")}\n")
+    }
+  }
+
+  lines
+}
+
+test "a week's rows give the same zones and overlaps as a file that's kept for the day" (
+  drawn: List<Weekly>,
+  today: Weekday,
+  is_midnight_24: Bool,
+) {
+  midnight = if is_midnight_24 { "24:00" } else { "00:00" }
+  var weekly = "", daily = ""
+  for row in drawn {
+    outcome = refusal(with_weekly_zones(street(), weekly + row.line(midnight)), today)
+    if refusal(street(zones: daily + row.lines_on(today))) == "accepted" {
+      expect outcome == "accepted"
+      weekly.add("{row.line(midnight)}\n")
+      daily.add(row.lines_on(today))
+    } else {
+      expect outcome.contains("overlap an earlier row")
+    }
+  }
+
+  found = day_of(with_weekly_zones(street(), weekly), weekday: today).zones
+  expected = day_of(street(zones: daily)).zones
+  expect found.map(zone => zone.name) == expected.map(zone => zone.name)
+  expect found.map(zone => zone.sign.windows) == expected.map(zone => zone.sign.windows)
+}
+
 test "a spreadsheet's spaces, capitals, extra columns and empty rows are fine" {
   parcels = "\u{FEFF}KG, Parcel ,Note,Address\r\n1.25, p1 ,\"fragile, glass\", A\r\n,,,\r\n"
   expect day_of(Files { ..street(), parcels }).parcels

@@ -201,6 +201,30 @@ test "so does that of a town with hours and promises" (seed: u32) with scenarios
   expect_passes_audit(towns.random_timed_case(seed), "--effort {seed % 2} --hours hours.csv")
 }
 
+test "so does that of a town whose rows have days" (seed: u32) with scenarios {
+  expect_passes_audit(towns.random_weekly_case(seed), "--effort {seed % 2} --hours hours.csv")
+}
+
+test "files that give no days get the same sheet with any --day" (seed: u32, weekday: Weekday)
+    with scenarios {
+  case = towns.random_timed_case(seed)
+  audit.Case { drive, walk, zones, parcels, hours, .. } = case
+  with_files(Files { drive, walk, zones, parcels, hours }, () => {
+    command = "city today.csv {case.options()} --effort 0 --hours hours.csv"
+    outcome = run_command(command)
+    expect outcome.exit_code <= 1 and run_command("{command} --day {weekday}") == outcome
+
+    write_file("city/zones.csv", with_blank_days(zones))
+    write_file("hours.csv", with_blank_days(hours))
+    expect run_command(command) == outcome and run_command("{command} --day {weekday}") == outcome
+  })
+}
+
+fn with_blank_days(file: Str) -> Text {
+  lines = file.lines()
+  "{lines[0]},days\n{lines[1..].map(row => "{row},").join("\n")}"
+}
+
 test "each reason has its own words" with scenarios {
   files = street(
     zones: "W,West,08:00,08:20,\nE,East,07:00,19:00,\nF,Far,07:00,19:00,",

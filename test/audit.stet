@@ -12,6 +12,7 @@ pub data Case {
   zones: Text,
   parcels: Text,
   hours: Text = "address,opens,closes\n",
+  day: Int? = none,  // a position in `day_names`
   depot: Text = "Depot",
   kilograms: Int,
   start: Int = 8 * 3600,
@@ -22,11 +23,14 @@ pub data Case {
   away: Int = 1800,
 }
 
+pub const day_names: [Str] = ["Mon", "Tue", "Wed", "Thu", "Fri", "Sat", "Sun"]
+
 // The options to run the program with.
 pub fn Case.options(self) -> Text {
   shift = "--start {watch(@start)} --end {watch(@end)}"
   pace = "--park {@park}s --load {@load}s --handover {@handover}s --away {@away}s"
-  "--depot {@depot} --capacity {@kilograms} {shift} {pace}"
+  day: Text = if @day is some(at) { " --day {day_names[at]}" } else { "" }
+  "--depot {@depot} --capacity {@kilograms} {shift} {pace}{day}"
 }
 
 // The first thing that's wrong with the sheet, if anything is.
@@ -133,12 +137,12 @@ type Rule = closed | no_limit | limit(Int)
 // `rules` has an entry for each minute of the day.
 data Zone { place: Text, rules: List<Rule>, left_at: Int? = none }
 
-fn read_zones(file: Str) -> Map<Text, Zone> {
+fn read_zones(file: Str, day: Int?) -> Map<Text, Zone> {
   var zones = Map<Text, Zone>()
   for row in rows(file) {
     edit zone =
       zones.get_or_insert(row[0], Zone { place: row[1], rules: List.filled(1440, Rule.closed) })
-    for minute in minutes_between(row[2], row[3]) {
+    for minute in minutes_on(day, row[2], row[3], row.get(5) else "") {
       zone.rules[minute] = if row[4].is_empty() { :no_limit } else { :limit(60 * number(row[4])) }
     }
   }
@@ -146,21 +150,47 @@ fn read_zones(file: Str) -> Map<Text, Zone> {
   zones
 }
 
-// The minutes of the day that a row covers, found by going round the clock.
-fn minutes_between(opens: Str, closes: Str) -> List<Int> {
-  var minutes = List<Int>(), minute = seconds(opens) / 60 % 1440
-  loop {
-    minutes.push(minute)
-    minute = (minute + 1) % 1440
-    if minute == seconds(closes) / 60 % 1440 { return minutes }
+fn day_number(name: Str) -> Int {
+  day_names.find_where(each => each.equals_no_case_ascii(name))
+    else panic("a case's days are well formed")
+}
+
+// The days that a cell names, found by going round the week.
+fn days_named(cell: Str) -> Set<Int> {
+  var days = Set<Int>()
+  for word in (if cell.is_empty() { "Mon-Sun" } else { cell }).words() {
+    var day = day_number(word.first_bytes(3))
+    days.add(day)
+    while day != day_number(word.last_bytes(3)) {
+      day = (day + 1) % 7
+      days.add(day)
+    }
   }
+
+  days
+}
+
+// The minutes of the day that a row covers, found by following the clock from each time that it
+// opens in the week. If no day is given, they're all alike.
+fn minutes_on(day: Int?, opens: Str, closes: Str, days: Str) -> List<Int> {
+  var minutes = List<Int>()
+  for opening_day in days_named(days) {
+    var minute = 1440 * opening_day + seconds(opens) / 60
+    loop {
+      if minute / 1440 % 7 == (day else 0) { minutes.push(minute % 1440) }
+      minute += 1
+      if minute % 1440 == seconds(closes) / 60 % 1440 { break }
+    }
+  }
+
+  minutes
 }
 
 // For each address that has hours, when each unbroken run of its open minutes begins and ends.
-fn read_hours(file: Str) -> Map<Text, List<(Int, Int)>> {
+fn read_hours(file: Str, day: Int?) -> Map<Text, List<(Int, Int)>> {
   var minutes = Map<Text, List<Int>>(), hours = Map<Text, List<(Int, Int)>>()
   for row in rows(file) {
-    minutes.get_or_insert(row[0], []).extend(minutes_between(row[1], row[2]))
+    minutes.get_or_insert(row[0], []).extend(minutes_on(day, row[1], row[2], row.get(3) else ""))
   }
 
   for address, open in minutes {
@@ -245,8 +275,8 @@ fn Round.new(case: Case) -> Round {
     case,
     streets: stretches(case.drive),
     sidewalks: stretches(case.walk),
-    zones: read_zones(case.zones),
-    hours: read_hours(case.hours),
+    zones: read_zones(case.zones, case.day),
+    hours: read_hours(case.hours, case.day),
     parcels: Map.of(rows(case.parcels), row => {
       promise = if row.size > 3 and not row[3].is_empty() { seconds(row[3]) } else { none }
       ("{row[0]}", Parcel { address: row[1], grams: grams(row[2]), promise })

@@ -172,3 +172,23 @@ test "the van can't park later than it has to, nor leave the driver to wait at t
   waits = timed_sheet.replace("08:24      A", "           Wait 50 s at the door\n08:25      A")
   expect complaint(opens_later, waits)?.cut(':').0 == "the driver waits at the first door"
 }
+
+// What's wrong with the timed sheet on a Monday, if the zone's row and A's have these days.
+fn on_monday(zone_days: Str, door_days: Str) -> Text {
+  case = Case {
+    ..timed_case(),
+    zones: "zone,place,opens,closes,limit_minutes,days\nW,West,07:00,18:00,30,{zone_days}",
+    hours: "address,opens,closes,days\nB,08:45,08:47,\nA,22:00,08:27,{door_days}",
+    day: 0,
+  }
+
+  found = complaint(case, timed_sheet) else return "nothing"
+  found.cut(':').0
+}
+
+test on_monday {
+  "Wed fri-MON", "Sun" => "nothing"
+  "Tue-Sun", "Sun"     => "the sign doesn't say that"
+  "Mon-Mon", "Mon"     => "the wait at the door is wrong"
+  "", "Tue-Sat"        => "the address is closed"
+}

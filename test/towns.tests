@@ -1,6 +1,6 @@
 // Small made-up towns, as the text of their files.
 import random { Rng }
-import ./audit { Case, watch }
+import ./audit { Case, day_names, watch }
 
 const day_minutes = 24 * 60
 
@@ -99,4 +99,39 @@ pub fn random_timed_case(seed: Int) -> Case {
   }
 
   Case { ..case, parcels }
+}
+
+fn days_cell(edit rng: Rng) -> Text {
+  var words = List<Text>()
+  for _ in 0..rng.below(3) {
+    (first, last) = (day_names[rng.below(7)], day_names[rng.below(7)])
+    words.push(if rng.chance(0.3) { first.upper_ascii() } else { "{first}-{last.lower_ascii()}" })
+  }
+
+  words.join(" ")
+}
+
+// Gives each row some days. Some also get a twin, which would overlap it but is for a day that's
+// neither today nor yesterday.
+fn with_days(edit rng: Rng, file: Str, today: Int) -> Text {
+  lines = file.lines()
+  var rows = List<Text>()
+  for row in lines[1..] {
+    rows.push("{row},{days_cell(edit rng)}")
+    if rng.chance(0.3) {
+      rows.push("{row},{day_names[(today + rng.between(1, 5)) % 7]}")
+    }
+  }
+
+  rng.shuffle(edit rows)
+  "{lines[0]},days\n{rows.join("\n")}"
+}
+
+// The town with hours and promises, on one day of a week in which its rows come and go.
+pub fn random_weekly_case(seed: Int) -> Case {
+  var case = random_timed_case(seed), rng = random.stream(seed, 2)
+  day = rng.below(7)
+  case.zones = with_days(edit rng, case.zones, day)
+  case.hours = with_days(edit rng, case.hours, day)
+  Case { ..case, day }
 }
