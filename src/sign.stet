@@ -29,6 +29,18 @@ pub spec fn Row.is_in_minutes(self) -> Bool {
 // What's left of the row today, given whether it opens today and whether it opened yesterday. It's
 // none if that's nothing.
 pub fn Row.part_today(self, opens_today: Bool, opened_yesterday: Bool) -> Row? {
+  claim every second in 0..day_seconds {
+    (result is some(part) and part.covers(second))
+      == ((opens_today and @lasts_through(second))
+        or (opened_yesterday and @lasts_through(day_seconds + second)))
+  }
+
+  claim if result is some(part) {
+    part.limit == @limit
+      and part.covers(part.opens)
+      and if @is_in_minutes() { part.is_in_minutes() }
+  }
+
   if @opens < @closes {
     return if opens_today { self } else { none }
   }
