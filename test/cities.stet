@@ -12,6 +12,7 @@ data City {
   parcels: Int,
   has_long_signs: Bool = false,
   is_timed: Bool = false,
+  is_weekly: Bool = false,
 }
 
 data Failure { message: Text }
@@ -20,7 +21,7 @@ data Failure { message: Text }
 fn make(city: City, start_hour: Int, end_hour: Int) -> Case {
   io.save("city.awk", city_maker)
   _ = exec.output(
-    "awk -v side={city.side} -v zones={city.zones} -v doors={city.doors} -v parcels={city.parcels} -v long_signs={Int(city.has_long_signs)} -v timed={Int(city.is_timed)} -v seed=2 -f city.awk",
+    "awk -v side={city.side} -v zones={city.zones} -v doors={city.doors} -v parcels={city.parcels} -v long_signs={Int(city.has_long_signs)} -v timed={Int(city.is_timed)} -v weekly={Int(city.is_weekly)} -v seed=2 -f city.awk",
     timeout: 5m,
   )
   Case {
@@ -38,8 +39,9 @@ fn make(city: City, start_hour: Int, end_hour: Int) -> Case {
 fn audited_sheet(case: Case, exit_code: Int) -> Text {
   program = Env.get("PROGRAM") else panic("stet test names the program")
   (start, end) = (audit.watch(case.start), audit.watch(case.end))
+  day = audit.day_names[case.day else 0]  // Any day will do for files that give none.
   run = exec.run(
-    "{program} . parcels.csv --hours hours.csv --depot Depot --capacity 70 --start {exec.any_argument(start)} --end {exec.any_argument(end)} --directions",
+    "{program} . parcels.csv --hours hours.csv --depot Depot --capacity 70 --start {exec.any_argument(start)} --end {exec.any_argument(end)} --day {exec.any_argument(day)} --directions",
     timeout: 5m,
   )
   sheet = run.unchecked_output.utf8_lossy()
@@ -81,4 +83,8 @@ fn main() {
   // The whole city again, with hours and promises.
   timed_city = City { side: 200, zones: 2000, doors: 1000, parcels: 5000, is_timed: true }
   _ = audited_sheet(make(timed_city, 8, 18), exit_code: 1)
+
+  // And on the Monday of a week whose days differ, from midnight, when Sunday's rows still apply.
+  week = make(City { ..timed_city, has_long_signs: true, is_weekly: true }, 0, 18)
+  _ = audited_sheet(Case { ..week, day: 0 }, exit_code: 1)
 }
