@@ -100,6 +100,60 @@ missed still goes, like any other. An undeliverable parcel's promise counts as m
 The driver may wait at a door until it opens, which counts toward the zone's limit. There's never a
 wait at a stop's first door, since the van parks later instead.
 
+## Days of the week
+
+One set of files can cover the whole week. Give the zones a `days` column, as in
+example/week/zones.csv:
+
+```csv
+zone,place,opens,closes,limit_minutes,days
+N1,North,07:00,18:00,30,Mon-Fri
+N1,North,09:00,13:00,60,Sat
+S1,South,22:00,06:00,,
+```
+
+The hours can have one too, as in example/week/hours.csv:
+
+```csv
+address,opens,closes,days
+Shop,08:00,17:00,Mon Wed-Fri
+Shop,10:00,14:00,Tue Sat
+Office,09:00,17:00,Mon-Fri
+```
+
+Then name the day:
+
+    tmp/main example/week example/week/parcels.csv --depot Depot --capacity 40 --hours example/week/hours.csv --day Sat
+
+```text
+1 of 2 parcels to deliver, in 1 stop and 1 loop.
+30 min in all: 20 min driving, 9 min parked, 20 s waiting.
+
+09:44  Start at Depot
+09:44  Drive to North
+       Wait 20 s, outside any loading zone
+
+09:54  Stop 1: park in zone N1 at North (09:00-13:00, 1 h 00 min limit)
+09:57    Loop 1: take P1 (5 kg)
+10:00      Shop (open 10:00-14:00): P1
+10:03      Back at the van
+10:03  Drive to Depot
+
+10:13  Finish at Depot
+
+Undeliverable:
+  P2 (Office, 2 kg): the address is closed whenever it can be reached
+```
+
+A blank `days` cell means every day. Otherwise it has days or ranges with spaces between. The days
+are Mon, Tue, Wed, Thu, Fri, Sat and Sun, in any case. A range includes both ends, and may wrap, as
+`Fri-Mon` does. `Mon-Mon` is Monday alone, and naming a day twice is harmless.
+
+Rows for other days are skipped, though they're still checked for mistakes. **An address that has
+rows is closed on a day that none of them cover,** as Office is above. Hours that run past midnight
+belong to the day on which they open, so 22:00 to 06:00 on `Sun` covers Sunday night and Monday until
+06:00.
+
 ## Input
 
 The first operand is a folder with the city's three CSV files. The second is the day's parcels, or
@@ -109,22 +163,23 @@ The first operand is a folder with the city's three CSV files. The second is the
 |-|-|-|
 | drive.csv | `from,to,seconds,one_way` | A stretch of street. `one_way` is `yes`, `no` or blank. |
 | walk.csv | `from,to,seconds` | A stretch of sidewalk, which takes as long either way. |
-| zones.csv | `zone,place,opens,closes,limit_minutes` | One line of a zone's sign. Repeat the zone for more hours. A blank limit means none. |
+| zones.csv | `zone,place,opens,closes,limit_minutes` | One line of a zone's sign. Repeat the zone for more hours. A blank limit means none. There may also be a column `days`. |
 | parcels | `parcel,address,kg` | Each parcel has its own name. Weights go down to the gram. There may also be a column `deliver_by`, with a time or a blank. |
-| `--hours` | `address,opens,closes` | Repeat the address for more hours. An address with no row is always open. |
+| `--hours` | `address,opens,closes` | Repeat the address for more hours. An address with no row is always open. There may also be a column `days`. |
 
 Places are just names. The depot has to be in drive.csv, an address in walk.csv, and a zone's place
 in both.
 
-Every row of a sign applies on the day that's planned, and so does every row of hours. There are no
-weekdays, so leave out the rows for other days. Rows that touch are joined, unless their limits
-differ, and hours that run past midnight apply at both ends of the day.
+Rows that touch on the day planned are joined, unless their limits differ, and rows that overlap on
+that day are refused. If a row is for every day, hours that run past midnight apply at both ends of
+the day.
 
 | Option | Default | |
 |-|-|-|
 | `--depot PLACE` | required | Where the van starts and finishes |
 | `--capacity KG` | required | How much the hand truck holds |
 | `--hours FILE` | | The addresses' receiving hours |
+| `--day DAY` | | The day of the week to plan, such as `Mon`. It's needed if any `days` cell isn't blank |
 | `--start`, `--end` | 08:00, 18:00 | The shift |
 | `--park` | 3m | Time to pull in and out, which counts toward the zone's limit |
 | `--load` | 1m | Time to load the hand truck for a loop |
@@ -167,10 +222,13 @@ The check works out travel times for itself, and tests on each run that no link 
   The van only stays at the depot if every plan would leave it there (src/undeliverable.stet).
 - A zone's rows allow just the stays that the check allows, whether they touch, run past midnight or
   have no limit, given that a stay can't run across a change of limit. A sign takes a row unless it
-  overlaps another, and the row has the hours and the limit that were in its cells (src/sign.stet,
-  src/input.stet). This starts once a row has been split into cells.
-- Each second of a handover is covered by one of its address's rows of hours, if it has any
-  (src/rules.stet). A row's hours and a parcel's promise are those that were in their cells.
+  overlaps another on the day planned (src/sign.stet).
+- What a zone or an address gets from a row is just the seconds that the row covers on the day
+  planned, counting those left from the night before, with the limit that was in its cell. A row that
+  gives no days is taken whole, whatever the day (src/input.stet). This starts once a row has been
+  split into cells, and its `days` cell into ranges.
+- Each second of a handover is covered by one of its address's rows of hours, if it has any on any
+  day (src/rules.stet, src/input.stet). A parcel's promise is the one that was in its cell.
 - The sheet is made from a list of steps, and a driver who follows those in order keeps the rules
   (src/driver.stet). Each step has the time that it needs, each wait ends just as the van parks or
   the handover begins, each loop's weight is right and fits the hand truck, each parcel that isn't
@@ -189,12 +247,14 @@ The check works out travel times for itself, and tests on each run that no link 
 
 **Only tested.**
 
-- Reading the options and the files: splitting the CSV into cells, using every row, and numbering
-  the places. Signs that are read from generated files are compared with a simple model.
+- Reading the options and the files: splitting the CSV into cells, reading the names of days, using
+  every row with the day that `--day` gave, and numbering the places. Signs that are read from
+  generated files are compared with a simple model, and a week's with a file kept for the one day.
+- That files that give no days get the same sheet with or without `--day`.
 - The sheet's wording, names, directions, summary and lists of late and undeliverable parcels. An
   audit that shares no code with the program (test/audit.stet) follows the printed sheet against the
   input files, to the second. It runs on generated towns at any time of day, and on large made-up
-  cities, with and without hours and promises.
+  cities, with and without hours, promises and days.
 - That a stop with receiving hours begins as early as it can, and has no wait at its first door.
 - That the search's plan passes the check. If it didn't, the program would crash and print no plan.
 - How good the plan is. It matches an exhaustive search on 153 days of five parcels, and on 150 more

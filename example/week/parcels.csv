@@ -1,0 +1,3 @@
+parcel,address,kg
+P1,Shop,5
+P2,Office,2
