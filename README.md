@@ -196,6 +196,9 @@ a day takes about three seconds, or twelve if it has 60 stops. With all 250 prom
 
 ## What's proved, and what isn't
 
+The check and the proofs are about the day as it was read, and the plan before it's put into words.
+Apart from the few pieces named below, reading the files and writing the sheet are only tested.
+
 **Checked on every run.** The search itself isn't proved, but no plan is printed until it passes a
 check. That check is proved to accept exactly the plans that keep these rules (src/rules.stet):
 
@@ -203,62 +206,57 @@ check. That check is proved to accept exactly the plans that keep these rules (s
 - No loop carries more than the hand truck holds.
 - Each loop starts at the van, takes its parcels to their addresses, and ends back at the van.
 - The van is in a zone only during its hours and within its limit, and doesn't come back to it
-  sooner than `--away`. Waits at doors are part of the stay.
+  sooner than `--away`. Waits at doors are part of the stay. No stay runs across a change of limit.
 - Each handover lies wholly within its address's hours.
 - Every drive and walk follows the networks and has the time that it needs, all within the shift.
-- An undeliverable parcel's reason is true, for all seven reasons. Where it says that there's no
-  walk, no drive or no legal stay, or that the address is closed, that holds for every possible
-  route and time.
-- "No room was found" is only given if the parcel could be delivered alone, every stop delivers
-  something, and no further stop after the last could deliver it, even late. A different plan may
-  still fit the parcel in, and the check puts no limit on how many more it could deliver, or how
-  many more promises it could keep.
+- Every stop delivers something.
+- An undeliverable parcel's reason is true, whatever route or time is tried. A zone that's shut for
+  the whole day doesn't count as a zone.
+- "No room was found" is only given if the parcel could be delivered alone, but not by one more stop
+  after the last, even late.
 
-The check works out travel times for itself, and tests on each run that no link improves on them.
+The check doesn't ask whether the plan is a good one. Another plan may deliver many more parcels,
+keep more promises or finish sooner.
 
 **Proved.**
 
-- Unless its reason is "no room was found", no plan at all could deliver an undeliverable parcel.
-  The van only stays at the depot if every plan would leave it there (src/undeliverable.stet).
-- A zone's rows allow just the stays that the check allows, whether they touch, run past midnight or
-  have no limit, given that a stay can't run across a change of limit. A sign takes a row unless it
-  overlaps another on the day planned (src/sign.stet).
-- What a zone or an address gets from a row is just the seconds that the row covers on the day
-  planned, counting those left from the night before, with the limit that was in its cell. A row that
-  gives no days is taken whole, whatever the day (src/input.stet). This starts once a row has been
-  split into cells, and its `days` cell into ranges.
-- Each second of a handover is covered by one of its address's rows of hours, if it has any on any
-  day (src/rules.stet, src/input.stet). A parcel's promise is the one that was in its cell.
+- Unless its reason is "no room was found", no plan that keeps those rules could deliver an
+  undeliverable parcel. The van only stays at the depot if no such plan delivers anything
+  (src/undeliverable.stet).
+- Joining rows changes nothing that they allow, even if they run past midnight. The check allows just
+  the stays that a zone's rows do, and each second of a handover is within one of its address's
+  rows, if it has any (src/sign.stet, src/rules.stet).
+- A row of zones or hours counts for just the time that it covers on the day planned, including any
+  left from the night before, and keeps its own limit. A row with no days counts in full
+  (src/input.stet).
+- A time in a cell, such as a promised time, is read as it's written (src/clock.stet).
 - The sheet is made from a list of steps, and a driver who follows those in order keeps the rules
-  (src/driver.stet). Each step has the time that it needs, each wait ends just as the van parks or
-  the handover begins, each loop's weight is right and fits the hand truck, each parcel that isn't
-  undeliverable is taken once and handed over at its address, each stay and each handover is within
-  the hours that are shown for it, and the van is back by the end of the shift. This stops before
-  the steps are put into words.
-- The list of late parcels has just those whose handover, in those steps, ends after the promised
-  time, with how late each is, in the parcels file's order (src/late.stet). This too stops before
-  it's put into words.
-- A printed time is the planned one with its seconds dropped, and a van that parks and leaves at the
-  printed times still obeys the sign.
+  above for parcels, loads, hours and times. Each step's wait, weight and hours are right
+  (src/driver.stet).
+- A parcel is counted as late exactly when its handover ends after its promised time, and by the
+  right amount (src/late.stet).
+- Dropping the seconds from the times when the van parks and leaves never makes a stay break its
+  sign (src/rules.stet).
 - Once a day has been read, the command prints that day's sheet and nothing else, and exits with 0
-  or 1 as described above, unless it exits with 3 or crashes.
-- The calculation of when the van can next park in a zone gives the earliest legal time, for a stop
-  that has no receiving hours to keep to.
+  or 1 as described above, unless it exits with 3 or crashes (src/main.stet).
 
 **Only tested.**
 
-- Reading the options and the files: splitting the CSV into cells, reading the names of days, using
-  every row with the day that `--day` gave, and numbering the places. Signs that are read from
-  generated files are compared with a simple model, and a week's with a file kept for the one day.
+- Reading the options and the files. That includes accepting good files and refusing bad ones,
+  reading the names of days, using every row with the day that `--day` gave, and giving each parcel
+  its own address, weight and promise. Signs that are read from generated files are compared with a
+  simple model, and a week's with a file kept for the one day.
 - That files that give no days get the same sheet with or without `--day`.
-- The sheet's wording, names, directions, summary and lists of late and undeliverable parcels. An
-  audit that shares no code with the program (test/audit.stet) follows the printed sheet against the
-  input files, to the second. It runs on generated towns at any time of day, and on large made-up
+- The printed sheet: its times, names, directions, summary and lists of late and undeliverable
+  parcels. An audit that shares no code with the program (test/audit.stet) follows the sheet against
+  the input files, to the second. It runs on generated towns at any time of day, and on large made-up
   cities, with and without hours, promises and days.
-- That a stop with receiving hours begins as early as it can, and has no wait at its first door.
+- That each stop begins as early as it can, and has no wait at its first door. Only one piece of
+  that is proved: finding the first time at which a sign allows a stay of a given length.
 - That the search's plan passes the check. If it didn't, the program would crash and print no plan.
 - How good the plan is. It matches an exhaustive search on 153 days of five parcels, and on 150 more
-  with hours and promises. On 24 days in towns of unlike districts, it delivers at least nine tenths
-  of what the plans for parts of the list do, and on 12 it keeps at least nine tenths as many
-  promises. A better plan may exist, and a higher `--effort` may keep more promises or deliver more
-  on a hard day.
+  with hours and promises. Larger days are compared with the plans for parts of their lists. On 24
+  with no promises, it delivers at least nine tenths as many parcels, and on 12 with promises, it
+  keeps at least nine tenths as many of those. A higher `--effort` may do better on a hard day.
+  **When some promises have to be missed, it can deliver far fewer parcels than it could,** even at
+  a high effort. REVIEWS.md has such a day.
