@@ -132,6 +132,43 @@ fn stretches(file: Str) -> Stretches {
   found
 }
 
+// The places that the stretches lead to from any of these, or lead from if `is_backward`.
+fn connected(network: Stretches, take waiting: List<Text>, is_backward: Bool = false) -> Set<Text> {
+  var neighbors = Map<Text, List<Text>>(), found = Set.of(waiting)
+  for (from, to), _ in network {
+    (near, far) = if is_backward { (to, from) } else { (from, to) }
+    neighbors.get_or_insert(near, []).push(far)
+  }
+
+  while waiting.pop() is some(here) {
+    for next in neighbors.get(here) else continue {
+      if found.add(next) { waiting.push(next) }
+    }
+  }
+
+  found
+}
+
+// For each place on the walking network that no zone leads to, open or shut, the reason to give.
+fn cut_off(case: Case) -> Map<Text, Text> {
+  (streets, sidewalks) = (stretches(case.drive), stretches(case.walk))
+  out = connected(streets, [case.depot])
+  back = connected(streets, [case.depot], is_backward: true)
+  curbs: List<Text> = rows(case.zones).map(row => row[1])
+  on_foot = connected(sidewalks, curbs)
+  by_van = connected(sidewalks, curbs.filter(curb => out.has(curb) and back.has(curb)))
+  var reasons = Map<Text, Text>()
+  for (place, _), _ in sidewalks {
+    if by_van.has(place) { continue }
+    reasons[place] = if on_foot.has(place) { no_drive } else { no_walk }
+  }
+
+  reasons
+}
+
+const no_walk = "there's no way to walk there from a loading zone"
+const no_drive = "the van can't get to and from any zone that leads there"
+
 type Rule = closed | no_limit | limit(Int)
 
 // `rules` has an entry for each minute of the day.
@@ -246,6 +283,7 @@ type Round {
   case: Case,
   streets: Stretches,
   sidewalks: Stretches,
+  cut_off: Map<Text, Text>,
   zones: Map<Text, Zone>,
   hours: Map<Text, List<(Int, Int)>>,
   parcels: Map<Text, Parcel>,
@@ -275,6 +313,7 @@ fn Round.new(case: Case) -> Round {
     case,
     streets: stretches(case.drive),
     sidewalks: stretches(case.walk),
+    cut_off: cut_off(case),
     zones: read_zones(case.zones, case.day),
     hours: read_hours(case.hours, case.day),
     parcels: Map.of(rows(case.parcels), row => {
@@ -515,6 +554,12 @@ fn Round.list_undeliverable(edit self, line: Str) {
   is_heavy = parcel.grams > 1000 * @case.kilograms
   demand(reason.starts_with("too heavy") == is_heavy, "the reason is wrong")
   demand(@hours.has(parcel.address) or not reason.contains("closed"), "the reason is wrong")
+  if not is_heavy and @cut_off.get(parcel.address) is some(expected) {
+    demand(reason == expected, "the reason is wrong")
+  } else {
+    demand(reason != no_walk and reason != no_drive, "the reason is wrong")
+  }
+
   @parcels[name].times_listed += 1
 }
 

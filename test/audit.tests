@@ -192,3 +192,30 @@ test on_monday {
   "Mon-Mon", "Mon"     => "the wait at the door is wrong"
   "", "Tue-Sat"        => "the address is closed"
 }
+
+// What's wrong with giving this reason for a parcel on Sunday, when both zones are shut.
+fn on_sunday(address: Str, reason: Str) -> Text {
+  case = Case {
+    drive: "from,to,seconds,one_way\nDepot,West,600,\nDepot,East,600,yes",
+    walk: "from,to,seconds\nWest,A,60\nEast,B,60\nC,Pier,60",
+    zones: "zone,place,opens,closes,limit_minutes,days\nW,West,07:00,18:00,,Sat\nE,East,07:00,18:00,,Sat",
+    parcels: "parcel,address,kg\np,{address},1",
+    kilograms: 50,
+    day: 6,
+  }
+
+  summary = "0 of 1 parcel to deliver, so the van stays at the depot."
+  found = complaint(case, "{summary}\n\nUndeliverable:\n  p ({address}, 1 kg): {reason}")
+    else return "nothing"
+  found.cut(':').0
+}
+
+test on_sunday {
+  "A", "no zone's hours" => "nothing"
+  "A", no_walk           => "the reason is wrong"
+  "A", no_drive          => "the reason is wrong"
+  "B", no_drive          => "nothing"
+  "B", no_walk           => "the reason is wrong"
+  "C", no_walk           => "nothing"
+  "C", "no zone's hours" => "the reason is wrong"
+}

@@ -80,13 +80,17 @@ pub fn random_case(seed: Int) -> Case {
   }
 }
 
+fn corners_of(case: Case) -> List<Text> {
+  names = List.filled_by(8, number => name("c", number))
+  names.filter(corner => case.walk.contains("\n{corner},{corner},0"))
+}
+
 // The same town, where half of the corners have receiving hours and half of the parcels are
 // promised.
 pub fn random_timed_case(seed: Int) -> Case {
   var case = random_case(seed), rng = random.stream(seed, 1), rows = List<Text>()
-  for number in 0..8 {
-    corner = name("c", number)
-    if not case.walk.contains("\n{corner},{corner},0") or rng.chance(0.5) { continue }
+  for corner in corners_of(case) {
+    if rng.chance(0.5) { continue }
     rows += sign_rows(edit rng, longest: 30).map(row => "{corner},{row.cut_last(',').0}")
   }
 
@@ -127,11 +131,19 @@ fn with_days(edit rng: Rng, file: Str, today: Int) -> Text {
   "{lines[0]},days\n{rows.join("\n")}"
 }
 
-// The town with hours and promises, on one day of a week in which its rows come and go.
+// The town with hours and promises, on one day of a week in which its rows come and go. Some
+// corners also get a zone that's only open tomorrow.
 pub fn random_weekly_case(seed: Int) -> Case {
   var case = random_timed_case(seed), rng = random.stream(seed, 2)
   day = rng.below(7)
   case.zones = with_days(edit rng, case.zones, day)
   case.hours = with_days(edit rng, case.hours, day)
+  for number, corner in corners_of(case) {
+    if rng.chance(0.5) {
+      case.zones =
+        "{case.zones.trim_end()}\nShut{number},{corner},07:00,19:00,,{day_names[(day + 1) % 7]}"
+    }
+  }
+
   Case { ..case, day }
 }
