@@ -2,11 +2,7 @@
 
 ## Open questions about the spec
 
-- **Is an address closed on a day that none of its rows cover?** It is now: a shop that only has
-  `Mon-Fri` hours gets nothing on Sunday, and its parcels are listed as closed. The ticket has other
-  days' rows skipped as if they were deleted, but an address with no row is always open. That would
-  send me to a shut shop, so rule 7 wins here. To have it open all Sunday, add a row for 00:00 to
-  24:00 on `Sun`.
+None.
 
 ## Rules that must always hold
 
@@ -24,6 +20,7 @@
 8. A parcel is listed as late exactly when its handover ends after its promised time, to the second.
 9. The hours and limits on the sheet are those of the day planned.
 10. Files that give no days get the same sheet with any `--day`, or with none.
+11. I'm only told that there's no way to walk or drive when that's so for every zone, open or shut.
 
 ## Other rules
 
@@ -35,8 +32,8 @@
 - A plan covers one day, so a shift can't cross midnight. A promise for 00:00 is for its start.
 - Hours that cross midnight belong to the day on which they open, and 24:00 is the end of that day.
   So 24:00 to 06:00 on `Sun` covers only Monday morning, and 22:00 to 00:00 only Sunday night.
-- A zone whose rows cover none of the day planned isn't a loading zone that day. If only it leads to
-  an address, the reason given is that there's no way to walk there from a loading zone.
+- A zone whose rows cover none of the day planned is still a zone when a reason is chosen. If only
+  it leads to an address, and the van can get to it and back, the reason is "no legal stay".
 - Rows are joined, or refused as overlapping, only by what they cover on the day planned. Every
   other check applies to every row, so a zone has to be at the same place all week.
 - `--day` is needed if any `days` cell isn't blank, even one that names all seven days.

@@ -211,7 +211,7 @@ check. That check is proved to accept exactly the plans that keep these rules (s
 - Every drive and walk follows the networks and has the time that it needs, all within the shift.
 - Every stop delivers something.
 - An undeliverable parcel's reason is true, whatever route or time is tried. A zone that's shut for
-  the whole day doesn't count as a zone.
+  the whole day still counts as a zone.
 - "No room was found" is only given if the parcel could be delivered alone, but not by one more stop
   after the last, even late.
 

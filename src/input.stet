@@ -275,7 +275,14 @@ fn read_zones(text: Str, places: Places, weekday: Weekday?) -> List<Zone> {
     add_zone_row(edit by_name, row, place, weekday)
   })
 
-  by_name.values()
+  // A zone that's shut all day still counts when a parcel's reason is chosen. It goes last, so the
+  // search sees the others just as it would in a file that's kept for the day.
+  var zones = by_name.values()
+  for name, place in zone_places {
+    if not by_name.has(name) { zones.push(Zone { name, place, sign: Sign() }) }
+  }
+
+  zones
 }
 
 fn ParcelRow.promise(self) -> Time? {

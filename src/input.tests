@@ -125,25 +125,29 @@ fn Weekly.lines_on(self, today: Weekday) -> Text {
   lines
 }
 
-test "a week's rows give the same zones and overlaps as a file that's kept for the day" (
+test "a week's rows give the same open zones and overlaps as a file that's kept for the day" (
   drawn: List<Weekly>,
   today: Weekday,
   is_midnight_24: Bool,
 ) {
   midnight = if is_midnight_24 { "24:00" } else { "00:00" }
-  var weekly = "", daily = ""
+  var weekly = "", daily = "", names = Set<Text>()
   for row in drawn {
     outcome = refusal(with_weekly_zones(street(), weekly + row.line(midnight)), today)
     if refusal(street(zones: daily + row.lines_on(today))) == "accepted" {
       expect outcome == "accepted"
       weekly.add("{row.line(midnight)}\n")
       daily.add(row.lines_on(today))
+      names.add(row.row.zone())
     } else {
       expect outcome.contains("overlap an earlier row")
     }
   }
 
-  found = day_of(with_weekly_zones(street(), weekly), weekday: today).zones
+  every_zone = day_of(with_weekly_zones(street(), weekly), weekday: today).zones
+  expect every_zone.map(zone => zone.name).sorted() == names.keys().sorted()
+
+  found = every_zone.filter(zone => not zone.sign.rows.is_empty())
   expected = day_of(street(zones: daily)).zones
   expect found.map(zone => zone.name) == expected.map(zone => zone.name)
   expect found.map(zone => zone.sign.windows) == expected.map(zone => zone.sign.windows)
@@ -307,10 +311,11 @@ test "the depot has to be on the driving network" {
   expect read_day(street(), each("A", "Nowhere"), shift()) fails UnknownDepot {}
 }
 
-test "the day's zones are just those that deleting the other days' rows would leave" {
+test "the day's zones are those that deleting the other days' rows would leave, then the shut ones" {
   rows = "W,West,07:00,19:00,30,Mon-Fri\nX,West,07:00,19:00,,Sun\nE,East,07:00,19:00,20, \nW,West,09:00,13:00,60,Sat"
+  open = day_of(street(zones: "E,East,07:00,19:00,20\nW,West,09:00,13:00,60")).zones
   expect day_of(with_weekly_zones(street(), rows), weekday: :sat).zones
-    == day_of(street(zones: "E,East,07:00,19:00,20\nW,West,09:00,13:00,60")).zones
+    == open + [Zone { name: "X", place: 1, sign: Sign() }]
 }
 
 test "last night's row is joined to today's, or overlaps it, only on the morning after" {
