@@ -780,3 +780,44 @@ test "the reasons keep their order when some zones are shut all day" with scenar
     expect run_command("{in_town} --day Sun") == CommandResult { exit_code: 1, stdout }
   })
 }
+
+test "a heading that nearly names a missing column is refused" with scenarios {
+  with_files(weekly_town("N1,North,07:00,18:00,30,"), () => {
+    write_file("hours.csv", "address,opens,closes,DAY\nShop,08:00,17:00,Sat\n")
+    expect refusal("{in_town} --hours hours.csv")
+      == `parkwalk: the hours file hours.csv: the heading "DAY" should be days, on line 1`
+
+    write_file("today.csv", "parcel,address,kg,Deliver By\nP1,Shop,5,08:05\n")
+    expect refusal(in_town)
+      == `parkwalk: the parcels file: the heading "Deliver By" should be deliver_by, on line 1`
+
+    zones = "zone,place,opens,closes,limit_minutes,day\nN1,North,07:00,18:00,30,Mon-Fri\n"
+    write_file("city/zones.csv", zones)
+    expect refusal("{in_town} --day Sun")
+      == `parkwalk: zones.csv: the heading "day" should be days, on line 1`
+  })
+}
+
+test "one is ignored if the file has the column, or can't have it" with scenarios {
+  parcels = "parcel,address,kg,day,due,deliver by,Deliver_By\nP1,Shop,5,Sat,08:01,08:02,09:00\n"
+  with_files(Files { ..weekly_town("N1,North,07:00,18:00,30,"), parcels }, () => {
+    stdout = """
+      1 of 1 parcel to deliver, in 1 stop and 1 loop.
+      29 min in all: 20 min driving, 9 min parked.
+      Promised times kept: 1 of 1.
+
+      08:00  Start at Depot
+      08:00  Drive to North
+
+      08:10  Stop 1: park in zone N1 at North (07:00-18:00, 30 min limit)
+      08:13    Loop 1: take P1 (5 kg)
+      08:15      Shop: P1 (by 09:00)
+      08:19      Back at the van
+      08:19  Drive to Depot
+
+      08:29  Finish at Depot
+
+      """
+    expect run_command(in_town) == CommandResult { stdout }
+  })
+}
