@@ -368,3 +368,71 @@ test "an address's row for another day is checked too" {
   expect refusal(with_weekly_hours(street(), "A,09:00,noon,Sat"), :mon)
     == "hours: closes must be a time such as 18:00, on line 2"
 }
+
+type Filler = nothing | space | tab | hard_space | hyphen | hard_hyphen | underscore
+data Slip { before: Filler, is_capital: Bool }
+
+table Filler.cell(self) -> Str {
+  :nothing     => ""
+  :space       => " "
+  :tab         => "\t"
+  :hard_space  => "\u{A0}"
+  :hyphen      => "-"
+  :hard_hyphen => "\u{2011}"
+  :underscore  => "_"
+}
+
+// The word with some of its letters in capitals, and something before some of them or at its end.
+fn misspelled(word: Str, slips: [Slip]) -> Text {
+  var heading = ""
+  for at in 0..=word.size {
+    slip = slips.get(at) else Slip { before: :nothing, is_capital: false }
+    letter = word[at..].first_bytes(1)
+    heading.add(slip.before.cell())
+    heading.add(if slip.is_capital { letter.upper_ascii() } else { letter })
+  }
+
+  heading
+}
+
+// The street's files, with these columns added to one of them. Each cell is one that can't be read.
+fn with_headings(file: File, headings: [Text]) -> Files {
+  var files = with_hours(street(), "A,09:00,17:00")
+  edit text = match file {
+    :drive => files.drive
+    :walk => files.walk
+    :zones => files.zones
+    :parcels => files.parcels
+    :hours => files.hours else panic("it has just been given hours")
+  }
+
+  lines = text.lines()
+  rows = lines[1..].map(row => row + ",?".repeat(headings.size))
+  text = "{lines[0]},{headings.join(",")}\n{rows.join("\n")}"
+  files
+}
+
+test "however an optional column's name is written, it's read or refused, in just its own files" (
+  slips: List<Slip>,
+  has_final_s: Bool,
+  is_promise: Bool,
+) {
+  file = each(File.all)
+  (column, stem) = if is_promise { ("deliver_by", "deliverby") } else { ("days", "day") }
+  heading = misspelled("{stem}{if has_final_s { "s" } else { "" }}", slips)
+  outcome = refusal(with_headings(file, [heading]))
+  is_own = if is_promise { file is :parcels } else { file is :zones | :hours }
+  if not is_own {
+    expect outcome == "accepted"
+  } else if heading.trim().equals_no_case_ascii(column) {
+    expect outcome.starts_with("{file.name}: {column} must be")
+  } else {
+    expect outcome == "{file.name}: the heading \"{heading}\" should be {column}, on line 1"
+    expect refusal(with_headings(file, [heading, column])).starts_with("{file.name}: {column} must")
+  }
+}
+
+test "a heading that differs in any other way is ignored" {
+  heading = each("due", "deliver", "delivery_by", "deliver.by", "dayss", "sday", "weekdays", "s")
+  expect refusal(with_headings(each(File.all), [heading])) == "accepted"
+}
