@@ -21,6 +21,7 @@ None.
 9. The hours and limits on the sheet are those of the day planned.
 10. Files that give no days get the same sheet with any `--day`, or with none.
 11. I'm only told that there's no way to walk or drive when that's so for every zone, open or shut.
+12. A heading that nearly names a missing column is never ignored.
 
 ## Other rules
 

@@ -167,6 +167,14 @@ The first operand is a folder with the city's three CSV files. The second is the
 | parcels | `parcel,address,kg` | Each parcel has its own name. Weights go down to the gram. There may also be a column `deliver_by`, with a time or a blank. |
 | `--hours` | `address,opens,closes` | Repeat the address for more hours. An address with no row is always open. There may also be a column `days`. |
 
+A heading can be in any case. If a file has no `deliver_by` or `days` column where it could, a
+heading that only differs from that name in its spaces, hyphens, underscores or a final s stops the
+run, as `Deliver By` does in the parcels and `day` in the zones or hours. **Any other heading is
+ignored without a warning,** such as `due` or `delivery_by`, or `day` in the parcels.
+
+**A quoted cell may run over several lines.** So in a list that's typed by hand, two ditto marks (`"`)
+make one cell, and the parcels between them vanish from the sheet without a warning.
+
 Places are just names. The depot has to be in drive.csv, an address in walk.csv, and a zone's place
 in both.
 
@@ -187,6 +195,9 @@ the day.
 | `--away` | 30m | How long the van stays out of a zone before using it again |
 | `--effort N` | 5 | How long to search. Twice the effort takes about twice the time |
 | `--directions` | | List the places along each drive and walk |
+
+**If an option is given twice, the last counts.** So `--hours a.csv --hours b.csv` drops a.csv
+without a warning.
 
 On four cores, a day of 250 parcels takes about a second. An overfull day with a long wait in it,
 such as a midday ban, takes about ten. The slowest day that was tried, with such a ban and over 200

@@ -59,6 +59,24 @@ fn with_others_numbered<T: csv.Csv>(text: Str) -> Text {
 
 const optional_columns: [Str] = ["deliver_by", "days"]
 
+// What's left of a heading without its case, spaces, hyphens, underscores and a final s.
+fn stem(heading: Str) -> Text {
+  var letters = ""
+  for letter in heading.chars {
+    if letter.is_space() or letter is '_' | '-' | '\u{2010}' | '\u{2011}' { continue }
+    letters.push_char(letter.lower_ascii())
+  }
+
+  letters.trim_suffix("s")
+}
+
+// The first of the file's headings that could be a slip for this column's name.
+fn heading_like(text: Str, column: Str) -> Text? {
+  var header = csv.reader(text, ',')
+  if not header.next() { return none }
+  header.row.first_where(heading => stem(heading) == stem(column))
+}
+
 fn for_each_row<T: csv.Csv + Owned>(file: File, text: Str, handle: fn(T) fails BadRow) {
   var line = 1
   {
@@ -66,10 +84,16 @@ fn for_each_row<T: csv.Csv + Owned>(file: File, text: Str, handle: fn(T) fails B
     var reader = csv.named_reader(numbered, ',')
     reader.rename_columns(column_name)
 
-    // Without this, a file that has one row and no header would be read as having no rows.
     for column in csv.column_names<T>() {
-      if not reader.names.has(column) and not optional_columns.has(column) {
+      if reader.names.has(column) { continue }
+
+      // Without this, a file that has one row and no header would be read as having no rows.
+      if not optional_columns.has(column) {
         fail BadRow { message: "expected a column named {column}" }
+      }
+
+      if heading_like(text, column) is some(heading) {
+        fail BadRow { message: "the heading \"{heading}\" should be {column}" }
       }
     }
 
