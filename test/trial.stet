@@ -19,10 +19,9 @@ pub fn blank_case(kilograms: Int) -> Case {
   }
 }
 
-// Plans the day at the usual effort, in the current folder, and audits the sheet. The program is
-// stopped once it has had as much time as four idle cores would give it in `seconds`, so a busy
-// machine makes no difference.
-pub fn plan(name: Str, case: Case, seconds: Int = 60) -> Outcome {
+// Plans the day in the current folder, and audits the sheet. The program is stopped once it has had
+// as much time as four idle cores would give it in `seconds`, so a busy machine doesn't matter.
+pub fn plan(name: Str, case: Case, seconds: Int = 60, effort: Int = 5) -> Outcome {
   io.save("drive.csv", case.drive, durable: false)
   io.save("walk.csv", case.walk, durable: false)
   io.save("zones.csv", case.zones, durable: false)
@@ -33,7 +32,7 @@ pub fn plan(name: Str, case: Case, seconds: Int = 60) -> Outcome {
   handover = "{case.handover}s"
   limit = exec.ResourceLimit { resource: :cpu, soft: 4 * seconds, hard: 4 * seconds }
   run = exec.run(
-    "{program} . parcels.csv --hours hours.csv --depot Depot --capacity {case.kilograms} --start {exec.any_argument(start)} --end {exec.any_argument(end)} --handover {exec.any_argument(handover)} --directions",
+    "{program} . parcels.csv --hours hours.csv --depot Depot --capacity {case.kilograms} --start {exec.any_argument(start)} --end {exec.any_argument(end)} --handover {exec.any_argument(handover)} --effort {effort} --directions",
     exec.Start { limits: [limit] },
     timeout: 10m,
   )
