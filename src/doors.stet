@@ -7,7 +7,7 @@ import ./day { ZoneId }
 import ./problem { AddressId, Problem }
 import ./zones { Window }
 
-// A call whose time matters. It has an entry for each parcel that's promised, and at least one.
+// A call whose time matters. It has an entry for each parcel that could be late, and at least one.
 pub data Door {
   call: Size,   // its position among all the stay's calls
   offset: Int,  // how long after parking the driver gets there, apart from any waits
@@ -18,19 +18,26 @@ pub data Door {
 // `door_wait` is for all the stay's doors, and `late` counts the promises that it misses.
 pub data Timing { parks: Int, door_wait: Int = 0, late: Int = 0 }
 
+// How long the driver has to wait on getting to an address, or none if it has closed for the day.
+pub inline fn wait_at(problem: Problem, address: AddressId, arrives: Int) -> Int? {
+  hours = problem.addresses[address].hours else return 0
+  for open in hours {
+    if max(arrives, open.opens) + problem.shift.handover > open.closes { continue }
+    return if arrives < open.opens { open.opens - arrives } else { 0 }
+  }
+
+  none
+}
+
 // Makes the calls in turn, or returns none if an address has closed for the day. If the first door
 // isn't open yet, the van parks that much later.
 fn from_parking(problem: Problem, doors: [Door], ready: Int) -> Timing? {
   var timing = Timing { parks: ready }
   for door in doors {
-    var begins = timing.parks + timing.door_wait + door.offset
-    if problem.addresses[door.address].hours is some(hours) {
-      wait = try zones.earliest_start(hours, begins, problem.shift.handover) - begins
-      if door.call == 0 { timing.parks += wait } else { timing.door_wait += wait }
-      begins += wait
-    }
-
-    if door.promise is some(promise) and begins + problem.shift.handover > promise {
+    arrives = timing.parks + timing.door_wait + door.offset
+    wait = try wait_at(problem, door.address, arrives)
+    if door.call == 0 { timing.parks += wait } else { timing.door_wait += wait }
+    if door.promise is some(promise) and arrives + wait + problem.shift.handover > promise {
       timing.late += 1
     }
   }

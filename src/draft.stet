@@ -21,6 +21,10 @@ type Slot =
 // A slot in a stay, where that is among the stay's calls, and the work that it adds.
 data Opening { slot: Slot, call: Size, offset: Int, work: Int, is_new_call: Bool = true }
 
+// What some parcels would do in an opening, as far as that's known without timing the calls after
+// it. `late` counts their own promises that it misses, and the van couldn't leave before `leaves`.
+data Prospect { opening: Opening, late: Int, leaves: Int }
+
 const any_cost = Int.max_value()
 
 pub fn Draft.empty(problem: Problem) -> Draft {
@@ -31,7 +35,7 @@ pub fn Draft.delivered(self) -> Int { @loads.sum(loads => loads.sum(load => load
 
 // How many promises it keeps.
 pub fn Draft.kept(self) -> Int {
-  @timetable.stays.sum(stay => stay.timed().count(door => door.promise is not none))
+  @loads.sum(loads => loads.sum(load => load.items.count(item => item.is_promised())))
     - @timetable.late
 }
 
@@ -116,7 +120,7 @@ fn Draft.cheapest_slot(
   (slot, work)
 }
 
-// Every way to deliver to an address from one of the stays, with the least work first.
+// Every way to deliver to an address from one of the stays, in the order of its calls.
 fn Draft.openings(
   self,
   problem: Problem,
@@ -130,6 +134,7 @@ fn Draft.openings(
   address = problem.addresses[id]
   (from_van, lone) = (Int(address.to_zones[zone]), problem.lone_loop_seconds(id, zone))
   var found = List<Opening>(), call = 0, starts: Int = park
+  found.reserve(@loads[stay].sum(load => load.items.size + 2) + 1)
   for at in 0..=@loads[stay].size {
     found.push(Opening {
       slot: :new_loop(stay, at),
@@ -176,7 +181,6 @@ fn Draft.openings(
     }
   }
 
-  found.sort_by(opening => opening.work)
   found
 }
 
@@ -184,7 +188,9 @@ fn Draft.openings(
 fn add_doors(edit timed: List<Door>, problem: Problem, items: [Item], call: Size, offset: Int) {
   address = items[0].address
   for item in items {
-    if item.promise is some(promise) { timed.push(Door { call, offset, address, promise }) }
+    if problem.deadline(item) is some(promise) {
+      timed.push(Door { call, offset, address, promise })
+    }
   }
 
   if timed.last()?.call != call and problem.addresses[address].hours is not none {
@@ -195,10 +201,12 @@ fn add_doors(edit timed: List<Door>, problem: Problem, items: [Item], call: Size
 // The stay, with these parcels in one of its openings.
 fn with_batch(problem: Problem, stay: Stay, opening: Opening, batch: [Item]) -> Stay {
   moved = if opening.is_new_call { opening.call } else { opening.call + 1 }
-  var timed = stay.timed().filter(door => door.call < moved)
+  unmoved = stay.timed().partition_point(door => door.call < moved)
+  var timed = List<Door>()
+  timed.reserve(stay.timed().size + batch.size)
+  timed.extend(stay.timed()[..unmoved])
   add_doors(edit timed, problem, batch, opening.call, opening.offset)
-  for door in stay.timed() {
-    if door.call < moved { continue }
+  for door in stay.timed()[unmoved..] {
     timed.push(Door {
       ..door,
       call: door.call + Int(opening.is_new_call),
@@ -207,6 +215,82 @@ fn with_batch(problem: Problem, stay: Stay, opening: Opening, batch: [Item]) -> 
   }
 
   Stay(stay.zone, stay.seconds + opening.work, timed)
+}
+
+// The prospects of a stay's openings, apart from those that come after the address has closed.
+fn Draft.prospects(
+  self,
+  problem: Problem,
+  at: Size,
+  openings: [Opening],
+  batch: [Item],
+) -> List<Prospect> {
+  stay = @timetable.stays[at]
+  soonest = @timetable.soonest(problem, at)
+  var found = List<Prospect>(), ahead = stay.timed(), waited = 0
+  found.reserve(openings.size)
+  for opening in openings {
+    while waited < stay.door_wait and ahead[0].call < opening.call {
+      waited += doors.wait_at(problem, ahead[0].address, stay.parks + waited + ahead[0].offset)
+        else panic("the stay's doors are open")
+      ahead = ahead[1..]
+    }
+
+    start = if opening.call == 0 { soonest } else { stay.parks + waited }
+    wait = doors.wait_at(problem, batch[0].address, start + opening.offset) else continue
+    ends = start + opening.offset + wait + problem.shift.handover
+    found.push(Prospect {
+      opening,
+      late: batch.count(item => item.promise is some(promise) and ends > promise),
+      leaves: start + wait + opening.work + stay.seconds,
+    })
+  }
+
+  found
+}
+
+// Whether the other is as much work, misses as many of its own promises, and holds up all the same
+// calls for as long. It could then only do better if the van had to park later for them both.
+fn Prospect.outdoes(self, other: Prospect) -> Bool {
+  @opening.work <= other.opening.work
+    and @late <= other.late
+    and @opening.call >= other.opening.call
+    and @leaves <= other.leaves
+}
+
+// The best place for some parcels in a stay where time matters, and its cost, if that's less than
+// `to_beat`. Trying an opening means timing all the stay's calls, so each try rules out the ones
+// that it outdoes. Even of hundreds, only a few get tried.
+fn Draft.cheapest_opening(
+  self,
+  problem: Problem,
+  at: Size,
+  openings: [Opening],
+  batch: [Item],
+  to_beat: Int,
+) -> (Placement, Int)? {
+  var untried = @prospects(problem, at, openings, batch)
+  var best: (Placement, Int)? = none, best_cost = to_beat
+  while untried.min_by(each => (each.late, each.opening.work, -each.opening.call)) is some(found) {
+    next = copy found
+    if @timetable.might_lengthen(
+      problem, at, next.opening.work, next.leaves, next.late, best_cost,
+    ) {
+      fuller = with_batch(problem, @timetable.stays[at], next.opening, batch)
+      if @timetable.cost_if_lengthened(problem, at, fuller, best_cost) is some(cost) {
+        (best, best_cost) = ((Placement { slot: next.opening.slot, stay: fuller }, cost), cost)
+      }
+    }
+
+    untried.retain(other => {
+      not next.outdoes(other)
+        and @timetable.might_lengthen(
+          problem, at, other.opening.work, other.leaves, other.late, best_cost,
+        )
+    })
+  }
+
+  best
 }
 
 // What a timetable has to cost less than, once these parcels are added. They can't lose more
@@ -243,13 +327,9 @@ fn Draft.cheapest_placement(
     least = problem.shift.park + problem.lone_loop_seconds(id, stay.zone) - stay.seconds
     if not @timetable.might_afford(problem, at, least, to_beat) or overlooks() { continue }
     if is_timed or stay.doors is not none {
-      for opening in @openings(problem, at, id, weight, overlooks) {
-        if not @timetable.might_afford(problem, at, opening.work, to_beat) { break }
-        fuller = with_batch(problem, stay, opening, batch)
-        to_beat = @timetable.cost_if_lengthened(problem, at, fuller, to_beat) else continue
-        best = Placement { slot: opening.slot, stay: fuller }
-      }
-
+      openings = @openings(problem, at, id, weight, overlooks)
+      (placement, cost) = @cheapest_opening(problem, at, openings, batch, to_beat) else continue
+      (best, to_beat) = (placement, cost)
       continue
     }
 

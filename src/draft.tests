@@ -1,4 +1,5 @@
 import ./input { Files }
+import ./zones { all_day }
 import ./samples { at, day_of, random_timed_day, street, with_hours, with_promises }
 
 fn filled(files: Files) -> Draft {
@@ -143,4 +144,25 @@ test "a stay's doors are those of its loops, however the parcels were added" (se
     == draft.timetable.stays.map(stay => Stay { ..stay, doors: none })
   expect afresh.stays.map(stay => Set.of(stay.timed().map(door => (door.call, door.offset))))
     == draft.timetable.stays.map(stay => Set.of(stay.timed().map(door => (door.call, door.offset))))
+}
+
+// Zones that are always open, with no limit, never make the van park later for more work.
+test "trying only a few of a stay's openings never misses the cheapest" (seed: u32) {
+  today = random_timed_day(seed, 8, 3, 25)
+  var problem = Problem(today), draft = Draft.empty(problem)
+  for edit windows in problem.windows { windows = copy all_day }
+  for item in draft.left_out(problem) {
+    for at, stay in draft.timetable.stays {
+      openings = draft.openings(problem, at, item.address, item.weight, () => false)
+      costs = openings.filter_map(opening => {
+        var stays = copy draft.timetable.stays
+        stays[at] = with_batch(problem, stay, opening, [item])
+        Timetable.of(problem, stays)?.cost
+      })
+
+      expect draft.cheapest_opening(problem, at, openings, [item], any_cost)?.1 == costs.min()
+    }
+
+    _ = draft.add(problem, [item], problem.addresses[item.address].zones, () => false)
+  }
 }

@@ -22,7 +22,7 @@ pub data Address {
   zones: List<ZoneId>,         // those that it could be served from, nearest first
   to_zones: List<TravelTime>,  // walks take as long in either direction
   to_addresses: List<TravelTime>,
-  hours: List<Window>?,  // none if it's always open
+  hours: List<Window>?,  // none if it's open all through the shift
 }
 
 pub data Problem {
@@ -36,9 +36,14 @@ pub data Problem {
 
 pub fn Problem.depot(self) -> Spot { @windows.size }
 
+// The parcel's promised time, unless any handover in the shift would keep it.
+pub fn Problem.deadline(self, item: Item) -> Time? {
+  if item.promise is some(time) and time < @shift.ends { time } else { none }
+}
+
 // Whether it matters when this parcel is handed over.
 pub fn Problem.is_timed(self, item: Item) -> Bool {
-  item.is_promised() or @addresses[item.address].hours is not none
+  @deadline(item) is not none or @addresses[item.address].hours is not none
 }
 
 pub fn Problem.drive(self, from: Spot, to: Spot) -> Int { @drives[from][to] }
@@ -131,13 +136,14 @@ fn survey(day: Day, depot: DepotDrives, places: [Place]) -> List<Address> {
     }
 
     usable.sort_by(zone => walks[zone])
+    is_always_open = hours.any(open => open.allows(day.shift.starts, day.shift.ends))
     Address {
       place,
       items: [],
       zones: usable,
       to_zones: copy walks[..day.zones.size],
       to_addresses: copy walks[day.zones.size..],
-      hours: day.hours.get(place)?.windows,
+      hours: if is_always_open { none } else { copy hours },
     }
   })
 }

@@ -53,6 +53,17 @@ test "an address is closed if only its hours stand in the way" {
   expect reasons(day_of(with_hours(files, "A,{hours}\nB,{hours}"))) == [:closed, :no_legal_stay]
 }
 
+test "hours and promises only make time matter if they could rule something out" {
+  (hours, promise, is_timed) = each(
+    ("08:00,18:00", "18:00", false),
+    ("08:01,18:00", "", true),
+    ("08:00,17:59", "", true),
+    ("00:00,24:00", "17:59", true),
+  )
+  problem = Problem(day_of(with_hours(with_promises(street(), "a,A,1,{promise}"), "A,{hours}")))
+  expect problem.is_timed(problem.addresses[0].items[0]) == is_timed
+}
+
 test "a promise is left off if it couldn't be kept even alone" {
   files = with_promises(street(), "a,A,1,08:16\na2,A,1,08:17\nc,C,1,09:01\nc2,C,1,09:02")
   problem = Problem(day_of(with_hours(files, "C,09:00,17:00")))

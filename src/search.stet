@@ -9,7 +9,7 @@
 import parallel
 import random { Rng }
 import ./day { ParcelId, Weight, ZoneId }
-import ./draft { Draft }
+import ./draft { Draft, Load }
 import ./problem { AddressId, Item, Problem }
 import ./timetable
 
@@ -20,6 +20,10 @@ const chain_count = 4
 
 // A round takes out at most this many neighbors.
 const max_neighbors = 16
+
+// Nor does it take out more than this many of a stop's calls. Placing hundreds afresh is slow, and
+// hardly ever beats the order that they've been worked into.
+const max_calls = 24
 
 // A new stop is usually tried at just this many of the nearest zones. On a full day, most of the
 // time would otherwise go on finding that the far ones don't fit either.
@@ -125,14 +129,21 @@ fn serve_all(
   }
 }
 
-// Picks some addresses to place again: a neighborhood, and sometimes a whole stop. Giving up a stop
-// elsewhere is how a full day finds time for an address that's been left out.
+// The addresses that these loops call at, in order.
+fn addresses_of(loads: [Load]) -> List<AddressId> {
+  var calls = loads.flat_map(load => load.items.map(item => item.address))
+  calls.dedup()
+  calls
+}
+
+// Picks some addresses to place again: a neighborhood, and sometimes a stop, or part of a long one.
+// Giving up a stop elsewhere is how a full day finds time for an address that's been left out.
 fn pick_addresses(draft: Draft, neighborhood: [AddressId], edit rng: Rng) -> List<AddressId> {
   var picked = copy neighborhood[..rng.between(1, neighborhood.size)]
   if not draft.loads.is_empty() and rng.chance(0.2) {
-    for load in draft.loads[rng.below(draft.loads.size)] {
-      for item in load.items { _ = picked.push_unique(item.address) }
-    }
+    var calls = addresses_of(draft.loads[rng.below(draft.loads.size)])
+    first = if calls.size > max_calls { rng.between(0, calls.size - max_calls) } else { 0 }
+    for id in calls[first..].first_items(max_calls) { _ = picked.push_unique(id) }
   }
 
   picked

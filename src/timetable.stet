@@ -179,13 +179,14 @@ fn Timetable.might_resume(
 
 // The cost if the stays in `from..to` gave way to a run that has all their work and more, if that
 // fits and is less than `to_beat`. The search tries far more changes than it makes, so this builds
-// no timetable.
+// no timetable. `first` is the timing of the run's first stay, if it needn't stay away.
 fn Timetable.cost_with(
   self,
   problem: Problem,
   from: Size,
   to: Size,
   run: [Stay],
+  first: Timing,
   to_beat: Int,
 ) -> Int? {
   var here = spot_before(problem, @stays, from), now = free_before(problem, @stays, from)
@@ -207,7 +208,12 @@ fn Timetable.cost_with(
       continue
     }
 
-    Timing { parks, door_wait, late: missed } = try stay.timing(problem, ready)
+    Timing { parks, door_wait, late: missed } = if step == 0 and ready <= first.parks {
+      first
+    } else {
+      try stay.timing(problem, ready)
+    }
+
     waited += parks - arrives + door_wait
     late += missed
     now = parks + stay.seconds + door_wait
@@ -223,6 +229,29 @@ fn Timetable.cost_with(
   if returns <= problem.shift.ends and total < to_beat { total } else { none }
 }
 
+// The soonest that a stay could begin if it had more work. With a new first call, the van may be
+// able to park sooner than it does now.
+pub fn Timetable.soonest(self, problem: Problem, at: Size) -> Int {
+  stay = @stays[at]
+  if stay.doors is none { return stay.parks }
+  free_before(problem, @stays, at) + problem.drive(spot_before(problem, @stays, at), stay.zone)
+}
+
+// Whether more work in one stay could fit and cost less than `to_beat`, if the van would then leave
+// no sooner than `leaves`, having missed this many more promises.
+pub inline fn Timetable.might_lengthen(
+  self,
+  problem: Problem,
+  at: Size,
+  work: Int,
+  leaves: Int,
+  newly_late: Int,
+  to_beat: Int,
+) -> Bool {
+  arrives = leaves + problem.drive(@stays[at].zone, spot_at(problem, @stays, at + 1))
+  @might_resume(problem, at + 1, arrives, work, to_beat - late_weight * max(newly_late, 0))
+}
+
 // The cost with more work in one stay, if that fits and is less than `to_beat`.
 pub fn Timetable.cost_if_lengthened(
   self,
@@ -232,24 +261,14 @@ pub fn Timetable.cost_if_lengthened(
   to_beat: Int,
 ) -> Int? {
   stay = @stays[at]
-  work = fuller.seconds - stay.seconds
-
-  // With a new first call, the van may be able to park sooner than it does now.
-  ready = if stay.doors is none {
-    stay.parks
-  } else {
-    free_before(problem, @stays, at) + problem.drive(spot_before(problem, @stays, at), stay.zone)
-  }
-
-  timing = try fuller.timing(problem, ready)
-  onward = problem.drive(stay.zone, spot_at(problem, @stays, at + 1))
-  arrives = timing.parks + timing.door_wait + fuller.seconds + onward
+  timing = try fuller.timing(problem, @soonest(problem, at))
+  leaves = timing.parks + timing.door_wait + fuller.seconds
   newly_late = late_before(@stays, at) + timing.late - stay.late
-  if not @might_resume(problem, at + 1, arrives, work, to_beat - late_weight * max(newly_late, 0)) {
+  if not @might_lengthen(problem, at, fuller.seconds - stay.seconds, leaves, newly_late, to_beat) {
     return none
   }
 
-  @cost_with(problem, at, at + 1, [fuller], to_beat)
+  @cost_with(problem, at, at + 1, [fuller], timing, to_beat)
 }
 
 // Finds the cheapest position for a run of stays and its cost, if any fits for less than `to_beat`.
@@ -280,7 +299,7 @@ pub fn Timetable.cheapest_position(
       continue
     }
 
-    best_cost = @cost_with(problem, at, at, run, best_cost) else continue
+    best_cost = @cost_with(problem, at, at, run, first, best_cost) else continue
     best = (at, best_cost)
   }
 
