@@ -821,3 +821,51 @@ test "one is ignored if the file has the column, or can't have it" with scenario
     expect run_command(in_town) == CommandResult { stdout }
   })
 }
+
+test "a dock is used, though 25 short-stay zones are nearer" with scenarios {
+  var files = with_promises(street(zones: "Dock,Dock,07:00,19:00,"), "P1,S1,2,08:30")
+  files.drive = "from,to,seconds,one_way\nDepot,C1,600,no\nDepot,Dock,600,no\nC1,Dock,120,no\n"
+  files.walk = "from,to,seconds\nDock,Lobby,90\nLobby,S1,20\n"
+  for zone in 1..=25 {
+    files.drive.add("C{zone},C{zone % 25 + 1},60,no\n")
+    files.walk.add("C{zone},Lobby,{30 + zone}\n")
+    files.zones.add("Z{zone},C{zone},07:00,19:00,10\n")
+  }
+
+  for tenant in 2..=12 {
+    files.walk.add("Lobby,S{tenant},20\nS{tenant - 1},S{tenant},10\n")
+    files.parcels.add("P{tenant},S{tenant},{1 + tenant % 5},\n")
+  }
+
+  with_files(files, () => {
+    stdout = """
+      12 of 12 parcels to deliver, in 1 stop and 1 loop.
+      54 min in all: 20 min driving, 34 min parked.
+      Promised times kept: 1 of 1.
+
+      08:00  Start at Depot
+      08:00  Drive to Dock
+
+      08:10  Stop 1: park in zone Dock at Dock (07:00-19:00, no limit)
+      08:13    Loop 1: take P1, P2, P3, P4, P5, P6, P7, P8, P9, P10, P11, P12 (35 kg)
+      08:15      S1: P1 (by 08:30)
+      08:18      S2: P2
+      08:20      S3: P3
+      08:22      S4: P4
+      08:24      S5: P5
+      08:26      S6: P6
+      08:28      S7: P7
+      08:31      S8: P8
+      08:33      S9: P9
+      08:35      S10: P10
+      08:37      S11: P11
+      08:39      S12: P12
+      08:43      Back at the van
+      08:43  Drive to Depot
+
+      08:53  Finish at Depot
+
+      """
+    expect run_command("city today.csv --depot Depot --capacity 200") == CommandResult { stdout }
+  })
+}
