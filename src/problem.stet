@@ -46,6 +46,24 @@ pub fn Problem.is_timed(self, item: Item) -> Bool {
   @deadline(item) is not none or @addresses[item.address].hours is not none
 }
 
+pub fn Problem.with_parcels(self) -> List<AddressId> {
+  @addresses.filter_map(address => address.items.first()?.address)
+}
+
+// The longest stay that a zone allows around this time of the shift, or 0 if it's shut then.
+pub fn Problem.longest_stay(self, zone: ZoneId, time: Int) -> Int {
+  window = @windows[zone].first_where(each => each.opens <= time < each.closes) else return 0
+  open = min(window.closes, @shift.ends) - max(window.opens, @shift.starts)
+  min(open, window.limit else open)
+}
+
+// The zones that could serve an address and allow a stay of this length, nearest first.
+pub fn Problem.zones_for(self, address: AddressId, seconds: Int) -> List<ZoneId> {
+  @addresses[address].zones.filter(zone => {
+    zones.earliest_start(@windows[zone], @shift.starts, seconds) is not none
+  })
+}
+
 pub fn Problem.drive(self, from: Spot, to: Spot) -> Int { @drives[from][to] }
 
 // How long a loop takes if it goes to one address, which is this far from the van.

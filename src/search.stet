@@ -10,7 +10,7 @@ import parallel
 import random { Rng }
 import ./day { ParcelId, Weight, ZoneId }
 import ./draft { Draft, Load }
-import ./problem { AddressId, Item, Problem }
+import ./problem { Address, AddressId, Item, Problem }
 import ./timetable
 
 pub const usual_effort = 5
@@ -33,6 +33,9 @@ const usual_zone_count = 10
 // always taking the cheapest place, in any order.
 const overlook_chance = 0.03
 
+// How often a round serves a whole district again, and not just a neighborhood.
+const gather_chance = 0.01
+
 // How many times an overfull day's first draft is overhauled, for each unit of effort.
 const overhaul_count = 8
 
@@ -46,16 +49,19 @@ fn round_count(address_count: Size, effort: Size) -> Int {
   if address_count == 0 { 0 } else { effort * 80 * min(address_count + 5, 200) }
 }
 
-// Each address's nearest addresses on foot, beginning with itself. Those with no parcels don't
-// count.
+// The addresses that have parcels, in order of their walks from this one, which comes first.
+fn nearest_first(problem: Problem, id: AddressId) -> List<AddressId> {
+  walks = problem.addresses[id].to_addresses
+  var nearest = problem.with_parcels()
+  nearest.sort_by_int(other => if other == id { -1 } else { Int(walks[other]) })
+  nearest
+}
+
 fn neighborhoods(problem: Problem) -> List<List<AddressId>> {
-  ids = problem.addresses.filter_map(address => address.items.first()?.address)
-  parallel.map(ids, id => {
-    walks = problem.addresses[id].to_addresses
-    var nearest = copy ids
-    nearest.sort_by_int(other => if other == id { -1 } else { Int(walks[other]) })
-    copy nearest.first_items(max_neighbors)
-  })
+  parallel.map(
+    problem.with_parcels(),
+    id => copy nearest_first(problem, id).first_items(max_neighbors),
+  )
 }
 
 // Packs an address's parcels into few hand truck loads, placing the heaviest first.
@@ -83,8 +89,8 @@ fn packed_by_promise(items: [Item], capacity: Weight) -> List<List<Item>> {
 
 // Adds as many of an address's parcels as there's room for. It's usually best to keep them
 // together, but apart they can fill the gaps in other loops.
-fn serve(problem: Problem, edit draft: Draft, items: [Item], edit rng: Rng) {
-  all_zones = problem.addresses[items.first()?.address else return].zones
+fn serve(problem: Problem, edit draft: Draft, items: [Item], all_zones: [ZoneId], edit rng: Rng) {
+  if items.is_empty() { return }
   zones = all_zones.first_items(if rng.chance(0.02) { all_zones.size } else { usual_zone_count })
   var batches = List<List<Item>>(), singles = List<Item>()
   match rng.below(10) {
@@ -120,11 +126,11 @@ fn serve_all(
 ) {
   rng.shuffle(edit addresses)
   for id in addresses {
-    items = problem.addresses[id].items
+    Address { items, zones, .. } = problem.addresses[id]
     if spared.is_empty() {
-      serve(problem, edit draft, items, edit rng)
+      serve(problem, edit draft, items, zones, edit rng)
     } else {
-      serve(problem, edit draft, items.filter(item => not spared.has(item.parcel)), edit rng)
+      serve(problem, edit draft, items.filter(item => not spared.has(item.parcel)), zones, edit rng)
     }
   }
 }
@@ -161,7 +167,7 @@ fn rebuilt(
   next.withdraw(problem, addresses, spared)
   is_opening = rng.chance(0.3)
   if is_opening {
-    next.open_stay(problem, zone_near(problem, neighborhood[0], edit rng))
+    next.open_stay(problem, one_near(problem.addresses[neighborhood[0]].zones, edit rng))
   }
 
   serve_all(problem, edit next, addresses, spared, edit rng)
@@ -169,9 +175,59 @@ fn rebuilt(
   next
 }
 
-// One of the zones that could serve an address. A nearer one is likelier.
-fn zone_near(problem: Problem, id: AddressId, edit rng: Rng) -> ZoneId {
-  zones = problem.addresses[id].zones
+// Some of the addresses around this one, from a few to all of them, and any others that share a
+// short stop with those. The nearest come first.
+fn pick_district(
+  problem: Problem,
+  draft: Draft,
+  center: AddressId,
+  edit rng: Rng,
+) -> List<AddressId> {
+  nearest = nearest_first(problem, center)
+  count = F64(nearest.size).pow(1.2 * rng.float()).to_int_clamped(1, nearest.size)
+  around = Set.of(nearest[..count])
+  var picked = copy around
+  for loads in draft.loads {
+    calls = addresses_of(loads)
+    if calls.size <= max_calls and calls.any(id => around.has(id)) { picked.extend(calls) }
+  }
+
+  nearest.filter(id => picked.has(id))
+}
+
+// Serves a district again as if the zones with shorter limits were crossed off, and only uses those
+// for what's left. A dock may be the best place for a whole building, but is too far for any one
+// address to move there. It's none if the zones are all alike.
+fn gathered(
+  problem: Problem,
+  draft: Draft,
+  center: AddressId,
+  spared: Set<ParcelId>,
+  edit rng: Rng,
+) -> Draft? {
+  time = rng.between(problem.shift.starts, problem.shift.ends - 1)
+  lengths = Set.of(problem.addresses[center].zones.map(zone => problem.longest_stay(zone, time)))
+  seconds = try rng.choice(lengths.keys().sorted()[1..])
+  addresses = pick_district(problem, draft, center, edit rng)
+  var next = copy draft
+  next.withdraw(problem, addresses, spared)
+  for is_promised in [true, false] {
+    for id in addresses {
+      Address { items, zones, .. } = problem.addresses[id]
+      waiting =
+        items.filter(item => item.is_promised() == is_promised and not spared.has(item.parcel))
+      if waiting.is_empty() { continue }
+      roomy = zones.filter(zone => problem.longest_stay(zone, time) >= seconds)
+      serve(problem, edit next, waiting, roomy, edit rng)
+    }
+  }
+
+  serve_all(problem, edit next, addresses, next.parcels(), edit rng)
+  next
+}
+
+// One of these zones. An earlier one is likelier.
+fn one_near(zones: [ZoneId], edit rng: Rng) -> ZoneId {
   var at = 0
   while rng.chance(0.7) { at += 1 }
   zones[at % zones.size]
@@ -189,11 +245,13 @@ fn varied(
   stay_count = draft.loads.size
   if stay_count == 0 or rng.chance(0.7) {
     neighborhood = nearby[rng.below(nearby.size)]
-    if promised.is_empty() or rng.chance(0.5) {
-      return rebuilt(problem, draft, neighborhood, promised, edit rng)
+    nothing = Set<ParcelId>()
+    spared = if promised.is_empty() or rng.chance(0.5) { promised } else { nothing }
+    if rng.chance(gather_chance) {
+      return gathered(problem, draft, neighborhood[0], spared, edit rng)
     }
 
-    return rebuilt(problem, draft, neighborhood, Set(), edit rng)
+    return rebuilt(problem, draft, neighborhood, spared, edit rng)
   }
 
   at = rng.below(stay_count)
@@ -203,7 +261,8 @@ fn varied(
   }
 
   items = draft.loads[at][rng.below(draft.loads[at].size)].items
-  draft.reparked(problem, at, zone_near(problem, items[rng.below(items.size)].address, edit rng))
+  zones = problem.zones_for(items[rng.below(items.size)].address, draft.timetable.stays[at].seconds)
+  draft.reparked(problem, at, one_near(zones, edit rng))
 }
 
 // The first of these parcels, up to a full hand truck.
