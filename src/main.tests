@@ -869,3 +869,36 @@ test "a dock is used, though 25 short-stay zones are nearer" with scenarios {
     expect run_command("city today.csv --depot Depot --capacity 200") == CommandResult { stdout }
   })
 }
+
+// Each district is a one-way loop with 12 promises. B is two minutes longer, and has 120 others.
+test "of two districts whose promises clash, the van goes to the one with more parcels"
+    with scenarios {
+  var files = with_promises(street(zones: ""), "")
+  (files.drive, files.walk) = ("from,to,seconds,one_way\n", "from,to,seconds\n")
+  for (district, seconds) in [("A", 3600), ("B", 3660)] {
+    files.drive.add("Depot,{district}1,{seconds},yes\n{district}12,Depot,{seconds},yes\n")
+    for door in 1..=12 {
+      corner = "{district}{door}"
+      if door < 12 { files.drive.add("{corner},{district}{door + 1},30,yes\n") }
+      files.walk.add("{corner},door{corner},60\n")
+      files.zones.add("Z{corner},{corner},07:00,11:00,30\n")
+      files.parcels.add("p{corner},door{corner},2,12:00\n")
+    }
+  }
+
+  for other in 1..=120 { files.parcels.add("m{other},doorB{other % 12 + 1},1,\n") }
+  with_files(files, () => {
+    outcome = run_command("{usual} --effort 1")
+    summary = """
+      132 of 144 parcels to deliver, in 12 stops and 12 loops.
+      3 h 44 min in all: 2 h 08 min driving, 1 h 36 min parked.
+      Promised times kept: 12 of 24.
+      """
+    left_out = List.filled_by(12, at => {
+      "  pA{at + 1} (doorA{at + 1}, 2 kg): no room was found among the other deliveries\n"
+    })
+
+    expect outcome.exit_code == 1 and outcome.stdout.starts_with(summary)
+    expect outcome.stdout.ends_with("11:43  Finish at Depot\n\nUndeliverable:\n{left_out.join("")}")
+  })
+}
