@@ -172,8 +172,8 @@ heading that only differs from that name in its spaces, hyphens, underscores or 
 run, as `Deliver By` does in the parcels and `day` in the zones or hours. **Any other heading is
 ignored without a warning,** such as `due` or `delivery_by`, or `day` in the parcels.
 
-**A quoted cell may run over several lines.** So in a list that's typed by hand, two ditto marks (`"`)
-make one cell, and the parcels between them vanish from the sheet without a warning.
+**A quoted cell may run over several lines.** So in a list that's typed by hand, two ditto marks
+(`"`) make one cell, and the parcels between them vanish from the sheet without a warning.
 
 Places are just names. The depot has to be in drive.csv, an address in walk.csv, and a zone's place
 in both.
@@ -199,11 +199,20 @@ the day.
 **If an option is given twice, the last counts.** So `--hours a.csv --hours b.csv` drops a.csv
 without a warning.
 
-On four cores, a day of 250 parcels takes about a second. An overfull day with a long wait in it,
-such as a midday ban, takes about ten. The slowest day that was tried, with such a ban and over 200
-stops, took two minutes. With a fifth of 250 parcels promised and hours at a third of the addresses,
-a day takes about three seconds, or twelve if it has 60 stops. With all 250 promised, it took up to
-50. The same input always gets the same plan.
+The same input always gets the same plan. These are some times on four cores, at the usual effort:
+
+| Day | Seconds |
+|-|-:|
+| 250 parcels, over 20 stops or at one dock | 1 |
+| 20 stops, with a fifth of the parcels promised and hours at a third of the addresses | 3 |
+| 20 stops, with all 250 promised and no time for them all | 20 |
+| One dock, with hours that cover the shift or promises for its end | 2 |
+| One dock, with other hours and promises for all 250 | 10 to 20 |
+| 5,000 parcels in a city of 120,000 places | 4, or 14 with hours and promises |
+| Over 200 stops and a midday ban | 60 |
+
+The slowest day that was ever tried was of that last kind, and took two minutes. If promises clash
+and parcels are left out, a day may be searched a second time, which takes twice as long.
 
 ## What's proved, and what isn't
 
@@ -254,20 +263,31 @@ keep more promises or finish sooner.
 **Only tested.**
 
 - Reading the options and the files. That includes accepting good files and refusing bad ones,
-  reading the names of days, using every row with the day that `--day` gave, and giving each parcel
-  its own address, weight and promise. Signs that are read from generated files are compared with a
+  refusing a heading that nearly names a column, reading the names of days, using every row with
+  the day that `--day` gave, keeping the zones that are shut that day, and giving each parcel its
+  own address, weight and promise. Signs that are read from generated files are compared with a
   simple model, and a week's with a file kept for the one day.
 - That files that give no days get the same sheet with or without `--day`.
 - The printed sheet: its times, names, directions, summary and lists of late and undeliverable
   parcels. An audit that shares no code with the program (test/audit.stet) follows the sheet against
   the input files, to the second. It runs on generated towns at any time of day, and on large made-up
-  cities, with and without hours, promises and days.
+  cities, with and without hours, promises and days. It also checks each reason that blames a walk
+  or a drive against every zone in the file.
 - That each stop begins as early as it can, and has no wait at its first door. Only one piece of
   that is proved: finding the first time at which a sign allows a stay of a given length.
 - That the search's plan passes the check. If it didn't, the program would crash and print no plan.
 - How good the plan is. It matches an exhaustive search on 153 days of five parcels, and on 150 more
-  with hours and promises. Larger days are compared with the plans for parts of their lists. On 24
-  with no promises, it delivers at least nine tenths as many parcels, and on 12 with promises, it
-  keeps at least nine tenths as many of those. A higher `--effort` may do better on a hard day.
-  **When some promises have to be missed, it can deliver far fewer parcels than it could,** even at
-  a high effort. REVIEWS.md has such a day.
+  with hours and promises. Larger days are compared with the plans that crossing things off gives:
+  - On 24 overfull days with no promises, it delivers at least nine tenths as many parcels as for a
+    part of the list. On 12 with promises, it keeps at least nine tenths as many of those.
+  - On 18 days whose districts' promises clash, it keeps as many as for any one district, and if no
+    more, delivers at least nine tenths as many parcels.
+  - In 12 towns with docks, it does as well as with only the docks, to within ten minutes.
+- How long the search takes, on 11 days that are one long stop with hours or promises.
+
+**The search can still miss a better plan.** Nothing bounds by how much. On hard days in trials, it
+kept one promise fewer than it could, delivered a tenth fewer parcels, or finished 20 minutes later.
+Since one promise outweighs any number of parcels, a near miss can cost far more: if another
+district's promises only just fit, and the search doesn't find the way, all of that district's
+parcels stay behind. That happened on 2 of 310 made-up days whose districts clash. A higher
+`--effort` may do better.
