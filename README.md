@@ -207,7 +207,7 @@ The same input always gets the same plan. These are some times on four cores, at
 | 20 stops, with a fifth of the parcels promised and hours at a third of the addresses | 3 |
 | 20 stops, with all 250 promised and no time for them all | 20 |
 | One dock, with hours that cover the shift or promises for its end | 2 |
-| One dock, with other hours and promises for all 250 | 10 to 20 |
+| One dock, with other hours and promises for all 250 | 10 to 20, or up to 40 if some are left out |
 | 5,000 parcels in a city of 120,000 places | 4, or 14 with hours and promises |
 | Over 200 stops and a midday ban | 60 |
 
@@ -283,7 +283,8 @@ keep more promises or finish sooner.
   - On 18 days whose districts' promises clash, it keeps as many as for any one district, and if no
     more, delivers at least nine tenths as many parcels.
   - In 12 towns with docks, it does as well as with only the docks, to within ten minutes.
-- How long the search takes, on 11 days that are one long stop with hours or promises.
+- How long the search takes, on three days that are one long stop with hours or promises. Eight more
+  are in slow/towers.stet, which is run by hand.
 
 **The search can still miss a better plan.** Nothing bounds by how much. On hard days in trials, it
 kept one promise fewer than it could, delivered a tenth fewer parcels, or finished 20 minutes later.
