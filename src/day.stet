@@ -2,7 +2,7 @@
 import ./clock { Seconds, Time }
 import ./network { Network, Place }
 import ./sign { Sign }
-import ./zones { Window }
+import ./time_window { Window }
 
 pub type Kilograms = Decimal(3)
 pub type Weight = Kilograms where it >= 0
@@ -44,7 +44,7 @@ pub data Day {
 }
 
 pub fn Day.hours_at(self, place: Place) -> [Window] {
-  if @hours.get(place) is some(sign) { sign.windows } else { zones.all_day }
+  if @hours.get(place) is some(sign) { sign.windows } else { time_window.all_day }
 }
 
 // Reading a day guarantees these, which some of the proofs need.

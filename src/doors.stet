@@ -5,7 +5,7 @@
 import ./clock { Time }
 import ./day { ZoneId }
 import ./problem { AddressId, Problem }
-import ./zones { Window }
+import ./time_window { Window }
 
 // A call whose time matters. It has an entry for each parcel that could be late, and at least one.
 pub data Door {
@@ -55,10 +55,10 @@ pub fn earliest(
 ) -> Timing? {
   var parks = ready
   loop {
-    parks = try zones.earliest_start(problem.windows[zone], parks, seconds)
+    parks = try time_window.earliest_start(problem.windows[zone], parks, seconds)
     timing = try from_parking(problem, doors, parks)
     length = seconds + timing.door_wait
-    if zones.earliest_start(problem.windows[zone], timing.parks, length) == timing.parks {
+    if time_window.earliest_start(problem.windows[zone], timing.parks, length) == timing.parks {
       return timing
     }
 

@@ -1,6 +1,6 @@
 import ./input { Files }
-import ./zones { all_day }
 import ./samples { at, day_of, random_timed_day, street, with_hours, with_promises }
+import ./time_window { all_day }
 
 fn filled(files: Files) -> Draft {
   problem = Problem(day_of(files))

@@ -4,7 +4,7 @@ import ./day { Day, ParcelId, ZoneId }
 import ./network { Place }
 import ./rules { is_trip }
 import ./steps { Step }
-import ./zones { Window }
+import ./time_window { Window }
 
 // `window` is the sign that the sheet shows for the stop.
 pub spec data Stay { zone: ZoneId, window: Window, parks: Int }

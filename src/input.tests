@@ -1,7 +1,7 @@
 import ./samples {
   at, day_of, shift, street, with_hours, with_promises, with_weekly_hours, with_weekly_zones,
 }
-import ./zones
+import ./time_window { Window }
 
 fn refusal(files: Files, weekday: Weekday? = none) -> Text {
   _ = read_day(files, "Depot", shift(), weekday) catch e {
@@ -35,9 +35,9 @@ test "a zone gathers its rows" {
   today = day_of(street(zones: "W,West,10:00,12:00,30\nW,West,7:00,10:00,30\nW,West,22:00,06:00,"))
   expect today.zones.size == 1
   expect today.zones[0].sign.windows == [
-    zones.Window { opens: 0, closes: at("06:00") },
-    zones.Window { opens: at("07:00"), closes: at("12:00"), limit: 1800 },
-    zones.Window { opens: at("22:00"), closes: at("24:00") },
+    Window { opens: 0, closes: at("06:00") },
+    Window { opens: at("07:00"), closes: at("12:00"), limit: 1800 },
+    Window { opens: at("22:00"), closes: at("24:00") },
   ]
 }
 
@@ -265,9 +265,9 @@ test "an address gathers its hours, and one with no row has none" {
   today = day_of(with_hours(street(), rows))
   expect today.hours.keys().map(place => today.place_names[place]) == ["A", "B"]
   expect today.hours[3].windows == [
-    zones.Window { opens: 0, closes: at("06:00") },
-    zones.Window { opens: at("13:00"), closes: at("17:00") },
-    zones.Window { opens: at("22:00"), closes: at("24:00") },
+    Window { opens: 0, closes: at("06:00") },
+    Window { opens: at("13:00"), closes: at("17:00") },
+    Window { opens: at("22:00"), closes: at("24:00") },
   ]
 
   expect day_of(each(street(), with_hours(street(), ""))).hours.is_empty()
@@ -321,7 +321,7 @@ test "the day's zones are those that deleting the other days' rows would leave, 
 test "last night's row is joined to today's, or overlaps it, only on the morning after" {
   touching = with_weekly_zones(street(), "W,West,22:00,06:00,,Sun\nW,West,06:00,09:00,,")
   expect day_of(touching, weekday: :mon).zones[0].sign.windows
-    == [zones.Window { opens: 0, closes: at("09:00") }]
+    == [Window { opens: 0, closes: at("09:00") }]
 
   overlapping = with_weekly_zones(street(), "W,West,22:00,06:00,,Sun\nW,West,05:59,09:00,,")
   expect refusal(overlapping, :mon)
@@ -356,8 +356,7 @@ test "only the zones and the hours have days" {
 test "an address's rows are joined, or overlap, by what they cover on the day" {
   files =
     with_weekly_hours(street(), "A,22:00,06:00,Fri-Sat\nA,06:00,09:00,Sun\nA,05:00,12:00,Fri-Sat")
-  expect day_of(files, weekday: :sun).hours[3].windows
-    == [zones.Window { opens: 0, closes: at("09:00") }]
+  expect day_of(files, weekday: :sun).hours[3].windows == [Window { opens: 0, closes: at("09:00") }]
   expect refusal(files, :fri) == "accepted"
   expect refusal(files, :sat) == `hours: these hours overlap an earlier row of "A", on line 4`
 }

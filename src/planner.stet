@@ -7,7 +7,7 @@ import ./plan { Call, Loop, Plan, Stop, Undeliverable }
 import ./problem { Problem }
 import ./rules
 import ./search
-import ./zones
+import ./time_window
 
 pub fn plan_day(day: Day, effort: Size = search.usual_effort) -> Plan {
   claim rules.is_sound(day, result)
@@ -30,7 +30,7 @@ fn spell_out_loop(day: Day, problem: Problem, van: Place, starts: Int, load: Loa
     place = problem.addresses[items[0].address].place
     route = route_between(day.walk, here, place)
     arrives = now + day.walk.seconds(route)
-    begins = zones.earliest_start(day.hours_at(place), arrives, day.shift.handover)
+    begins = time_window.earliest_start(day.hours_at(place), arrives, day.shift.handover)
       else panic("a draft only calls while the address is open")
     calls.push(Call { route, place, begins, parcels: items.map(item => item.parcel).sorted() })
     here = place

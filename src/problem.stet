@@ -4,7 +4,7 @@ import ./clock { Time }
 import ./day { Day, Parcel, ParcelId, Shift, Weight, ZoneId }
 import ./network { Place, TravelTime, out_of_reach }
 import ./plan { Reason, Undeliverable }
-import ./zones { Window, all_day }
+import ./time_window { Window, all_day }
 
 pub type AddressId = Size
 
@@ -60,7 +60,7 @@ pub fn Problem.longest_stay(self, zone: ZoneId, time: Int) -> Int {
 // The zones that could serve an address and allow a stay of this length, nearest first.
 pub fn Problem.zones_for(self, address: AddressId, seconds: Int) -> List<ZoneId> {
   @addresses[address].zones.filter(zone => {
-    zones.earliest_start(@windows[zone], @shift.starts, seconds) is not none
+    time_window.earliest_start(@windows[zone], @shift.starts, seconds) is not none
   })
 }
 
@@ -96,7 +96,7 @@ fn soonest_alone(
   to_door = shift.park + shift.load + Int(walk)
   for window in day.zones[zone].sign.windows {
     ready = max(shift.starts + Int(depot.out[zone]), window.opens)
-    begins = try zones.earliest_start(hours, ready + to_door, shift.handover)
+    begins = try time_window.earliest_start(hours, ready + to_door, shift.handover)
     parks = begins - to_door
     if window.allows(parks, parks + stay) and parks + stay + Int(depot.back[zone]) <= shift.ends {
       return begins + shift.handover

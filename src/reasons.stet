@@ -8,8 +8,8 @@ import ./network { Network, Place }
 import ./plan { Plan, Stop }
 import ./reach { Start }
 import ./rules { Visit, is_within, walk_seconds }
+import ./time_window { Window, all_day }
 import ./trips
-import ./zones { Window, all_day }
 
 pub fn are_true(day: Day, plan: Plan) -> Bool {
   claim result == every left in plan.undeliverable { rules.has_true_reason(day, plan.stops, left) }

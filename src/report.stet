@@ -7,7 +7,7 @@ import ./network { Network }
 import ./plan { Plan }
 import ./rules
 import ./steps { Step }
-import ./zones { Window }
+import ./time_window { Window }
 
 type Sheet { has_directions: Bool, text: Text = "" }
 

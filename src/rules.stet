@@ -5,7 +5,7 @@ import ./day { Day, ParcelId, Shift, Zone, ZoneId }
 import ./network { Network, Place }
 import ./plan { Call, Loop, Plan, Stop, Undeliverable }
 import ./sign
-import ./zones { Window, all_day }
+import ./time_window { Window, all_day }
 
 pub spec fn is_sound(day: Day, plan: Plan) -> Bool {
   lists_each_parcel_once(day, plan)

@@ -1,7 +1,7 @@
 // A loading zone's sign: its rows as they're written, and the windows that they add up to. An
 // address's receiving hours are a sign too, whose rows have no limit.
 import ./clock { Seconds, Time, day_seconds }
-import ./zones { Window }
+import ./time_window { Window }
 
 // Hours such as 22:00 to 06:00 run past midnight, and cover both ends of the day.
 pub data Row { opens: Time, closes: Time, limit: Seconds? = none } where opens != closes

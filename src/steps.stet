@@ -5,7 +5,7 @@ import ./driver { Driver, after, can_follow }
 import ./network { Place, Route }
 import ./plan { Call, Loop, Plan, Stop }
 import ./rules
-import ./zones { Window }
+import ./time_window { Window }
 
 // A delivery's time is when its handover begins, and that of a walk back is when the walk ends. Any
 // other step begins at its time.

@@ -7,7 +7,7 @@ import ./clock
 import ./day { ZoneId }
 import ./doors { Door, Timing }
 import ./problem { Problem, Spot }
-import ./zones
+import ./time_window
 
 pub data Stay {
   zone: ZoneId,
@@ -37,7 +37,7 @@ pub inline fn Stay.timing(self, problem: Problem, ready: Int) -> Timing? {
     return doors.earliest(problem, @zone, @seconds, timed.value, ready)
   }
 
-  Timing { parks: try zones.earliest_start(problem.windows[@zone], ready, @seconds) }
+  Timing { parks: try time_window.earliest_start(problem.windows[@zone], ready, @seconds) }
 }
 
 // One that obeys every sign and all receiving hours, and is back at the depot by the end of the
@@ -99,7 +99,7 @@ fn set_latest(problem: Problem, edit stays: [Stay], end: Size) {
   for at in reverse 0..end {
     edit stay = stays[at]
     deadline = due - problem.drive(stay.zone, next)
-    stay.latest = zones.latest_start(problem.windows[stay.zone], deadline, stay.seconds)
+    stay.latest = time_window.latest_start(problem.windows[stay.zone], deadline, stay.seconds)
       else panic("the stay can at least begin when it does now")
     (next, due) = (stay.zone, stay.latest)
   }

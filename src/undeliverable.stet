@@ -4,8 +4,8 @@ import ./day { Day, ParcelId }
 import ./network { Place }
 import ./plan { Loop, Plan, Undeliverable }
 import ./rules { is_sound, is_within }
+import ./time_window
 import ./trips
-import ./zones
 
 // Unless its reason is that the day is full, no plan at all could deliver the parcel.
 pub proof fn no_plan_delivers(day: Day, plan: Plan, left: Undeliverable, other: Plan) {
@@ -65,7 +65,7 @@ proof fn could_go_alone(day: Day, plan: Plan, at: Size, walk: Loop, i: Size, par
     and day.parcels[parcel].weight <= day.shift.capacity
     and day.parcels[parcel].place == place
   claim rules.has_walk_from_zone(day, place) and rules.has_drive_and_walk(day, place)
-  claim rules.has_room_after(day, [], place, zones.all_day)
+  claim rules.has_room_after(day, [], place, time_window.all_day)
   claim rules.has_room_after(day, [], place, rules.hours_at(day, place))
 
   stop = plan.stops[at]
