@@ -1,12 +1,4 @@
-// A one-way block, 0 to 1 to 2 to 0, with a slow shortcut from 0 to 2. Nothing leads to 3.
-fn block() -> Network {
-  Network.new(4, [
-    Link { from: 0, to: 2, seconds: 50 },
-    Link { from: 0, to: 1, seconds: 10 },
-    Link { from: 1, to: 2, seconds: 20 },
-    Link { from: 2, to: 0, seconds: 5 },
-  ])
-}
+import ./samples { block }
 
 test "times follow one-way links" {
   expect block().times_from(0, [0, 1, 2, 3]) == [0, 10, 30, out_of_reach]

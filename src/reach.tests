@@ -1,14 +1,5 @@
 import ./network { Link }
-
-// A one-way block, 0 to 1 to 2 to 0, with a slow shortcut from 0 to 2. Nothing leads to 3.
-fn block() -> Network {
-  Network.new(4, [
-    Link { from: 0, to: 2, seconds: 50 },
-    Link { from: 0, to: 1, seconds: 10 },
-    Link { from: 1, to: 2, seconds: 20 },
-    Link { from: 2, to: 0, seconds: 5 },
-  ])
-}
+import ./samples { block }
 
 test "a place is reached if there's just enough time" {
   expect time_left(block(), [Start { place: 0, seconds: 30 }]) == [30, 20, 0, too_far]

@@ -1,12 +1,31 @@
-// Days for the tests to share.
+// Days, and parts of days, for the tests to share.
 import random
-import ./clock { Time }
+import ./clock { Seconds, Time }
 import ./day { Day, Shift }
 import ./input { Files }
+import ./network { Link, Network }
 import ./sign { Row, Sign }
+import ./time_window { Window }
 import ./week { Weekday }
 
+pub const hour = 3600
+
 pub fn at(text: Str) -> Time { clock.parse(text) else panic("a test's time is well formed") }
+
+// From one whole hour to another.
+pub fn window(opens: Int, closes: Int, limit: Seconds? = none) -> Window {
+  Window { opens: opens * hour, closes: closes * hour, limit }
+}
+
+// A one-way block, 0 to 1 to 2 to 0, with a slow shortcut from 0 to 2. Nothing leads to 3.
+pub fn block() -> Network {
+  Network.new(4, [
+    Link { from: 0, to: 2, seconds: 50 },
+    Link { from: 0, to: 1, seconds: 10 },
+    Link { from: 1, to: 2, seconds: 20 },
+    Link { from: 2, to: 0, seconds: 5 },
+  ])
+}
 
 pub fn shift() -> Shift {
   Shift {

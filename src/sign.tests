@@ -1,11 +1,7 @@
-const hour = 3600
+import ./samples { hour, window }
 
 fn row(opens: Int, closes: Int, limit: Seconds? = none) -> Row {
   Row { opens: opens * hour, closes: closes * hour, limit }
-}
-
-fn window(opens: Int, closes: Int, limit: Seconds? = none) -> Window {
-  Window { opens: opens * hour, closes: closes * hour, limit }
 }
 
 test "overnight hours cover both ends of the day" {

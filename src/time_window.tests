@@ -1,8 +1,4 @@
-const hour = 3600
-
-fn window(opens: Int, closes: Int, limit: Seconds? = none) -> Window {
-  Window { opens: opens * hour, closes: closes * hour, limit }
-}
+import ./samples { hour, window }
 
 test "a stay may fill its limit, and end as the zone closes" {
   morning = window(7, 10, limit: 1800)

@@ -1,5 +1,21 @@
 // An audit that passed everything would be no use, so these spoil a good sheet in each way.
 
+// The kind of thing that's wrong with a sheet.
+fn fault(case: Case, printed: Str) -> Text {
+  found = complaint(case, printed) else return "nothing"
+  found.cut(':').0
+}
+
+// What's wrong, if a phrase is replaced in the files and on the sheet.
+fn spoiled(take case: Case, printed: Str, phrase: Str, other: Str) -> Text {
+  case.drive = case.drive.replace(phrase, other)
+  case.walk = case.walk.replace(phrase, other)
+  case.zones = case.zones.replace(phrase, other)
+  case.parcels = case.parcels.replace(phrase, other)
+  case.hours = case.hours.replace(phrase, other)
+  fault(case, printed.replace(phrase, other))
+}
+
 // The sheet below has no time to spare in a zone, on the road or at the end of the shift.
 fn tight_case() -> Case {
   Case {
@@ -48,18 +64,9 @@ const sheet = """
 
 expect complaint(tight_case(), sheet) is none
 
-// What's wrong, if a phrase is replaced in the files and on the sheet.
-fn spoiled(phrase: Str, other: Str) -> Text {
-  var case = tight_case()
-  case.drive = case.drive.replace(phrase, other)
-  case.walk = case.walk.replace(phrase, other)
-  case.zones = case.zones.replace(phrase, other)
-  case.parcels = case.parcels.replace(phrase, other)
-  found = complaint(case, sheet.replace(phrase, other)) else return "nothing"
-  found.cut(':').0
-}
+fn in_tight_case(phrase: Str, other: Str) -> Text { spoiled(tight_case(), sheet, phrase, other) }
 
-test spoiled {
+test in_tight_case {
   "08:00  Start", "07:59  Start"                         => "there isn't time for this"
   "08:24  Stop", "08:23  Stop"                           => "there isn't time for this"
   "08:18      B", "08:17      B"                         => "there isn't time for this"
@@ -137,16 +144,11 @@ const timed_sheet = """
 
 expect complaint(timed_case(), timed_sheet) is none
 
-fn spoiled_times(phrase: Str, other: Str) -> Text {
-  var case = timed_case()
-  case.zones = case.zones.replace(phrase, other)
-  case.parcels = case.parcels.replace(phrase, other)
-  case.hours = case.hours.replace(phrase, other)
-  found = complaint(case, timed_sheet.replace(phrase, other)) else return "nothing"
-  found.cut(':').0
+fn in_timed_case(phrase: Str, other: Str) -> Text {
+  spoiled(timed_case(), timed_sheet, phrase, other)
 }
 
-test spoiled_times {
+test in_timed_case {
   "08:27", "08:26"                               => "the wait at the door is wrong"
   "B,08:46,08:47\n", ""                          => "the address is closed"
   "B,08:45", "B,08:44"                           => "the wait at the door is wrong"
@@ -170,7 +172,7 @@ test "the van can't park later than it has to, nor leave the driver to wait at t
 
   opens_later = Case { ..timed_case(), hours: timed_case().hours.replace("22:00", "08:25") }
   waits = timed_sheet.replace("08:24      A", "           Wait 50 s at the door\n08:25      A")
-  expect complaint(opens_later, waits)?.cut(':').0 == "the driver waits at the first door"
+  expect fault(opens_later, waits) == "the driver waits at the first door"
 }
 
 // What's wrong with the timed sheet on a Monday, if the zone's row and A's have these days.
@@ -182,8 +184,7 @@ fn on_monday(zone_days: Str, door_days: Str) -> Text {
     day: 0,
   }
 
-  found = complaint(case, timed_sheet) else return "nothing"
-  found.cut(':').0
+  fault(case, timed_sheet)
 }
 
 test on_monday {
@@ -205,9 +206,7 @@ fn on_sunday(address: Str, reason: Str) -> Text {
   }
 
   summary = "0 of 1 parcel to deliver, so the van stays at the depot."
-  found = complaint(case, "{summary}\n\nUndeliverable:\n  p ({address}, 1 kg): {reason}")
-    else return "nothing"
-  found.cut(':').0
+  fault(case, "{summary}\n\nUndeliverable:\n  p ({address}, 1 kg): {reason}")
 }
 
 test on_sunday {
