@@ -3,9 +3,9 @@ import server/scenarios { CommandResult, run_command, write_file }
 import /test/audit
 import /test/towns
 import ./input { Files }
-import ./samples { street, with_hours, with_promises, with_weekly_hours, with_weekly_zones }
+import ./samples { street, town, weekly_town, with_hours, with_promises, with_weekly_hours }
 
-fn with_files(files: Files, scene: fn()) {
+pub fn with_files(files: Files, scene: fn()) {
   scenarios.run(
     main,
     autostart: false,
@@ -20,13 +20,9 @@ fn with_files(files: Files, scene: fn()) {
   )
 }
 
-const usual = "city today.csv --depot Depot --capacity 50"
+pub const usual = "city today.csv --depot Depot --capacity 50"
 
-fn refusal(arguments: Str) -> Text {
-  outcome = run_command(arguments)
-  expect outcome.exit_code == 2 and outcome.stdout == ""
-  outcome.stderr.lines()[0]
-}
+pub const in_town = "city today.csv --depot Depot --capacity 40"
 
 test "a plan with a reload, a wait and undeliverable parcels" with scenarios {
   files = street(
@@ -225,26 +221,6 @@ fn with_blank_days(file: Str) -> Text {
   "{lines[0]},days\n{lines[1..].map(row => "{row},").join("\n")}"
 }
 
-test "each reason has its own words" with scenarios {
-  files = street(
-    zones: "W,West,08:00,08:20,\nE,East,07:00,19:00,\nF,Far,07:00,19:00,",
-    parcels: "a,A,50\na2,A,1\na3,A,1\nb,B,1\nc,C,1\nisle,Isle,1",
-  )
-  drive = "from,to,seconds,one_way\nDepot,West,600,\nWest,East,120,yes\nWest,Far,20000,"
-  walk = "from,to,seconds\nWest,A,60\nFar,B,60\nC,East,60\nIsle,Pier,60"
-  with_files(Files { ..files, drive, walk }, () => {
-    reasons = """
-      Undeliverable:
-        a (A, 50 kg): no room was found among the other deliveries
-        b (B, 1 kg): no zone's hours and time limit allow the walk during the shift
-        c (C, 1 kg): the van can't get to and from any zone that leads there
-        isle (Isle, 1 kg): there's no way to walk there from a loading zone
-
-      """
-    expect run_command(usual).stdout.ends_with(reasons)
-  })
-}
-
 test "late parcels are listed in the file's order, and an undeliverable one's promise is missed"
     with scenarios {
   parcels = "c,C,1,08:00\nanvil,A,70,12:00\n\"a, 1\",A,1,08:17\na2,A,1,07:16\na3,A,1,"
@@ -301,50 +277,6 @@ test "the summary counts promises even if the van stays at the depot" with scena
       .contains("stays at the depot.\nPromised times kept: 0 of 1.\n\nUndeliverable:")
   })
 }
-
-test "bad options are refused" with scenarios {
-  with_files(street(), () => {
-    expect refusal("city today.csv --depot Depot") == "parkwalk: --capacity is needed (see --help)"
-    expect refusal("city today.csv --depot Depot --capacity 0")
-      == "parkwalk: --capacity: must be more than 0 (see --help)"
-    expect refusal("{usual} --start 8")
-      == "parkwalk: --start must be a time from 00:00 to 24:00 (see --help)"
-    expect refusal("{usual} --start 18:00")
-      == "parkwalk: --end has to be after --start (see --help)"
-    expect refusal("{usual} --park {each("1.5s", "25h")}")
-      == "parkwalk: --park: must be whole seconds, from 0s to 24h (see --help)"
-    expect refusal("{usual} --away 0s")
-      == "parkwalk: --away: can't be 0, or a zone's time limit would mean nothing (see --help)"
-    expect refusal("city today.csv --depot A --capacity 50")
-      == `parkwalk: the depot "A" isn't a place in drive.csv`
-  })
-}
-
-test "bad files are refused" with scenarios {
-  with_files(street(), () => {
-    expect refusal("town today.csv --depot Depot --capacity 50")
-      == "parkwalk: town/drive.csv: no such file or folder"
-    write_file("today.csv", "parcel,address,kg\na,A,heavy")
-    expect refusal(usual)
-      == "parkwalk: the parcels file: kg: must be a number with at most 3 decimal places, on line 2"
-    write_file("city/walk.csv", "from,to,seconds\nA,B,-1")
-    expect refusal(usual) == "parkwalk: walk.csv: seconds: must be 0 to 86400, on line 2"
-  })
-}
-
-// The van can reach North and South. Office and Shop are near North, and Bank is near South.
-fn town(parcels: Str) -> Files {
-  files = Files {
-    drive: "from,to,seconds,one_way\nDepot,North,600,no\nNorth,South,300,no\n",
-    walk: "from,to,seconds\nNorth,Office,60\nNorth,Shop,100\nOffice,Shop,70\nSouth,Bank,45\n",
-    zones: "zone,place,opens,closes,limit_minutes\nN1,North,07:00,18:00,30\nS1,South,07:00,18:00,20\n",
-    parcels: "",
-  }
-
-  with_promises(files, parcels)
-}
-
-const in_town = "city today.csv --depot Depot --capacity 40"
 
 test "the driver waits at a door, after keeping a promise" with scenarios {
   files = town("P1,Shop,5,\nP2,Office,2,08:18\nP3,Office,1.5,")
@@ -528,28 +460,6 @@ test "a wait at a door comes after the directions to it" with scenarios {
   })
 }
 
-test "bad hours and promises are refused" with scenarios {
-  with_files(with_hours(town("P1,Shop,5,"), "Shop,09:00,17:00\nOfice,09:00,12:00"), () => {
-    expect refusal("{in_town} --hours hours.csv")
-      == `parkwalk: the hours file hours.csv: "Ofice" isn't on the walking network, on line 3`
-    expect refusal("{in_town} --hours shops.csv") == "parkwalk: shops.csv: no such file or folder"
-    write_file("today.csv", "parcel,address,kg,deliver_by\nP1,Shop,5,10:30\nP2,Office,2,noon\n")
-    expect refusal(in_town)
-      == "parkwalk: the parcels file: deliver_by must be a time such as 10:30, or blank, on line 3"
-  })
-}
-
-// The same town, where Shop has the only parcel and can be reached from South too.
-fn weekly_town(zones: Str) -> Files {
-  files = Files {
-    ..town(""),
-    walk: "from,to,seconds\nNorth,Office,60\nNorth,Shop,100\nOffice,Shop,70\nSouth,Shop,240\n",
-    parcels: "parcel,address,kg\nP1,Shop,5\n",
-  }
-
-  with_weekly_zones(files, zones)
-}
-
 test "--day picks the sign's row" with scenarios {
   with_files(weekly_town("N1,North,07:00,18:00,30,Mon-Fri\nN1,North,09:00,13:00,60,Sat"), () => {
     stdout = """
@@ -643,36 +553,6 @@ test "Sunday night's hours don't cover Sunday morning" with scenarios {
   })
 }
 
-test "--day has to be one day, and is needed if any row gives days" with scenarios {
-  with_files(weekly_town("N1,North,07:00,18:00,30,{each("Mon-Fri", "Mon-Sun")}"), () => {
-    expect refusal(in_town)
-      == "parkwalk: zones.csv: --day is needed, since days isn't blank, on line 2"
-    expect refusal("{in_town} --day={each("Monday", "Mon-Fri", "Mon-Mon", "1", "")}")
-      == "parkwalk: --day must be Mon, Tue, Wed, Thu, Fri, Sat or Sun (see --help)"
-  })
-}
-
-test "a malformed days cell is refused" with scenarios {
-  with_files(
-    weekly_town("N1,North,07:00,18:00,30,Mon-Fri\nN1,North,09:00,13:00,60,Weekends"),
-    () => {
-      expect refusal("{in_town} --day Mon")
-        == "parkwalk: zones.csv: days must be days or ranges such as Mon Wed-Fri, or blank, on line 3"
-    },
-  )
-}
-
-test "rows are only refused on a day when they overlap" with scenarios {
-  with_files(
-    weekly_town("N1,North,07:00,18:00,30,Mon-Fri\nN1,North,09:00,13:00,60,Fri-Sat"),
-    () => {
-      expect refusal("{in_town} --day Fri")
-        == `parkwalk: zones.csv: these hours overlap an earlier row of zone "N1", on line 3`
-      expect run_command("{in_town} --day {each("THU", "sat")}").exit_code == 0
-    },
-  )
-}
-
 test "--day picks an address's rows, and those are joined" with scenarios {
   town_files = with_promises(weekly_town("N1,North,07:00,18:00,30,"), "P1,Shop,5,09:30")
   hours = "Shop,08:00,17:00,Mon Wed-Fri\nShop,10:00,12:00,Tue Sat\nShop,12:00,14:00,TUE"
@@ -700,125 +580,6 @@ test "--day picks an address's rows, and those are joined" with scenarios {
       """
     expect run_command("{in_town} --hours hours.csv --day tue")
       == CommandResult { exit_code: 1, stdout }
-  })
-}
-
-test "an address is closed on a day that none of its rows cover" with scenarios {
-  with_files(
-    with_weekly_hours(town("P1,Shop,5,\nP2,Office,2,"), "Shop,09:00,17:00,Mon-Fri"),
-    () => {
-      outcome = run_command("{in_town} --hours hours.csv --day Sun")
-      expect outcome.exit_code == 1 and outcome.stdout.contains("08:15      Office: P2\n")
-      expect outcome.stdout.ends_with(
-        "Undeliverable:\n  P1 (Shop, 5 kg): the address is closed whenever it can be reached\n"
-      )
-    },
-  )
-}
-
-test "the hours file's days need --day, and have to be well formed" with scenarios {
-  with_files(
-    with_weekly_hours(town("P1,Shop,5,"), "Shop,09:00,17:00,Sat\nBank,09:00,17:00,Sat-"),
-    () => {
-      expect refusal("{in_town} --hours hours.csv")
-        == "parkwalk: the hours file hours.csv: --day is needed, since days isn't blank, on line 2"
-      expect refusal("{in_town} --hours hours.csv --day Mon")
-        == "parkwalk: the hours file hours.csv: days must be days or ranges such as Mon Wed-Fri, or blank, on line 3"
-    },
-  )
-}
-
-test "a zone that's shut all day is still a zone when the reason is chosen" with scenarios {
-  with_files(weekly_town("N1,North,07:00,18:00,30,Mon-Fri"), () => {
-    stdout = """
-      0 of 1 parcel to deliver, so the van stays at the depot.
-
-      Undeliverable:
-        P1 (Shop, 5 kg): no zone's hours and time limit allow the walk during the shift
-
-      """
-    expect run_command("{in_town} --day Sun") == CommandResult { exit_code: 1, stdout }
-  })
-}
-
-test "the reasons keep their order when some zones are shut all day" with scenarios {
-  files = Files {
-    drive: "{town("").drive}East,Depot,300,yes\nWest,Depot,300,yes\n",
-    walk: "from,to,seconds\nNorth,Shop,100\nEast,Shop,50\nWest,Bank,60\nSouth,Cafe,60\nKiosk,Pier,30\n",
-    zones: "",
-    parcels: "parcel,address,kg\nP1,Shop,5\nP2,Bank,2\nP3,Kiosk,1\nP4,Cafe,3\n",
-  }
-
-  zones = """
-    N1,North,07:00,18:00,30,Mon-Fri
-    E1,East,07:00,18:00,30,
-    W1,West,07:00,18:00,30,Sat
-    S1,South,07:00,18:00,20,Sun
-    """
-  with_files(with_weekly_zones(files, zones), () => {
-    stdout = """
-      1 of 4 parcels to deliver, in 1 stop and 1 loop.
-      38 min in all: 30 min driving, 8 min parked.
-
-      08:00  Start at Depot
-      08:00  Drive to South
-
-      08:15  Stop 1: park in zone S1 at South (07:00-18:00, 20 min limit)
-      08:18    Loop 1: take P4 (3 kg)
-      08:20      Cafe: P4
-      08:23      Back at the van
-      08:23  Drive to Depot
-
-      08:38  Finish at Depot
-
-      Undeliverable:
-        P1 (Shop, 5 kg): no zone's hours and time limit allow the walk during the shift
-        P2 (Bank, 2 kg): the van can't get to and from any zone that leads there
-        P3 (Kiosk, 1 kg): there's no way to walk there from a loading zone
-
-      """
-    expect run_command("{in_town} --day Sun") == CommandResult { exit_code: 1, stdout }
-  })
-}
-
-test "a heading that nearly names a missing column is refused" with scenarios {
-  with_files(weekly_town("N1,North,07:00,18:00,30,"), () => {
-    write_file("hours.csv", "address,opens,closes,DAY\nShop,08:00,17:00,Sat\n")
-    expect refusal("{in_town} --hours hours.csv")
-      == `parkwalk: the hours file hours.csv: the heading "DAY" should be days, on line 1`
-
-    write_file("today.csv", "parcel,address,kg,Deliver By\nP1,Shop,5,08:05\n")
-    expect refusal(in_town)
-      == `parkwalk: the parcels file: the heading "Deliver By" should be deliver_by, on line 1`
-
-    zones = "zone,place,opens,closes,limit_minutes,day\nN1,North,07:00,18:00,30,Mon-Fri\n"
-    write_file("city/zones.csv", zones)
-    expect refusal("{in_town} --day Sun")
-      == `parkwalk: zones.csv: the heading "day" should be days, on line 1`
-  })
-}
-
-test "one is ignored if the file has the column, or can't have it" with scenarios {
-  parcels = "parcel,address,kg,day,due,deliver by,Deliver_By\nP1,Shop,5,Sat,08:01,08:02,09:00\n"
-  with_files(Files { ..weekly_town("N1,North,07:00,18:00,30,"), parcels }, () => {
-    stdout = """
-      1 of 1 parcel to deliver, in 1 stop and 1 loop.
-      29 min in all: 20 min driving, 9 min parked.
-      Promised times kept: 1 of 1.
-
-      08:00  Start at Depot
-      08:00  Drive to North
-
-      08:10  Stop 1: park in zone N1 at North (07:00-18:00, 30 min limit)
-      08:13    Loop 1: take P1 (5 kg)
-      08:15      Shop: P1 (by 09:00)
-      08:19      Back at the van
-      08:19  Drive to Depot
-
-      08:29  Finish at Depot
-
-      """
-    expect run_command(in_town) == CommandResult { stdout }
   })
 }
 

@@ -74,6 +74,29 @@ pub fn with_weekly_hours(files: Files, hours: Str) -> Files {
   Files { ..files, hours: "address,opens,closes,days\n{hours}\n" }
 }
 
+// The van can reach North and South. Office and Shop are near North, and Bank is near South.
+pub fn town(parcels: Str) -> Files {
+  files = Files {
+    drive: "from,to,seconds,one_way\nDepot,North,600,no\nNorth,South,300,no\n",
+    walk: "from,to,seconds\nNorth,Office,60\nNorth,Shop,100\nOffice,Shop,70\nSouth,Bank,45\n",
+    zones: "zone,place,opens,closes,limit_minutes\nN1,North,07:00,18:00,30\nS1,South,07:00,18:00,20\n",
+    parcels: "",
+  }
+
+  with_promises(files, parcels)
+}
+
+// The same town, where Shop has the only parcel and can be reached from South too.
+pub fn weekly_town(zones: Str) -> Files {
+  files = Files {
+    ..town(""),
+    walk: "from,to,seconds\nNorth,Office,60\nNorth,Shop,100\nOffice,Shop,70\nSouth,Shop,240\n",
+    parcels: "parcel,address,kg\nP1,Shop,5\n",
+  }
+
+  with_weekly_zones(files, zones)
+}
+
 pub fn day_of(files: Files, with_shift: Shift = shift(), weekday: Weekday? = none) -> Day {
   input.read_day(files, "Depot", with_shift, weekday) catch _ { panic("a sample is well formed") }
 }
