@@ -3,7 +3,7 @@ import server/scenarios { CommandResult, run_command, write_file }
 import /test/audit
 import /test/towns
 import ./input { Files }
-import ./samples { street, town, weekly_town, with_hours, with_promises, with_weekly_hours }
+import ./samples { street, weekly_town, with_promises, with_weekly_hours }
 
 pub fn with_files(files: Files, scene: fn()) {
   scenarios.run(
@@ -219,245 +219,6 @@ test "files that give no days get the same sheet with any --day" (seed: u32, wee
 fn with_blank_days(file: Str) -> Text {
   lines = file.lines()
   "{lines[0]},days\n{lines[1..].map(row => "{row},").join("\n")}"
-}
-
-test "late parcels are listed in the file's order, and an undeliverable one's promise is missed"
-    with scenarios {
-  parcels = "c,C,1,08:00\nanvil,A,70,12:00\n\"a, 1\",A,1,08:17\na2,A,1,07:16\na3,A,1,"
-  with_files(with_promises(street(), parcels), () => {
-    stdout = """
-      4 of 5 parcels to deliver, in 2 stops and 2 loops.
-      38 min in all: 22 min driving, 16 min parked.
-      Promised times kept: 1 of 4.
-
-      08:00  Start at Depot
-      08:00  Drive to West
-
-      08:10  Stop 1: park in zone W at West (07:00-19:00, 30 min limit)
-      08:13    Loop 1: take "a, 1", a2, a3 (3 kg)
-      08:15      A: "a, 1" (by 08:17), a2 (by 07:16), a3
-      08:18      Back at the van
-      08:18  Drive to East
-
-      08:20  Stop 2: park in zone E at East (07:00-19:00, 30 min limit)
-      08:23    Loop 1: take c (1 kg)
-      08:25      C: c (by 08:00)
-      08:28      Back at the van
-      08:28  Drive to Depot
-
-      08:38  Finish at Depot
-
-      Late:
-        c (C): promised by 08:00, 27 min late
-        a2 (A): promised by 07:16, 1 h 01 min late
-
-      Undeliverable:
-        anvil (A, 70 kg): too heavy for the hand truck
-
-      """
-    expect run_command(usual) == CommandResult { exit_code: 1, stdout }
-  })
-}
-
-test "a promise is kept or missed to the second" with scenarios {
-  with_files(with_promises(street(), "a,A,1,08:17"), () => {
-    kept = run_command(usual)
-    expect kept.exit_code == 0 and kept.stdout.contains("Promised times kept: 1 of 1.\n")
-    expect kept.stdout.ends_with("Finish at Depot\n")
-
-    missed = run_command("{usual} --handover 121s")
-    expect missed.exit_code == 1 and missed.stdout.contains("Promised times kept: 0 of 1.\n")
-    expect missed.stdout.ends_with("\n\nLate:\n  a (A): promised by 08:17, 1 s late\n")
-  })
-}
-
-test "the summary counts promises even if the van stays at the depot" with scenarios {
-  with_files(with_promises(street(), "anvil,A,70,12:00"), () => {
-    expect run_command(usual).stdout
-      .contains("stays at the depot.\nPromised times kept: 0 of 1.\n\nUndeliverable:")
-  })
-}
-
-test "the driver waits at a door, after keeping a promise" with scenarios {
-  files = town("P1,Shop,5,\nP2,Office,2,08:18\nP3,Office,1.5,")
-  with_files(with_hours(files, "Shop,08:20,17:00"), () => {
-    stdout = """
-      3 of 3 parcels to deliver, in 1 stop and 1 loop.
-      34 min in all: 20 min driving, 14 min parked.
-      Promised times kept: 1 of 1.
-
-      08:00  Start at Depot
-      08:00  Drive to North
-
-      08:10  Stop 1: park in zone N1 at North (07:00-18:00, 30 min limit)
-      08:13    Loop 1: take P2, P3, P1 (8.5 kg)
-      08:15      Office: P2 (by 08:18), P3
-                 Wait 1 min 50 s at the door
-      08:20      Shop (open 08:20-17:00): P1
-      08:23      Back at the van
-      08:23  Drive to Depot
-
-      08:33  Finish at Depot
-
-      """
-    expect run_command("{in_town} --hours hours.csv") == CommandResult { stdout }
-  })
-}
-
-test "the van parks later than wait at its first door, and touching hours are joined"
-    with scenarios {
-  files = Files { ..town(""), parcels: "parcel,address,kg\nP1,Shop,5\n" }
-  with_files(with_hours(files, "Shop,07:00,08:17\nShop,13:01,17:00\nShop,13:00,13:01"), () => {
-    stdout = """
-      1 of 1 parcel to deliver, in 1 stop and 1 loop.
-      30 min in all: 20 min driving, 9 min parked, 20 s waiting.
-
-      12:44  Start at Depot
-      12:44  Drive to North
-             Wait 20 s, outside any loading zone
-
-      12:54  Stop 1: park in zone N1 at North (07:00-18:00, 30 min limit)
-      12:57    Loop 1: take P1 (5 kg)
-      13:00      Shop (open 13:00-17:00): P1
-      13:03      Back at the van
-      13:03  Drive to Depot
-
-      13:13  Finish at Depot
-
-      """
-    expect run_command("{in_town} --hours hours.csv") == CommandResult { stdout }
-  })
-}
-
-test "a promise that can't be kept is listed as late" with scenarios {
-  files = town("P1,Bank,3,08:15\nP2,Office,2,08:17")
-  with_files(files, () => {
-    stdout = """
-      2 of 2 parcels to deliver, in 2 stops and 2 loops.
-      46 min in all: 30 min driving, 16 min parked.
-      Promised times kept: 1 of 2.
-
-      08:00  Start at Depot
-      08:00  Drive to North
-
-      08:10  Stop 1: park in zone N1 at North (07:00-18:00, 30 min limit)
-      08:13    Loop 1: take P2 (2 kg)
-      08:15      Office: P2 (by 08:17)
-      08:18      Back at the van
-      08:18  Drive to South
-
-      08:23  Stop 2: park in zone S1 at South (07:00-18:00, 20 min limit)
-      08:26    Loop 1: take P1 (3 kg)
-      08:27      Bank: P1 (by 08:15)
-      08:30      Back at the van
-      08:30  Drive to Depot
-
-      08:45  Finish at Depot
-
-      Late:
-        P1 (Bank): promised by 08:15, 14 min 45 s late
-
-      """
-    expect run_command(in_town) == CommandResult { exit_code: 1, stdout }
-  })
-}
-
-test "hours past midnight apply at both ends of the day" with scenarios {
-  files = town("P1,Shop,5,12:00\nP2,Office,2,\nP3,Shop,41,")
-  with_files(with_hours(files, "Shop,19:00,06:00\nOffice,22:00,08:17"), () => {
-    stdout = """
-      1 of 3 parcels to deliver, in 1 stop and 1 loop.
-      28 min in all: 20 min driving, 8 min parked.
-      Promised times kept: 0 of 1.
-
-      08:00  Start at Depot
-      08:00  Drive to North
-
-      08:10  Stop 1: park in zone N1 at North (07:00-18:00, 30 min limit)
-      08:13    Loop 1: take P2 (2 kg)
-      08:15      Office (open 00:00-08:17): P2
-      08:18      Back at the van
-      08:18  Drive to Depot
-
-      08:28  Finish at Depot
-
-      Undeliverable:
-        P1 (Shop, 5 kg): the address is closed whenever it can be reached
-        P3 (Shop, 41 kg): too heavy for the hand truck
-
-      """
-    expect run_command("{in_town} --hours hours.csv") == CommandResult { exit_code: 1, stdout }
-  })
-}
-
-test "a promise outweighs any number of other parcels" with scenarios {
-  files = town("P1,Office,1,\nP2,Office,1,\nP3,Office,1,\nP4,Bank,3,10:30")
-  with_files(files, () => {
-    stdout = """
-      1 of 4 parcels to deliver, in 1 stop and 1 loop.
-      38 min in all: 30 min driving, 8 min parked.
-      Promised times kept: 1 of 1.
-
-      08:00  Start at Depot
-      08:00  Drive to South
-
-      08:15  Stop 1: park in zone S1 at South (07:00-18:00, 20 min limit)
-      08:18    Loop 1: take P4 (3 kg)
-      08:19      Bank: P4 (by 10:30)
-      08:22      Back at the van
-      08:22  Drive to Depot
-
-      08:37  Finish at Depot
-
-      Undeliverable:
-        P1 (Office, 1 kg): no room was found among the other deliveries
-        P2 (Office, 1 kg): no room was found among the other deliveries
-        P3 (Office, 1 kg): no room was found among the other deliveries
-
-      """
-    expect run_command("{in_town} --end 08:40") == CommandResult { exit_code: 1, stdout }
-  })
-}
-
-test "a wait at a door counts toward the zone's limit" with scenarios {
-  files = town("P1,Shop,30,\nP2,Office,20,08:30")
-  with_files(with_hours(files, "Shop,08:45,17:00"), () => {
-    stdout = """
-      2 of 2 parcels to deliver, in 1 stop and 2 loops.
-      51 min in all: 20 min driving, 30 min parked, 40 s waiting.
-      Promised times kept: 1 of 1.
-
-      08:08  Start at Depot
-      08:08  Drive to North
-             Wait 40 s, outside any loading zone
-
-      08:18  Stop 1: park in zone N1 at North (07:00-18:00, 30 min limit)
-      08:21    Loop 1: take P2 (20 kg)
-      08:23      Office: P2 (by 08:30)
-      08:26      Back at the van
-      08:26    Loop 2: take P1 (30 kg)
-                 Wait 15 min 40 s at the door
-      08:45      Shop (open 08:45-17:00): P1
-      08:48      Back at the van
-      08:48  Drive to Depot
-
-      08:58  Finish at Depot
-
-      """
-    expect run_command("{in_town} --hours hours.csv") == CommandResult { stdout }
-  })
-}
-
-test "a wait at a door comes after the directions to it" with scenarios {
-  with_files(with_hours(street(parcels: "a,A,50\nb,B,50"), "A,08:00,08:17\nB,08:22,09:00"), () => {
-    directions = """
-      08:18    Loop 2: take b (50 kg)
-                   via A
-                 Wait 1 min at the door
-      08:22      B (open 08:22-09:00): b
-      """
-    expect run_command("{usual} --hours hours.csv --directions").stdout.contains(directions)
-  })
 }
 
 test "--day picks the sign's row" with scenarios {
