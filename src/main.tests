@@ -2,7 +2,7 @@
 // for each larger subject.
 import server/scenarios { CommandResult, run_command }
 import ./input { Files }
-import ./samples { street }
+import ./samples { narrow_town, street }
 
 pub fn with_files(files: Files, scene: fn()) {
   scenarios.run(
@@ -65,9 +65,34 @@ test "a plan with a reload, a wait and undeliverable parcels" with scenarios {
   })
 }
 
+test "a plan for a spreadsheet's list, with a note of two lines" with scenarios {
+  parcels = "\u{FEFF}KG, Parcel ,Note,Address,note\r\n1.25, P1 ,\"fragile,\r\nring twice\", Bank,x\r\n,,,,\r\n38.75,P2,,Bank,\r\n"
+  files = Files { ..narrow_town(""), parcels }
+  with_files(files, () => {
+    stdout = """
+      2 of 2 parcels to deliver, in 1 stop and 1 loop.
+      38 min in all: 30 min driving, 8 min parked.
+
+      08:00  Start at Depot
+      08:00  Drive to South
+
+      08:15  Stop 1: park in zone S1 at South (07:00-18:00, 20 min limit)
+      08:18    Loop 1: take P1, P2 (40 kg)
+      08:19      Bank: P1, P2
+      08:22      Back at the van
+      08:22  Drive to Depot
+
+      08:37  Finish at Depot
+
+      """
+    expect run_command(in_town) == CommandResult { stdout }
+  })
+}
+
 test "with no parcels there's nothing to do" with scenarios {
-  with_files(street(parcels: ""), () => {
-    expect run_command(usual)
+  only_headings = Files { ..narrow_town(""), parcels: "parcel,address,kg\n" }
+  with_files(each(street(parcels: ""), only_headings), () => {
+    expect run_command(each(usual, in_town))
       == CommandResult { stdout: "0 of 0 parcels to deliver, so the van stays at the depot.\n" }
   })
 }
@@ -96,6 +121,32 @@ test "the options set the shift and the pace, and parcels can come on standard i
       09:40  Stop 1: park in zone W at West (07:00-19:00, 30 min limit)
       09:41    Loop 1: take b (1.5 kg)
       09:43      B: b
+      09:55      Back at the van
+      09:55  Drive to Depot
+
+      10:05  Finish at Depot
+
+      """
+    expect outcome == CommandResult { stdout }
+  })
+}
+
+test "if an option is given twice, the last counts" with scenarios {
+  files = narrow_town("")
+  with_files(files, () => {
+    pace = "--start 9:30 --park 1m --load 0s --handover 10m"
+    command = "city - --depot Depot --capacity 40 {pace} --capacity 45"
+    outcome = run_command(command, input: "parcel,address,kg\nP1,Shop,45\n")
+    stdout = """
+      1 of 1 parcel to deliver, in 1 stop and 1 loop.
+      35 min in all: 20 min driving, 15 min parked.
+
+      09:30  Start at Depot
+      09:30  Drive to North
+
+      09:40  Stop 1: park in zone N1 at North (07:00-18:00, 30 min limit)
+      09:41    Loop 1: take P1 (45 kg)
+      09:43      Shop: P1
       09:55      Back at the van
       09:55  Drive to Depot
 
@@ -164,6 +215,38 @@ test "a van that sets out at the printed time doesn't park before the first zone
   })
 }
 
+test "there is no wait between two zones at one place" with scenarios {
+  zones =
+    "zone,place,opens,closes,limit_minutes\nN1,North,07:00,08:20,10\nN2,North,07:00,18:00,10\n"
+  files = Files { ..narrow_town("P1,Office,40,\nP2,Office,40,08:17"), zones }
+  with_files(files, () => {
+    stdout = """
+      2 of 2 parcels to deliver, in 2 stops and 2 loops.
+      36 min in all: 20 min driving, 16 min parked.
+      Promised times kept: 1 of 1.
+
+      08:00  Start at Depot
+      08:00  Drive to North
+
+      08:10  Stop 1: park in zone N1 at North (07:00-08:20, 10 min limit)
+      08:13    Loop 1: take P2 (40 kg)
+      08:15      Office: P2 (by 08:17)
+      08:18      Back at the van
+      08:18  Pull out
+
+      08:18  Stop 2: park in zone N2 at North (07:00-18:00, 10 min limit)
+      08:21    Loop 1: take P1 (40 kg)
+      08:23      Office: P1
+      08:26      Back at the van
+      08:26  Drive to Depot
+
+      08:36  Finish at Depot
+
+      """
+    expect run_command(in_town) == CommandResult { stdout }
+  })
+}
+
 // --- Names ---
 
 test "a name with a comma doesn't read as two names" with scenarios {
@@ -173,6 +256,39 @@ test "a name with a comma doesn't read as two names" with scenarios {
     stdout = run_command("{usual} --directions").stdout
     expect stdout.contains(`Loop 1: take "12, 13"`) and stdout.contains(`B: "12, 13"`)
     expect stdout.contains(`, "6"" pipe"`) and stdout.contains(`via "1 Elm St, rear"`)
+  })
+}
+
+test "names are quoted in directions too, on a day of one-way streets" with scenarios {
+  files = Files {
+    drive: "from,to,seconds,one_way\nDepot,Bridge,240,yes\nBridge,North,360,yes\nNorth,Tunnel,300,yes\nTunnel,Depot,200,yes\n",
+    walk: "from,to,seconds\nNorth,\"1 Elm St, rear\",50\n\"1 Elm St, rear\",Shop,80\nNorth,Shop,131\n",
+    zones: "zone,place,opens,closes,limit_minutes\nN1,North,07:00,18:00,30\n",
+    parcels: "parcel,address,kg\n\"12, 13\",Shop,5\n\"6\"\" pipe\",Shop,0.25\n",
+  }
+
+  with_files(files, () => {
+    stdout = """
+      2 of 2 parcels to deliver, in 1 stop and 1 loop.
+      29 min in all: 18 min driving, 10 min parked.
+
+      08:00  Start at Depot
+      08:00  Drive to North
+               via Bridge
+
+      08:10  Stop 1: park in zone N1 at North (07:00-18:00, 30 min limit)
+      08:13    Loop 1: take "12, 13", "6"" pipe" (5.25 kg)
+                   via "1 Elm St, rear"
+      08:16      Shop: "12, 13", "6"" pipe"
+                   via "1 Elm St, rear"
+      08:20      Back at the van
+      08:20  Drive to Depot
+               via Tunnel
+
+      08:28  Finish at Depot
+
+      """
+    expect run_command("{in_town} --directions") == CommandResult { stdout }
   })
 }
 

@@ -86,6 +86,14 @@ pub fn town(parcels: Str) -> Files {
   with_promises(files, parcels)
 }
 
+// The same town, where the only way to Shop is past Office.
+pub fn narrow_town(parcels: Str) -> Files {
+  Files {
+    ..town(parcels),
+    walk: "from,to,seconds\nNorth,Office,60\nOffice,Shop,70\nSouth,Bank,45\n",
+  }
+}
+
 // The same town, where Shop has the only parcel and can be reached from South too.
 pub fn weekly_town(zones: Str) -> Files {
   files = Files {

@@ -1,7 +1,8 @@
 // How the command keeps promised times, and lists the parcels that are late.
 import server/scenarios { CommandResult, run_command }
+import /src/input { Files }
 import /src/main { in_town, usual, with_files }
-import /src/samples { street, town, with_promises }
+import /src/samples { narrow_town, street, town, with_promises }
 
 test "a promise is kept or missed to the second" with scenarios {
   with_files(with_promises(street(), "a,A,1,08:17"), () => {
@@ -12,6 +13,38 @@ test "a promise is kept or missed to the second" with scenarios {
     missed = run_command("{usual} --handover 121s")
     expect missed.exit_code == 1 and missed.stdout.contains("Promised times kept: 0 of 1.\n")
     expect missed.stdout.ends_with("\n\nLate:\n  a (A): promised by 08:17, 1 s late\n")
+  })
+}
+
+test "of two stays in one zone, the promised parcel goes on the first" with scenarios {
+  zones = "zone,place,opens,closes,limit_minutes\nN1,North,07:00,18:00,10\n"
+  files = Files { ..narrow_town("P1,Office,40,\nP2,Office,40,08:17"), zones }
+  with_files(files, () => {
+    stdout = """
+      2 of 2 parcels to deliver, in 2 stops and 2 loops.
+      41 min in all: 20 min driving, 16 min parked, 5 min waiting.
+      Promised times kept: 1 of 1.
+
+      08:00  Start at Depot
+      08:00  Drive to North
+
+      08:10  Stop 1: park in zone N1 at North (07:00-18:00, 10 min limit)
+      08:13    Loop 1: take P2 (40 kg)
+      08:15      Office: P2 (by 08:17)
+      08:18      Back at the van
+      08:18  Pull out
+             Wait 5 min, outside any loading zone
+
+      08:23  Stop 2: park in zone N1 at North (07:00-18:00, 10 min limit)
+      08:26    Loop 1: take P1 (40 kg)
+      08:28      Office: P1
+      08:31      Back at the van
+      08:31  Drive to Depot
+
+      08:41  Finish at Depot
+
+      """
+    expect run_command("{in_town} --away 5m") == CommandResult { stdout }
   })
 }
 

@@ -2,7 +2,7 @@
 import server/scenarios { CommandResult, run_command }
 import /src/input { Files }
 import /src/main { in_town, usual, with_files }
-import /src/samples { street, town, weekly_town, with_weekly_hours, with_weekly_zones }
+import /src/samples { narrow_town, street, town, weekly_town, with_weekly_hours, with_weekly_zones }
 
 test "each reason has its own words" with scenarios {
   files = street(
@@ -35,6 +35,40 @@ test "an address is closed on a day that none of its rows cover" with scenarios 
       )
     },
   )
+}
+
+test "an address in another case is unknown, and a blank days cell means every day" with scenarios {
+  plain = Files {
+    ..narrow_town(""),
+    parcels: "parcel,address,kg\nP1,Shop,5\nP2,Office,2\nP3,office,1.4\n",
+  }
+
+  zones = "N1,North,07:00,18:00,30,\nS1,South,07:00,18:00,20,"
+  files = with_weekly_hours(with_weekly_zones(plain, zones), "Shop,09:00,17:00,Mon-Fri")
+  with_files(files, () => {
+    stdout = """
+      1 of 3 parcels to deliver, in 1 stop and 1 loop.
+      28 min in all: 20 min driving, 8 min parked.
+
+      08:00  Start at Depot
+      08:00  Drive to North
+
+      08:10  Stop 1: park in zone N1 at North (07:00-18:00, 30 min limit)
+      08:13    Loop 1: take P2 (2 kg)
+      08:15      Office: P2
+      08:18      Back at the van
+      08:18  Drive to Depot
+
+      08:28  Finish at Depot
+
+      Undeliverable:
+        P1 (Shop, 5 kg): the address is closed whenever it can be reached
+        P3 (office, 1.4 kg): the address isn't on the walking network
+
+      """
+    expect run_command("{in_town} --hours hours.csv --day Sun")
+      == CommandResult { exit_code: 1, stdout }
+  })
 }
 
 test "a zone that's shut all day is still a zone when the reason is chosen" with scenarios {

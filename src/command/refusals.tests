@@ -2,7 +2,7 @@
 import server/scenarios { CommandResult, run_command, write_file }
 import /src/input { Files }
 import /src/main { in_town, usual, with_files }
-import /src/samples { street, town, weekly_town, with_hours, with_weekly_hours }
+import /src/samples { narrow_town, street, town, weekly_town, with_hours, with_weekly_hours }
 
 fn refusal(arguments: Str) -> Text {
   outcome = run_command(arguments)
@@ -25,6 +25,13 @@ test "bad options are refused" with scenarios {
       == "parkwalk: --away: can't be 0, or a zone's time limit would mean nothing (see --help)"
     expect refusal("city today.csv --depot A --capacity 50")
       == `parkwalk: the depot "A" isn't a place in drive.csv`
+  })
+}
+
+test "a depot that's only on the walking network is refused" with scenarios {
+  with_files(narrow_town("P1,Shop,5,"), () => {
+    expect refusal("city today.csv --depot Office --capacity 40")
+      == `parkwalk: the depot "Office" isn't a place in drive.csv`
   })
 }
 
