@@ -9,33 +9,16 @@
 // The seeds and the number of rounds are fixed, so the same day always gets the same plan.
 import parallel
 import random { Rng }
-import ./day { ParcelId, Weight, ZoneId }
-import ./draft { Draft, Load }
-import ./problem { Address, AddressId, Item, Problem }
+import ./day { ParcelId }
+import ./draft { Draft }
+import ./moves
+import ./problem { AddressId, Problem }
 import ./timetable
 
 pub const usual_effort = 5
 
 // The number of searches. They run side by side, and the best result wins.
 const chain_count = 4
-
-// A round takes out at most this many neighbors.
-const max_neighbors = 16
-
-// Nor does it take out more than this many of a stop's calls. Placing hundreds afresh is slow, and
-// hardly ever beats the order that they've been worked into.
-const max_calls = 24
-
-// A new stop is usually tried at just this many of the nearest zones. On a full day, most of the
-// time would otherwise go on finding that the far ones don't fit either.
-const usual_zone_count = 10
-
-// How often a possible place for a parcel is passed over. Some good plans can't be reached by
-// always taking the cheapest place, in any order.
-const overlook_chance = 0.03
-
-// How often a round serves a whole district again, and not just a neighborhood.
-const gather_chance = 0.01
 
 // How many times an overfull day's first draft is overhauled, for each unit of effort.
 const overhaul_count = 8
@@ -53,288 +36,17 @@ fn round_count(address_count: Size, effort: Size) -> Int {
   if address_count == 0 { 0 } else { effort * 80 * min(address_count + 5, 200) }
 }
 
-// The addresses that have parcels, in order of their walks from this one, which comes first.
-fn nearest_first(problem: Problem, id: AddressId) -> List<AddressId> {
-  walks = problem.addresses[id].to_addresses
-  var nearest = problem.with_parcels()
-  nearest.sort_by_int(other => if other == id { -1 } else { Int(walks[other]) })
-  nearest
-}
-
-fn neighborhoods(problem: Problem) -> List<List<AddressId>> {
-  parallel.map(
-    problem.with_parcels(),
-    id => copy nearest_first(problem, id).first_items(max_neighbors),
-  )
-}
-
-// Packs an address's parcels into few hand truck loads, placing the heaviest first.
-fn packed(items: [Item], capacity: Weight) -> List<List<Item>> {
-  var batches = List<List<Item>>(), room = List<Weight>()
-  for item in reverse items {
-    at = room.find_where(left => item.weight <= left) else batches.size
-    if at == batches.size {
-      batches.push([])
-      room.push(capacity)
-    }
-
-    batches[at].push(item)
-    room[at] -= item.weight
-  }
-
-  batches
-}
-
-// Packs each promised time's parcels apart from the rest, with the most urgent first.
-fn packed_by_promise(items: [Item], capacity: Weight) -> List<List<Item>> {
-  in_order = items.sorted_by(item => (not item.is_promised(), item.promise else 0))
-  in_order.chunks_by(item => item.promise).list().flat_map(alike => packed(alike, capacity))
-}
-
-// Adds as many of an address's parcels as there's room for. It's usually best to keep them
-// together, but apart they can fill the gaps in other loops.
-fn serve(problem: Problem, edit draft: Draft, items: [Item], all_zones: [ZoneId], edit rng: Rng) {
-  if items.is_empty() { return }
-  zones = all_zones.first_items(if rng.chance(0.02) { all_zones.size } else { usual_zone_count })
-  var batches = List<List<Item>>(), singles = List<Item>()
-  match rng.below(10) {
-    0 => singles = copy items
-    1 => {
-      batches = items.map(item => List.filled(1, item))
-      rng.shuffle(edit batches)
-    }
-    2..=5 if items.any(item => item.is_promised()) =>
-      batches = packed_by_promise(items, problem.shift.capacity)
-    else => batches = packed(items, problem.shift.capacity)
-  }
-
-  for batch in batches {
-    if not draft.add(problem, batch, zones, () => rng.chance(overlook_chance)) and batch.size > 1 {
-      singles.extend(batch)
-    }
-  }
-
-  // If there's no room for one, there's none for a heavier one, unless it was only out of time.
-  for item in singles.sorted_by(each => each.weight) {
-    if not draft.add(problem, [item], zones, () => false) and not item.is_promised() { break }
-  }
-}
-
-// Serves these addresses in a random order, apart from their parcels that were spared.
-fn serve_all(
-  problem: Problem,
-  edit draft: Draft,
-  take addresses: List<AddressId>,
-  spared: Set<ParcelId>,
-  edit rng: Rng,
-) {
-  rng.shuffle(edit addresses)
-  for id in addresses {
-    Address { items, zones, .. } = problem.addresses[id]
-    if spared.is_empty() {
-      serve(problem, edit draft, items, zones, edit rng)
-    } else {
-      serve(problem, edit draft, items.filter(item => not spared.has(item.parcel)), zones, edit rng)
-    }
-  }
-}
-
-// The addresses that these loops call at, in order.
-fn addresses_of(loads: [Load]) -> List<AddressId> {
-  var calls = loads.flat_map(load => load.items.map(item => item.address))
-  calls.dedup()
-  calls
-}
-
-// Picks some addresses to place again: a neighborhood, and sometimes a stop, or part of a long one.
-// Giving up a stop elsewhere is how a full day finds time for an address that's been left out.
-fn pick_addresses(draft: Draft, neighborhood: [AddressId], edit rng: Rng) -> List<AddressId> {
-  var picked = copy neighborhood[..rng.between(1, neighborhood.size)]
-  if not draft.loads.is_empty() and rng.chance(0.2) {
-    var calls = addresses_of(draft.loads[rng.below(draft.loads.size)])
-    first = if calls.size > max_calls { rng.between(0, calls.size - max_calls) } else { 0 }
-    for id in calls[first..].first_items(max_calls) { _ = picked.push_unique(id) }
-  }
-
-  picked
-}
-
-fn rebuilt(
-  problem: Problem,
-  draft: Draft,
-  neighborhood: [AddressId],
-  spared: Set<ParcelId>,
-  edit rng: Rng,
-) -> Draft {
-  addresses = pick_addresses(draft, neighborhood, edit rng)
-  var next = copy draft
-  next.withdraw(problem, addresses, spared)
-  is_opening = rng.chance(0.3)
-  if is_opening {
-    next.open_stay(problem, one_near(problem.addresses[neighborhood[0]].zones, edit rng))
-  }
-
-  serve_all(problem, edit next, addresses, spared, edit rng)
-  if is_opening { next.withdraw(problem, []) }
-  next
-}
-
-// Some of the addresses around this one, from a few to all of them, and any others that share a
-// short stop with those. The nearest come first.
-fn pick_district(
-  problem: Problem,
-  draft: Draft,
-  center: AddressId,
-  edit rng: Rng,
-) -> List<AddressId> {
-  nearest = nearest_first(problem, center)
-  count = F64(nearest.size).pow(1.2 * rng.float()).to_int_clamped(1, nearest.size)
-  around = Set.of(nearest[..count])
-  var picked = copy around
-  for loads in draft.loads {
-    calls = addresses_of(loads)
-    if calls.size <= max_calls and calls.any(id => around.has(id)) { picked.extend(calls) }
-  }
-
-  nearest.filter(id => picked.has(id))
-}
-
-// Serves a district again as if the zones with shorter limits were crossed off, and only uses those
-// for what's left. A dock may be the best place for a whole building, but is too far for any one
-// address to move there. It's none if the zones are all alike.
-fn gathered(
-  problem: Problem,
-  draft: Draft,
-  center: AddressId,
-  spared: Set<ParcelId>,
-  edit rng: Rng,
-) -> Draft? {
-  time = rng.between(problem.shift.starts, problem.shift.ends - 1)
-  lengths = Set.of(problem.addresses[center].zones.map(zone => problem.longest_stay(zone, time)))
-  seconds = try rng.choice(lengths.keys().sorted()[1..])
-  addresses = pick_district(problem, draft, center, edit rng)
-  var next = copy draft
-  next.withdraw(problem, addresses, spared)
-  for is_promised in [true, false] {
-    for id in addresses {
-      Address { items, zones, .. } = problem.addresses[id]
-      waiting =
-        items.filter(item => item.is_promised() == is_promised and not spared.has(item.parcel))
-      if waiting.is_empty() { continue }
-      roomy = zones.filter(zone => problem.longest_stay(zone, time) >= seconds)
-      serve(problem, edit next, waiting, roomy, edit rng)
-    }
-  }
-
-  serve_all(problem, edit next, addresses, next.parcels(), edit rng)
-  next
-}
-
-// One of these zones. An earlier one is likelier.
-fn one_near(zones: [ZoneId], edit rng: Rng) -> ZoneId {
-  var at = 0
-  while rng.chance(0.7) { at += 1 }
-  zones[at % zones.size]
-}
-
-// A draft that differs a little from this one, or none if the change that was tried doesn't fit.
-// Half of the time, a rebuild leaves the promised parcels where they are.
-fn varied(
-  problem: Problem,
-  draft: Draft,
-  nearby: [List<AddressId>],
-  promised: Set<ParcelId>,
-  edit rng: Rng,
-) -> Draft? {
-  stay_count = draft.loads.size
-  if stay_count == 0 or rng.chance(0.7) {
-    neighborhood = nearby[rng.below(nearby.size)]
-    nothing = Set<ParcelId>()
-    spared = if promised.is_empty() or rng.chance(0.5) { promised } else { nothing }
-    if rng.chance(gather_chance) {
-      return gathered(problem, draft, neighborhood[0], spared, edit rng)
-    }
-
-    return rebuilt(problem, draft, neighborhood, spared, edit rng)
-  }
-
-  at = rng.below(stay_count)
-  if rng.chance(0.5) {
-    to = rng.between(at + 1, stay_count)
-    return draft.reordered(problem, at, to, is_reversed: rng.chance(0.5))
-  }
-
-  items = draft.loads[at][rng.below(draft.loads[at].size)].items
-  zones = problem.zones_for(items[rng.below(items.size)].address, draft.timetable.stays[at].seconds)
-  draft.reparked(problem, at, one_near(zones, edit rng))
-}
-
-// The first of these parcels, up to a full hand truck.
-fn first_load(items: [Item], capacity: Weight) -> [Item] {
-  var room = capacity
-  for at, item in items {
-    if item.weight > room { return items[..at] }
-    room -= item.weight
-  }
-
-  items
-}
-
-// Fills the day with what's been left out, beginning with the parcels that take the least time
-// each. Every pass allows half as long again for a parcel as the last one did.
-fn serve_quickest(problem: Problem, edit draft: Draft, edit rng: Rng) {
-  var seconds_each = 2
-  while seconds_each <= problem.shift.ends - problem.shift.starts {
-    left_out = draft.left_out(problem)
-    var waiting = left_out.chunks_by(item => item.address).list()
-    rng.shuffle(edit waiting)
-    for items in waiting {
-      zones = problem.addresses[items[0].address].zones.first_items(usual_zone_count)
-      var served = 0
-      while served < items.size {
-        batch = first_load(items[served..], problem.shift.capacity)
-        if not draft.add(problem, batch, zones, () => false, seconds_each * batch.size) { break }
-        served += batch.size
-      }
-    }
-
-    seconds_each += seconds_each / 2
-  }
-}
-
-// Gives up a run of stops, which may be all of them, to make room for a parcel that's left out.
-// Once the van is going there, the parcels around it are quick to add too.
-fn overhauled(
-  problem: Problem,
-  draft: Draft,
-  wanted: Item,
-  promised: Set<ParcelId>,
-  edit rng: Rng,
-) -> Draft {
-  from = if rng.chance(0.5) { 0 } else { rng.between(0, draft.loads.size) }
-  to = if rng.chance(0.5) { draft.loads.size } else { rng.between(from, draft.loads.size) }
-  var next = copy draft, given_up = List<AddressId>()
-  for loads in draft.loads[from..to] {
-    for load in loads { given_up.extend(load.items.map(item => item.address)) }
-  }
-
-  next.withdraw(problem, given_up, spared: promised)
-  _ = next.add(problem, [wanted], problem.addresses[wanted.address].zones, () => false)
-  serve_quickest(problem, edit next, edit rng)
-  next
-}
-
 // Once the day is full, a round can't free the time for a long drive or for many reloads, however
 // many parcels they would deliver. So the first draft has to be of roughly the right work.
 fn first_draft(problem: Problem, start: Draft, effort: Size, edit rng: Rng) -> Draft {
   var draft = copy start
   promised = start.parcels()
   everywhere = List.filled_by(problem.addresses.size, id => AddressId(id))
-  serve_all(problem, edit draft, everywhere, spared: promised, edit rng)
+  moves.serve_all(problem, edit draft, everywhere, spared: promised, edit rng)
   for _ in 0..effort * overhaul_count {
     left_out = draft.left_out(problem)
     wanted = rng.choice(left_out) else break
-    next = overhauled(problem, draft, wanted, promised, edit rng)
+    next = moves.overhauled(problem, draft, wanted, promised, edit rng)
     if rank(next) < rank(draft) { draft = next }
   }
 
@@ -367,7 +79,7 @@ fn anneal(
     temperature = first_temperature * (last_temperature / first_temperature).pow(progress)
     tolerance = -temperature * F64(timetable.finish_weight + 1) * (1.0 - rng.float()).ln()
 
-    next = varied(problem, current, nearby, promised, edit rng) else continue
+    next = moves.varied(problem, current, nearby, promised, edit rng) else continue
     next_rank = rank(next)
     if next_rank < best_rank { (best, best_rank) = (copy next, next_rank) }
     is_tolerable = next_rank.shortfall == current_rank.shortfall
@@ -383,7 +95,7 @@ fn anneal(
 
 // `start` has the promised parcels that have been found room for, if any, and hardly anything else.
 fn best_from(problem: Problem, start: Draft, effort: Size) -> Draft {
-  nearby = neighborhoods(problem)
+  nearby = moves.neighborhoods(problem)
   drafts = parallel.filled_by(chain_count, chain => {
     var rng = random.stream(0, chain)
     first = first_draft(problem, start, effort, edit rng)
@@ -398,7 +110,7 @@ data Choice { promises: Draft, whole: Draft }
 
 fn Choice.new(problem: Problem, take promises: Draft, edit rng: Rng) -> Choice {
   var whole = copy promises
-  serve_quickest(problem, edit whole, edit rng)
+  moves.serve_quickest(problem, edit whole, edit rng)
   Choice { promises, whole }
 }
 
@@ -410,13 +122,13 @@ fn best_choice(choices: [Choice]) -> Choice {
 // far leaves out, and a short search keeps what promises it can from there. That parcel stays
 // unless it costs a promise. `only` is the day with just its promised parcels.
 fn rivals(problem: Problem, only: Problem, start: Draft, effort: Size, chain: Int) -> List<Choice> {
-  nearby = neighborhoods(only)
+  nearby = moves.neighborhoods(only)
   rounds = round_count(nearby.size, 1) / (2 * rival_count)  // In all, that's half of a full search.
   var rng = random.stream(1, chain), found = List.filled(1, Choice(problem, start, edit rng))
   for _ in 0..effort * overhaul_count {
     best = best_choice(found)
     wanted = rng.choice(best.whole.left_out(problem)) else break
-    first = overhauled(only, best.promises, wanted, Set(), edit rng)
+    first = moves.overhauled(only, best.promises, wanted, Set(), edit rng)
     if not first.parcels().has(wanted.parcel) { continue }
     found.push(Choice(problem, anneal(only, nearby, first, Set(), rounds, edit rng), edit rng))
     if found.size > effort * rival_count { break }
@@ -433,7 +145,7 @@ fn Choice.might_beat(self, best: Draft) -> Bool {
 
 // The choice, once its promises have had a full search.
 fn Choice.polished(self, problem: Problem, only: Problem, effort: Size) -> Choice {
-  nearby = neighborhoods(only)
+  nearby = moves.neighborhoods(only)
   rounds = round_count(nearby.size, effort)
   choices = parallel.filled_by(chain_count, chain => {
     var rng = random.stream(2, chain)

@@ -7,19 +7,6 @@ fn best(files: Files, effort: Size = usual_effort) -> Draft {
 
 fn zones_used(draft: Draft) -> List<Size> { draft.timetable.stays.map(stay => stay.zone) }
 
-test "an address's parcels are packed into full loads" {
-  problem = Problem(day_of(street(parcels: "a,A,10\nb,A,20\nc,A,30\nd,A,40")))
-  batches = packed(problem.addresses[0].items, 50)
-  expect batches.map(batch => batch.map(item => item.parcel)) == [[3, 0], [2, 1]]
-}
-
-test "they can be packed by their promises" {
-  problem =
-    Problem(day_of(with_promises(street(), "a,A,10,\nb,A,20,12:00\nc,A,30,9:00\nd,A,40,12:00")))
-  batches = packed_by_promise(problem.addresses[0].items, 50)
-  expect batches.map(batch => batch.map(item => item.parcel)) == [List.filled(1, 2), [3], [1], [0]]
-}
-
 test "two promises are kept at the cost of one, and that parcel still goes" {
   draft = best(with_promises(street(), "a,A,1,08:17\nc,C,1,08:17\nc2,C,1,08:17"))
   expect zones_used(draft) == [1, 0] and draft.kept() == 2 and draft.delivered() == 3
