@@ -17,12 +17,31 @@ const max_calls = 24
 // time would otherwise go on finding that the far ones don't fit either.
 const usual_zone_count = 10
 
+// How often it's tried at them all, since the near ones may be shut or already used.
+const far_zone_chance = 0.02
+
+// When one of an address's zones is drawn, how often each is passed over for the next nearest.
+const next_zone_chance = 0.7
+
 // How often a possible place for a parcel is passed over. Some good plans can't be reached by
 // always taking the cheapest place, in any order.
 const overlook_chance = 0.03
 
-// How often a round serves a whole district again, and not just a neighborhood.
+// How often a round takes addresses out and puts them back. The others move whole stops.
+const rebuild_chance = 0.7
+
+// How often such a round serves a whole district again, and not just a neighborhood.
 const gather_chance = 0.01
+
+// How often a stop's calls are taken out along with the neighborhood.
+const whole_stop_chance = 0.2
+
+// How often an empty stay is added nearby, before the addresses are put back.
+const empty_stay_chance = 0.3
+
+// A district's size is the number of addresses to a random power, from 0 up to this. So it's as
+// likely to have 2 to 4 of them as 20 to 40. The part above 1 makes one in six take them all.
+const max_district_power = 1.2
 
 // The addresses that have parcels, in order of their walks from this one, which comes first.
 fn nearest_first(problem: Problem, id: AddressId) -> List<AddressId> {
@@ -32,6 +51,7 @@ fn nearest_first(problem: Problem, id: AddressId) -> List<AddressId> {
   nearest
 }
 
+// For each address that has parcels, itself and the few that are nearest.
 pub fn neighborhoods(problem: Problem) -> List<List<AddressId>> {
   parallel.map(
     problem.with_parcels(),
@@ -62,21 +82,41 @@ fn packed_by_promise(items: [Item], capacity: Weight) -> List<List<Item>> {
   in_order.chunks_by(item => item.promise).list().flat_map(alike => packed(alike, capacity))
 }
 
-// Adds as many of an address's parcels as there's room for. It's usually best to keep them
-// together, but apart they can fill the gaps in other loops.
+// The ways to add an address's parcels, and how many times in ten each is drawn. It's usually best
+// to keep them together, but apart they can fill the gaps in other loops.
+table Packing    | share: Int {
+  lightest_first | 1  // one at a time, to fit as many as possible into a full day
+  shuffled       | 1  // one at a time, so that a heavy one gets its turn
+  by_promise     | 4  // so that the urgent ones can go ahead of the rest
+  fewest_loads   | 4
+}
+
+fn draw_packing(edit rng: Rng) -> Packing {
+  var draw = rng.below(Packing.all.sum(packing => packing.share))
+  for packing in Packing.all {
+    if draw < packing.share { return packing }
+    draw -= packing.share
+  }
+
+  panic("the draw is less than the sum of the shares")
+}
+
+// Adds as many of an address's parcels as there's room for.
 fn serve(problem: Problem, edit draft: Draft, items: [Item], all_zones: [ZoneId], edit rng: Rng) {
   if items.is_empty() { return }
-  zones = all_zones.first_items(if rng.chance(0.02) { all_zones.size } else { usual_zone_count })
+  zones = all_zones.first_items(
+    if rng.chance(far_zone_chance) { all_zones.size } else { usual_zone_count }
+  )
   var batches = List<List<Item>>(), singles = List<Item>()
-  match rng.below(10) {
-    0 => singles = copy items
-    1 => {
+  match draw_packing(edit rng) {
+    :lightest_first => singles = copy items
+    :shuffled => {
       batches = items.map(item => List.filled(1, item))
       rng.shuffle(edit batches)
     }
-    2..=5 if items.any(item => item.is_promised()) =>
+    :by_promise if items.any(item => item.is_promised()) =>
       batches = packed_by_promise(items, problem.shift.capacity)
-    else => batches = packed(items, problem.shift.capacity)
+    :by_promise | :fewest_loads => batches = packed(items, problem.shift.capacity)
   }
 
   for batch in batches {
@@ -102,6 +142,8 @@ pub fn serve_all(
   rng.shuffle(edit addresses)
   for id in addresses {
     Address { items, zones, .. } = problem.addresses[id]
+
+    // The filter would keep them all, but it would copy the list, and this is a hot loop.
     if spared.is_empty() {
       serve(problem, edit draft, items, zones, edit rng)
     } else {
@@ -121,7 +163,7 @@ fn addresses_of(loads: [Load]) -> List<AddressId> {
 // Giving up a stop elsewhere is how a full day finds time for an address that's been left out.
 fn pick_addresses(draft: Draft, neighborhood: [AddressId], edit rng: Rng) -> List<AddressId> {
   var picked = copy neighborhood[..rng.between(1, neighborhood.size)]
-  if not draft.loads.is_empty() and rng.chance(0.2) {
+  if not draft.loads.is_empty() and rng.chance(whole_stop_chance) {
     var calls = addresses_of(draft.loads[rng.below(draft.loads.size)])
     first = if calls.size > max_calls { rng.between(0, calls.size - max_calls) } else { 0 }
     for id in calls[first..].first_items(max_calls) { _ = picked.push_unique(id) }
@@ -130,6 +172,7 @@ fn pick_addresses(draft: Draft, neighborhood: [AddressId], edit rng: Rng) -> Lis
   picked
 }
 
+// Takes out some addresses around a neighborhood, and puts them back wherever costs least.
 fn rebuilt(
   problem: Problem,
   draft: Draft,
@@ -140,13 +183,13 @@ fn rebuilt(
   addresses = pick_addresses(draft, neighborhood, edit rng)
   var next = copy draft
   next.withdraw(problem, addresses, spared)
-  is_opening = rng.chance(0.3)
-  if is_opening {
+  has_empty_stay = rng.chance(empty_stay_chance)
+  if has_empty_stay {
     next.open_stay(problem, one_near(problem.addresses[neighborhood[0]].zones, edit rng))
   }
 
   serve_all(problem, edit next, addresses, spared, edit rng)
-  if is_opening { next.withdraw(problem, []) }
+  if has_empty_stay { next.withdraw(problem, []) }
   next
 }
 
@@ -159,7 +202,7 @@ fn pick_district(
   edit rng: Rng,
 ) -> List<AddressId> {
   nearest = nearest_first(problem, center)
-  count = F64(nearest.size).pow(1.2 * rng.float()).to_int_clamped(1, nearest.size)
+  count = F64(nearest.size).pow(max_district_power * rng.float()).to_int_clamped(1, nearest.size)
   around = Set.of(nearest[..count])
   var picked = copy around
   for loads in draft.loads {
@@ -204,24 +247,24 @@ fn gathered(
 // One of these zones. An earlier one is likelier.
 fn one_near(zones: [ZoneId], edit rng: Rng) -> ZoneId {
   var at = 0
-  while rng.chance(0.7) { at += 1 }
+  while rng.chance(next_zone_chance) { at += 1 }
   zones[at % zones.size]
 }
 
 // A draft that differs a little from this one, or none if the change that was tried doesn't fit.
-// Half of the time, a rebuild leaves the promised parcels where they are.
+// Half of the time, a rebuild leaves the parcels in `settled` where they are.
 pub fn varied(
   problem: Problem,
   draft: Draft,
   nearby: [List<AddressId>],
-  promised: Set<ParcelId>,
+  settled: Set<ParcelId>,
   edit rng: Rng,
 ) -> Draft? {
   stay_count = draft.loads.size
-  if stay_count == 0 or rng.chance(0.7) {
+  if stay_count == 0 or rng.chance(rebuild_chance) {
     neighborhood = nearby[rng.below(nearby.size)]
     nothing = Set<ParcelId>()
-    spared = if promised.is_empty() or rng.chance(0.5) { promised } else { nothing }
+    spared = if settled.is_empty() or rng.chance(0.5) { settled } else { nothing }
     if rng.chance(gather_chance) {
       return gathered(problem, draft, neighborhood[0], spared, edit rng)
     }
@@ -274,12 +317,12 @@ pub fn serve_quickest(problem: Problem, edit draft: Draft, edit rng: Rng) {
 }
 
 // Gives up a run of stops, which may be all of them, to make room for a parcel that's left out.
-// Once the van is going there, the parcels around it are quick to add too.
+// Once the van is going there, the parcels around it are quick to add too. Those in `spared` stay.
 pub fn overhauled(
   problem: Problem,
   draft: Draft,
   wanted: Item,
-  promised: Set<ParcelId>,
+  spared: Set<ParcelId>,
   edit rng: Rng,
 ) -> Draft {
   from = if rng.chance(0.5) { 0 } else { rng.between(0, draft.loads.size) }
@@ -289,7 +332,7 @@ pub fn overhauled(
     for load in loads { given_up.extend(load.items.map(item => item.address)) }
   }
 
-  next.withdraw(problem, given_up, spared: promised)
+  next.withdraw(problem, given_up, spared)
   _ = next.add(problem, [wanted], problem.addresses[wanted.address].zones, () => false)
   serve_quickest(problem, edit next, edit rng)
   next
