@@ -102,8 +102,7 @@ pub fn anneal(
 
 // The best draft that's found by adding the rest of the parcels to `start`. Those that it already
 // has were placed with care, so the first draft is built around them.
-pub fn best_from(problem: Problem, start: Draft, effort: Size) -> Draft {
-  nearby = moves.neighborhoods(problem)
+pub fn best_from(problem: Problem, nearby: [List<AddressId>], start: Draft, effort: Size) -> Draft {
   drafts = in_chains(:main_search, (edit rng) => {
     first = first_draft(problem, start, effort, edit rng)
     anneal(problem, nearby, first, start.parcels(), round_count(nearby.size, effort), edit rng)
