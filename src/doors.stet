@@ -15,6 +15,20 @@ pub data Door {
   promise: Time? = none,
 }
 
+// A stay's doors, in the order of its calls. The search copies stays all the time, so the copies
+// share one list, and a stay with no doors has none.
+pub type Doors { frozen: Frozen<List<Door>>? = none }
+
+pub fn Doors.new(take list: List<Door> = []) -> Doors {
+  Doors { frozen: if list.is_empty() { none } else { Frozen.of(list) } }
+}
+
+pub fn Doors.is_empty(self) -> Bool { @frozen is none }
+
+pub fn Doors.list(self) -> [Door] {
+  if @frozen is some(list) { list.value } else { [] }
+}
+
 // `door_wait` is for all the stay's doors, and `late` counts the promises that it misses.
 pub data Timing { parks: Int, door_wait: Int = 0, late: Int = 0 }
 

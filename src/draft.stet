@@ -201,12 +201,12 @@ fn add_doors(edit timed: List<Door>, problem: Problem, items: [Item], call: Size
 // The stay, with these parcels in one of its openings.
 fn with_batch(problem: Problem, stay: Stay, opening: Opening, batch: [Item]) -> Stay {
   moved = if opening.is_new_call { opening.call } else { opening.call + 1 }
-  unmoved = stay.timed().partition_point(door => door.call < moved)
+  unmoved = stay.doors.list().partition_point(door => door.call < moved)
   var timed = List<Door>()
-  timed.reserve(stay.timed().size + batch.size)
-  timed.extend(stay.timed()[..unmoved])
+  timed.reserve(stay.doors.list().size + batch.size)
+  timed.extend(stay.doors.list()[..unmoved])
   add_doors(edit timed, problem, batch, opening.call, opening.offset)
-  for door in stay.timed()[unmoved..] {
+  for door in stay.doors.list()[unmoved..] {
     timed.push(Door {
       ..door,
       call: door.call + Int(opening.is_new_call),
@@ -227,7 +227,7 @@ fn Draft.prospects(
 ) -> List<Prospect> {
   stay = @timetable.stays[at]
   soonest = @timetable.soonest(problem, at)
-  var found = List<Prospect>(), ahead = stay.timed(), waited = 0
+  var found = List<Prospect>(), ahead = stay.doors.list(), waited = 0
   found.reserve(openings.size)
   for opening in openings {
     while waited < stay.door_wait and ahead[0].call < opening.call {
@@ -326,7 +326,7 @@ fn Draft.cheapest_placement(
     // However the address is added, the stay takes at least as long as one for it alone.
     least = problem.shift.park + problem.lone_loop_seconds(id, stay.zone) - stay.seconds
     if not @timetable.might_afford(problem, at, least, to_beat) or overlooks() { continue }
-    if is_timed or stay.doors is not none {
+    if is_timed or not stay.doors.is_empty() {
       openings = @openings(problem, at, id, weight, overlooks)
       (placement, cost) = @cheapest_opening(problem, at, openings, batch, to_beat) else continue
       (best, to_beat) = (placement, cost)
@@ -530,7 +530,7 @@ pub fn Draft.sort_loops(edit self, problem: Problem) {
     stays[at] = stay_for(problem, stays[at].zone, in_order)
     timetable = Timetable.of(problem, stays) else continue
     (was, now) = (@timetable.stays[at], timetable.stays[at])
-    if now.leaves() != was.leaves() or now.late > was.late { continue }
+    if now.leaves() != was.leaves() or now.late_so_far > was.late_so_far { continue }
     (loads, @timetable) = (in_order, timetable)
   }
 }

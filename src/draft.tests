@@ -1,3 +1,4 @@
+import ./doors { Doors }
 import ./input { Files }
 import ./samples { at, day_of, random_timed_day, street, with_hours, with_promises }
 import ./time_window { all_day }
@@ -140,10 +141,12 @@ test "a stay's doors are those of its loops, however the parcels were added" (se
   stays =
     List.filled_by(draft.loads.size, at => stay_for(problem, draft.zones()[at], draft.loads[at]))
   afresh = Timetable.of(problem, stays) else panic("the draft fits the day")
-  expect afresh.stays.map(stay => Stay { ..stay, doors: none })
-    == draft.timetable.stays.map(stay => Stay { ..stay, doors: none })
-  expect afresh.stays.map(stay => Set.of(stay.timed().map(door => (door.call, door.offset))))
-    == draft.timetable.stays.map(stay => Set.of(stay.timed().map(door => (door.call, door.offset))))
+  expect afresh.stays.map(stay => Stay { ..stay, doors: Doors() })
+    == draft.timetable.stays.map(stay => Stay { ..stay, doors: Doors() })
+  expect afresh.stays.map(stay => Set.of(stay.doors.list().map(door => (door.call, door.offset))))
+    == draft.timetable.stays.map(
+      stay => Set.of(stay.doors.list().map(door => (door.call, door.offset)))
+    )
 }
 
 // Zones that are always open, with no limit, never make the van park later for more work.

@@ -5,36 +5,32 @@
 // shortening a stay or dropping one always leaves a timetable that works.
 import ./clock
 import ./day { ZoneId }
-import ./doors { Door, Timing }
+import ./doors { Door, Doors, Timing }
 import ./problem { Problem, Spot }
 import ./time_window
 
 pub data Stay {
   zone: ZoneId,
   seconds: Int,  // of work, which leaves out any wait at a door
-  doors: Frozen<List<Door>>? = none,
+  doors: Doors = Doors(),
   parks: Int = 0,
   door_wait: Int = 0,
-  waited: Int = 0,  // the time spent waiting so far, by the end of this stay
-  late: Int = 0,    // the promises missed so far, by the end of this stay
-  latest: Int = 0,  // parking any later than this would break a sign, or outlast the shift
+  waited_so_far: Int = 0,  // the day's waits, up to the end of this stay
+  late_so_far: Int = 0,    // the day's missed promises, up to the end of this stay
+  latest: Int = 0,         // parking any later than this would break a sign, or outlast the shift
 }
 
 // A stay that hasn't been given its times yet.
-pub fn Stay.new(zone: ZoneId, seconds: Int, take timed: List<Door>) -> Stay {
-  Stay { zone, seconds, doors: if timed.is_empty() { none } else { Frozen.of(timed) } }
-}
-
-pub fn Stay.timed(self) -> [Door] {
-  if @doors is some(timed) { timed.value } else { [] }
+pub fn Stay.new(zone: ZoneId, seconds: Int, take doors: List<Door>) -> Stay {
+  Stay { zone, seconds, doors: Doors(doors) }
 }
 
 pub fn Stay.leaves(self) -> Int { @parks + @seconds + @door_wait }
 
 // The earliest that this stay can begin, from `ready` on.
 pub inline fn Stay.timing(self, problem: Problem, ready: Int) -> Timing? {
-  if @doors is some(timed) {
-    return doors.earliest(problem, @zone, @seconds, timed.value, ready)
+  if not @doors.is_empty() {
+    return doors.earliest(problem, @zone, @seconds, @doors.list(), ready)
   }
 
   Timing { parks: try time_window.earliest_start(problem.windows[@zone], ready, @seconds) }
@@ -80,7 +76,7 @@ fn retimed(problem: Problem, take stays: List<Stay>, first: Size, end: Size) -> 
     timing = try stay.timing(problem, ready)
     waited += timing.parks - arrives + timing.door_wait
     late += timing.late
-    (stay.parks, stay.door_wait, stay.waited, stay.late) =
+    (stay.parks, stay.door_wait, stay.waited_so_far, stay.late_so_far) =
       (timing.parks, timing.door_wait, waited, late)
     here = zone
     now = stay.leaves()
@@ -128,11 +124,11 @@ fn free_before(problem: Problem, stays: [Stay], at: Size) -> Int {
 }
 
 fn waited_before(stays: [Stay], at: Size) -> Int {
-  if at == 0 { 0 } else { stays[at - 1].waited }
+  if at == 0 { 0 } else { stays[at - 1].waited_so_far }
 }
 
 fn late_before(stays: [Stay], at: Size) -> Int {
-  if at == 0 { 0 } else { stays[at - 1].late }
+  if at == 0 { 0 } else { stays[at - 1].late_so_far }
 }
 
 fn cost_of(returns: Int, waited: Int, late: Int) -> Int {
@@ -169,7 +165,7 @@ fn Timetable.might_resume(
   to_beat: Int,
 ) -> Bool {
   (latest, delay) = if @stays.get(at) is some(next) {
-    (next.latest, arrives - next.parks - (@waited - next.waited + next.door_wait))
+    (next.latest, arrives - next.parks - (@waited - next.waited_so_far + next.door_wait))
   } else {
     (Int(problem.shift.ends), arrives - @returns)
   }
@@ -203,7 +199,7 @@ fn Timetable.cost_with(
     } else if ready <= stay.parks {
       // More work never lets the van get here sooner, so a stay that isn't held up keeps its times.
       waited += stay.parks - arrives + stay.door_wait
-      late += stay.late - late_before(@stays, to + step - run.size)
+      late += stay.late_so_far - late_before(@stays, to + step - run.size)
       now = stay.leaves()
       continue
     }
@@ -219,7 +215,7 @@ fn Timetable.cost_with(
     now = parks + stay.seconds + door_wait
     moved.push(Stay { zone: here, seconds: stay.seconds, parks, door_wait })
     if not is_added
-        and (parks > stay.latest or @cost + late_weight * (late - stay.late) >= to_beat) {
+        and (parks > stay.latest or @cost + late_weight * (late - stay.late_so_far) >= to_beat) {
       return none
     }
   }
@@ -233,7 +229,7 @@ fn Timetable.cost_with(
 // able to park sooner than it does now.
 pub fn Timetable.soonest(self, problem: Problem, at: Size) -> Int {
   stay = @stays[at]
-  if stay.doors is none { return stay.parks }
+  if stay.doors.is_empty() { return stay.parks }
   free_before(problem, @stays, at) + problem.drive(spot_before(problem, @stays, at), stay.zone)
 }
 
@@ -263,7 +259,7 @@ pub fn Timetable.cost_if_lengthened(
   stay = @stays[at]
   timing = try fuller.timing(problem, @soonest(problem, at))
   leaves = timing.parks + timing.door_wait + fuller.seconds
-  newly_late = late_before(@stays, at) + timing.late - stay.late
+  newly_late = late_before(@stays, at) + timing.late - stay.late_so_far
   if not @might_lengthen(problem, at, fuller.seconds - stay.seconds, leaves, newly_late, to_beat) {
     return none
   }

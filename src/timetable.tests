@@ -64,22 +64,22 @@ fn Drawn.stay(self) -> Stay {
 }
 
 fn Drawn.added_to(self, old_stay: Stay) -> Stay {
-  var timed = copy old_stay.timed()
+  var doors = copy old_stay.doors.list()
   work = @minutes * 60 + if @door is none { 0 } else { 120 }
   if @door is none or @door?.is_first == true {
-    timed = timed.map(door => Door { ..door, call: door.call + 1, offset: door.offset + work })
+    doors = doors.map(door => Door { ..door, call: door.call + 1, offset: door.offset + work })
   }
 
   if @door is some(DrawnDoor { address, is_first, promise }) {
     door = Door { call: 0, offset: 0, address, promise: promise.map(hour => 3600 * hour) }
     if is_first {
-      timed.insert(0, door)
+      doors.insert(0, door)
     } else {
-      timed.push(Door { ..door, call: 9, offset: old_stay.seconds })
+      doors.push(Door { ..door, call: 9, offset: old_stay.seconds })
     }
   }
 
-  Stay(old_stay.zone, old_stay.seconds + work, timed)
+  Stay(old_stay.zone, old_stay.seconds + work, doors)
 }
 
 test "skipping what can't be afforded never misses the cheapest change" (
