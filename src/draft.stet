@@ -463,12 +463,20 @@ pub fn Draft.withdraw(
 }
 
 // Adds a stay with nothing to do yet, if there's room for it. No one address may be worth a new
-// stop, but once the parking is paid for, several may move to it. `withdraw` drops it if none do.
-pub fn Draft.open_stay(edit self, problem: Problem, zone: ZoneId) {
+// stop, but once the parking is paid for, several may move to it.
+pub fn Draft.add_empty_stay(edit self, problem: Problem, zone: ZoneId) {
   run = [stay_for(problem, zone, [])]
   (at, _) = @timetable.cheapest_position(problem, run, any_cost) else return
   @timetable.splice(problem, at, at, run)
   @loads.insert(at, [])
+}
+
+// Drops each stay that was added empty, and has been given nothing to do.
+pub fn Draft.drop_empty_stays(edit self, problem: Problem) {
+  while @loads.find_where(loads => loads.is_empty()) is some(at) {
+    @loads.remove_range(at, at + 1)
+    @timetable = @timetable.without(problem, at, at + 1)
+  }
 }
 
 // The draft with the stays in `from..to` replaced by a run of others, at their cheapest position.
@@ -480,8 +488,7 @@ fn Draft.with_replaced(
   run: [Stay],
   loads: [List<Load>],
 ) -> Draft? {
-  var timetable = Timetable.of(problem, @timetable.stays[..from] + @timetable.stays[to..])
-    else panic("doing less never takes longer")
+  var timetable = @timetable.without(problem, from, to)
   (at, _) = try timetable.cheapest_position(problem, run, any_cost)
   timetable.splice(problem, at, at, run)
   var all_loads = @loads[..from] + @loads[to..]

@@ -62,14 +62,14 @@ test "withdrawing an address takes all its parcels, and the loops and stops that
 
 fn Draft.zones(self) -> List<ZoneId> { @timetable.stays.map(stay => stay.zone) }
 
-test "a stay that was opened attracts parcels, and is dropped if it gets none" {
+test "an empty stay attracts parcels, and is dropped if it gets none" {
   problem = Problem(day_of(street(parcels: "b,B,10")))
   var draft = Draft.empty(problem)
-  draft.open_stay(problem, 0)
-  draft.open_stay(problem, 1)
+  draft.add_empty_stay(problem, 0)
+  draft.add_empty_stay(problem, 1)
   draft.fill(problem)
   expect draft.zones() == [0, 1] and draft.layout() == "[[[0]], []]"
-  draft.withdraw(problem, [])
+  draft.drop_empty_stays(problem)
   expect draft.zones() == [0]
 }
 

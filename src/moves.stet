@@ -185,11 +185,11 @@ fn rebuilt(
   next.withdraw(problem, addresses, spared)
   has_empty_stay = rng.chance(empty_stay_chance)
   if has_empty_stay {
-    next.open_stay(problem, one_near(problem.addresses[neighborhood[0]].zones, edit rng))
+    next.add_empty_stay(problem, one_near(problem.addresses[neighborhood[0]].zones, edit rng))
   }
 
   serve_all(problem, edit next, addresses, spared, edit rng)
-  if has_empty_stay { next.withdraw(problem, []) }
+  if has_empty_stay { next.drop_empty_stays(problem) }
   next
 }
 

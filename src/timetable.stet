@@ -64,6 +64,11 @@ pub fn Timetable.of(problem: Problem, take stays: List<Stay>) -> Timetable? {
   retimed(problem, stays, 0, count)
 }
 
+// The timetable with the stays in `from..to` taken out.
+pub fn Timetable.without(self, problem: Problem, from: Size, to: Size) -> Timetable {
+  Timetable.of(problem, @stays[..from] + @stays[to..]) else panic("doing less never takes longer")
+}
+
 // Works out the times again, when only the stays in `first..end` are new.
 fn retimed(problem: Problem, take stays: List<Stay>, first: Size, end: Size) -> Timetable? {
   var here = spot_before(problem, stays, first), waited = waited_before(stays, first)
