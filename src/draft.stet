@@ -1,11 +1,9 @@
 // A plan in the making: the van's stays, and what goes on the hand truck at each.
 import ./day { ParcelId, Shift, Weight, ZoneId }
 import ./doors { Door }
+import ./load { Load, add_doors, for_each_leg, stay_for }
 import ./problem { Address, AddressId, Item, Problem }
 import ./timetable { Stay, Timetable, late_weight }
-
-// A loop's parcels, in the order that they're handed over. Those for one address are together.
-pub data Load { items: List<Item>, weight: Weight, seconds: Int }
 
 // `loads` has an entry for each of the timetable's stays.
 pub type Draft { pub readonly timetable: Timetable, pub readonly loads: List<List<Load>> }
@@ -52,51 +50,6 @@ pub fn Draft.parcels(self) -> Set<ParcelId> {
 pub fn Draft.left_out(self, problem: Problem) -> List<Item> {
   loaded = @parcels()
   problem.addresses.flat_map(address => address.items.filter(item => not loaded.has(item.parcel)))
-}
-
-// How long it takes to load these parcels, deliver them in order and walk back to the van.
-fn loop_seconds(problem: Problem, zone: ZoneId, items: [Item]) -> Int {
-  require items.size > 0
-
-  var here = items[0].address
-  var seconds = problem.shift.load + Int(problem.addresses[here].to_zones[zone])
-  for item in items {
-    if item.address == here { continue }
-    seconds += problem.shift.handover + Int(problem.addresses[here].to_addresses[item.address])
-    here = item.address
-  }
-
-  seconds + problem.shift.handover + Int(problem.addresses[here].to_zones[zone])
-}
-
-fn Load.new(problem: Problem, zone: ZoneId, take items: List<Item>) -> Load {
-  weight: Weight = items.sum(item => item.weight)
-  Load { seconds: loop_seconds(problem, zone, items), items, weight }
-}
-
-// The best position in this loop for an address, and the time that it adds.
-fn Load.cheapest_call(self, problem: Problem, zone: ZoneId, id: AddressId) -> (Size, Int) {
-  address = problem.addresses[id]
-  first = problem.addresses[@items[0].address]
-  var position = 0
-  var detour = Int(address.to_zones[zone])
-    + Int(address.to_addresses[@items[0].address])
-    - Int(first.to_zones[zone])
-  for at, item in @items {
-    if item.address == id { return (at, 0) }
-    before = problem.addresses[item.address]
-    onward = if @items.get(at + 1) is some(next) {
-      if next.address == item.address { continue }
-      Int(address.to_addresses[next.address]) - Int(before.to_addresses[next.address])
-    } else {
-      Int(address.to_zones[zone]) - Int(before.to_zones[zone])
-    }
-
-    extra = Int(address.to_addresses[item.address]) + onward
-    if extra < detour { (position, detour) = (at + 1, extra) }
-  }
-
-  (position, detour + problem.shift.handover)
 }
 
 // The quickest way to deliver to an address from one of the stays, and the time that it adds.
@@ -147,55 +100,29 @@ fn Draft.openings(
     has_room = weight <= capacity - load.weight and not overlooks()
     can_add_call = has_room and not load.items.any(item => item.address == id)
 
-    // `walk` is from the place before, and `direct` is from there to the next call.
-    var now = starts + loading, walk = from_van, before: AddressId? = none
-    for position, item in load.items {
-      if item.address == before { continue }
-      next = problem.addresses[item.address]
-      direct = Int(if before is some(last) { next.to_addresses[last] } else { next.to_zones[zone] })
-      onward = Int(address.to_addresses[item.address])
+    var inward = from_van
+    for_each_leg(problem, zone, load.items, leg => {
+      onward = address.walk_to(leg.to, zone)
       opening = Opening {
-        slot: :in_loop(stay, at, position),
+        slot: :in_loop(stay, at, leg.position),
         call,
-        offset: now + walk,
-        work: walk + handover + onward - direct,
+        offset: starts + leg.sets_out + inward,
+        work: inward + handover + onward - leg.seconds,
       }
 
       if can_add_call { found.push(opening) }
-      if has_room and item.address == id {
+      if has_room and leg.to == id {
         found.push(Opening { ..opening, work: 0, is_new_call: false })
       }
 
-      (now, walk, before, call) = (now + direct + handover, onward, item.address, call + 1)
-    }
+      if leg.to is not none { call += 1 }
+      inward = onward
+    })
 
     starts += load.seconds
-    if can_add_call {
-      work = walk + handover + from_van - (starts - now)
-      found.push(Opening {
-        slot: :in_loop(stay, at, load.items.size),
-        call,
-        offset: now + walk,
-        work,
-      })
-    }
   }
 
   found
-}
-
-// Adds the entries for a call that hands over these parcels, if its time matters.
-fn add_doors(edit timed: List<Door>, problem: Problem, items: [Item], call: Size, offset: Int) {
-  address = items[0].address
-  for item in items {
-    if problem.deadline(item) is some(promise) {
-      timed.push(Door { call, offset, address, promise })
-    }
-  }
-
-  if timed.last()?.call != call and problem.addresses[address].hours is not none {
-    timed.push(Door { call, offset, address })
-  }
 }
 
 // The stay, with these parcels in one of its openings.
@@ -411,23 +338,6 @@ pub fn Draft.fill(edit self, problem: Problem) {
   }
 }
 
-fn stay_for(problem: Problem, zone: ZoneId, loads: [Load]) -> Stay {
-  var timed = List<Door>(), call = 0, starts: Int = problem.shift.park
-  for load in loads {
-    var now = starts + problem.shift.load, before: AddressId? = none
-    for items in load.items.chunks_by(item => item.address) {
-      next = problem.addresses[items[0].address]
-      now += Int(if before is some(last) { next.to_addresses[last] } else { next.to_zones[zone] })
-      add_doors(edit timed, problem, items, call, now)
-      (now, before, call) = (now + problem.shift.handover, items[0].address, call + 1)
-    }
-
-    starts += load.seconds
-  }
-
-  Stay(zone, starts, timed)
-}
-
 // Takes out every parcel for these addresses that isn't spared, and then any loop or stay that has
 // nothing to do.
 pub fn Draft.withdraw(
@@ -505,18 +415,6 @@ pub fn Draft.reordered(self, problem: Problem, from: Size, to: Size, is_reversed
   }
 
   @with_replaced(problem, from, to, run, loads)
-}
-
-// The same circuit of addresses, entered wherever is quickest from this zone.
-fn Load.from_zone(self, problem: Problem, zone: ZoneId) -> Load {
-  var best = Load(problem, zone, @items)
-  for at in 1..@items.size {
-    if @items[at].address == @items[at - 1].address { continue }
-    turned = Load(problem, zone, @items[at..] + @items[..at])
-    if turned.seconds < best.seconds { best = turned }
-  }
-
-  best
 }
 
 // Walks one stay's loops from another zone, and moves the stay to its cheapest position.

@@ -3,7 +3,8 @@
 import parallel
 import random { Rng }
 import ./day { ParcelId, Weight, ZoneId }
-import ./draft { Draft, Load }
+import ./draft { Draft }
+import ./load { Load }
 import ./problem { Address, AddressId, Item, Problem }
 
 // A round takes out at most this many neighbors.

@@ -1,7 +1,8 @@
 // Makes a day's plan: finds a draft, spells out its routes and times, and checks the result.
 import ./check
 import ./day { Day }
-import ./draft { Draft, Load }
+import ./draft { Draft }
+import ./load { Load }
 import ./network { Network, Place, Route }
 import ./plan { Call, Loop, Plan, Stop, Undeliverable }
 import ./problem { Problem }

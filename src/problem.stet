@@ -25,6 +25,11 @@ pub data Address {
   hours: List<Window>?,  // none if it's open all through the shift
 }
 
+// The walk, either way, between this address and another, or the van in its zone if that's none.
+pub inline fn Address.walk_to(self, other: AddressId?, zone: ZoneId) -> Int {
+  Int(if other is some(id) { @to_addresses[id] } else { @to_zones[zone] })
+}
+
 pub data Problem {
   shift: Shift,
   windows: List<List<Window>>,  // for each zone
