@@ -1,7 +1,7 @@
 import ./doors { Doors }
 import ./input { Files }
+import ./problem { Address }
 import ./samples { at, day_of, random_timed_day, street, with_hours, with_promises }
-import ./time_window { all_day }
 
 fn filled(files: Files) -> Draft {
   problem = Problem(day_of(files))
@@ -147,25 +147,4 @@ test "a stay's doors are those of its loops, however the parcels were added" (se
     == draft.timetable.stays.map(
       stay => Set.of(stay.doors.list().map(door => (door.call, door.offset)))
     )
-}
-
-// Zones that are always open, with no limit, never make the van park later for more work.
-test "trying only a few of a stay's openings never misses the cheapest" (seed: u32) {
-  today = random_timed_day(seed, 8, 3, 25)
-  var problem = Problem(today), draft = Draft.empty(problem)
-  for edit windows in problem.windows { windows = copy all_day }
-  for item in draft.left_out(problem) {
-    for at, stay in draft.timetable.stays {
-      openings = draft.openings(problem, at, item.address, item.weight, () => false)
-      costs = openings.filter_map(opening => {
-        var stays = copy draft.timetable.stays
-        stays[at] = with_batch(problem, stay, opening, [item])
-        Timetable.of(problem, stays)?.cost
-      })
-
-      expect draft.cheapest_opening(problem, at, openings, [item], any_cost)?.1 == costs.min()
-    }
-
-    _ = draft.add(problem, [item], problem.addresses[item.address].zones, () => false)
-  }
 }

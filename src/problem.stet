@@ -76,8 +76,8 @@ fn out_and_back(shift: Shift, walk: TravelTime) -> Int {
   shift.load + 2 * Int(walk) + shift.handover
 }
 
-pub fn Problem.lone_loop_seconds(self, address: AddressId, zone: ZoneId) -> Int {
-  out_and_back(@shift, @addresses[address].to_zones[zone])
+pub fn Address.lone_loop_seconds(self, shift: Shift, zone: ZoneId) -> Int {
+  out_and_back(shift, @to_zones[zone])
 }
 
 // The drives between the depot and each zone.
