@@ -1,6 +1,7 @@
-// Reads a day from its CSV files.
+// What each of a day's files means. csv_file.stet reads their rows.
 import csv
 import ./clock { Seconds, Time }
+import ./csv_file { BadRow }
 import ./day { Day, Parcel, Shift, Weight, Zone }
 import ./network { Link, Network, Place }
 import ./sign { Row, Sign }
@@ -12,9 +13,6 @@ pub data Files { drive: Text, walk: Text, zones: Text, parcels: Text, hours: Tex
 pub type File = drive | walk | zones | parcels | hours
 pub data BadFile { file: File, message: Text }
 pub data UnknownDepot {}
-
-// A row that's well formed, but can't be used.
-data BadRow { message: Text }
 
 type Name = Text where not it.is_empty(), "can't be blank"
 type Minutes = Int where 1 <= it <= clock.day_seconds / 60
@@ -41,78 +39,11 @@ ZoneRow is csv.Csv
 ParcelRow is csv.Csv
 HoursRow is csv.Csv
 
-fn column_name(heading: Str) -> Text { heading.trim().lower_ascii() }
-
-// The reader refuses any repeated heading, so this numbers those of the columns that aren't used.
-fn with_others_numbered<T: csv.Csv>(text: Str) -> Text {
-  var header = csv.reader(text, ','), changes = List<csv.Change>()
-  if not header.next() { return text }
-  for column, heading in header.row {
-    if csv.column_names<T>().has(column_name(heading)) { continue }
-    changes.push(:set(header.row_number, column, "{column} {heading}"))
-  }
-
-  csv.with_changes(text, csv.Writer.for_programs(','), changes) catch csv.MissingRow(_) {
-    panic("the header has just been read")
-  }
-}
-
 const optional_columns: [Str] = ["deliver_by", "days"]
 
-// What's left of a heading without its case, spaces, hyphens, underscores and a final s.
-fn stem(heading: Str) -> Text {
-  var letters = ""
-  for letter in heading.chars {
-    if letter.is_space() or letter is '_' | '-' | '\u{2010}' | '\u{2011}' { continue }
-    letters.push_char(letter.lower_ascii())
-  }
-
-  letters.trim_suffix("s")
-}
-
-// The first of the file's headings that could be a slip for this column's name.
-fn heading_like(text: Str, column: Str) -> Text? {
-  var header = csv.reader(text, ',')
-  if not header.next() { return none }
-  header.row.first_where(heading => stem(heading) == stem(column))
-}
-
 fn for_each_row<T: csv.Csv + Owned>(file: File, text: Str, handle: fn(T) fails BadRow) {
-  var line = 1
-  {
-    numbered = with_others_numbered<T>(text)
-    var reader = csv.named_reader(numbered, ',')
-    reader.rename_columns(column_name)
-
-    for column in csv.column_names<T>() {
-      if reader.names.has(column) { continue }
-
-      // Without this, a file that has one row and no header would be read as having no rows.
-      if not optional_columns.has(column) {
-        fail BadRow { message: "expected a column named {column}" }
-      }
-
-      if heading_like(text, column) is some(heading) {
-        fail BadRow { message: "the heading \"{heading}\" should be {column}" }
-      }
-    }
-
-    while reader.next() {
-      line = reader.line
-      if reader.row.all(cell => cell.is_blank()) { continue }
-      handle(reader.decode<T>(csv.RecordOptions {
-        trim_cells: true,
-        allow_missing: optional_columns,
-      }))
-    }
-  } catch e {
-    message = match e {
-      csv.ParseError(error) => "{error}"
-      csv.RecordError(error) => "{error}"
-      BadRow(row) => "{row.message}, on line {line}"
-    }
-
-    fail BadFile { file, message }
+  csv_file.for_each_row<T>(text, optional_columns, handle) catch e {
+    fail BadFile { file, message: e.message }
   }
 }
 
