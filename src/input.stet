@@ -171,39 +171,65 @@ fn part_on(weekday: Weekday?, row: Row, days_cell: Str) -> Row? {
   )
 }
 
-// A zone has a row for each line of its sign that covers some of the day.
-fn add_zone_row(edit by_name: Map<Text, Zone>, row: ZoneRow, place: Place, weekday: Weekday?) {
-  proved require if by_name.get(row.zone) is some(zone) { zone.place == place }
+// Whether `after` is the rows in `before`, and then just the part of this one that's for the day.
+spec fn adds_part(
+  before: [Row],
+  after: [Row],
+  row: Row,
+  days_cell: Str,
+  weekday: Weekday?,
+) -> Bool {
+  if is_part(none, row, days_cell, weekday) { return after == before }
+  after.last() is some(added)
+    and is_part(added, row, days_cell, weekday)
+    and after == before + [added]
+}
 
+// What the rows so far say of a zone. If none of them covers any of the day, its sign is empty and
+// it has no `first_open_row`.
+data ListedZone { place: Place, sign: Sign = Sign(), first_open_row: Int? = none }
+
+// A zone has a row for each line of its sign that covers some of the day.
+fn add_zone_row(
+  edit listed: Map<Text, ListedZone>,
+  row: ZoneRow,
+  row_number: Int,
+  place: Place,
+  weekday: Weekday?,
+) {
   // The day's part of the row goes on its own zone's sign, after those that were there.
   claim if succeeds {
-    any written: Row {
+    listed.get(row.zone) is some(zone) and zone.place == place and any written: Row {
       says(row, written)
-        and if is_part(none, written, row.days, weekday) {
-          identical(by_name, old by_name)
-        } else {
-          by_name.get(row.zone) is some(zone)
-            and zone.place == place
-            and zone.sign.rows.last() is some(added)
-            and is_part(added, written, row.days, weekday)
-            and zone.sign.rows == rows_of(old by_name, row.zone) + [added]
-        }
+        and adds_part(rows_of(old listed, row.zone), zone.sign.rows, written, row.days, weekday)
     }
   }
 
+  // No row moves a zone, or changes another.
+  claim if (old listed).get(row.zone) is some(before) {
+    listed.get(row.zone)?.place == before.place
+  }
+
   claim every other: Text {
-    other == row.zone or by_name.get(other) == (old by_name).get(other)
+    other == row.zone or listed.get(other) == (old listed).get(other)
+  }
+
+  // Even a row for another day lists the zone, since it counts when a parcel's reason is chosen.
+  edit zone = listed.get_or_insert(row.zone, ListedZone { place })
+  if zone.place != place {
+    fail BadRow { message: "zone \"{row.zone}\" is at another place in an earlier row" }
   }
 
   part = part_on(weekday, row.sign_row(), row.days) else return
-  edit zone = by_name.get_or_insert(row.zone, Zone { name: row.zone, place, sign: Sign() })
   if not zone.sign.add(part) {
     fail BadRow { message: "these hours overlap an earlier row of zone \"{row.zone}\"" }
   }
+
+  zone.first_open_row = zone.first_open_row else row_number
 }
 
-spec fn rows_of(by_name: Map<Text, Zone>, name: Text) -> [Row] {
-  if by_name.get(name) is some(zone) { zone.sign.rows } else { [] }
+spec fn rows_of(listed: Map<Text, ListedZone>, name: Text) -> [Row] {
+  if listed.get(name) is some(zone) { zone.sign.rows } else { [] }
 }
 
 fn read_zones(text: Str, places: Places, weekday: Weekday?) -> List<Zone> {
@@ -211,11 +237,9 @@ fn read_zones(text: Str, places: Places, weekday: Weekday?) -> List<Zone> {
     every zone in result { zone.sign.is_in_minutes() }
   }
 
-  var by_name = Map<Text, Zone>()
-  var zone_places = Map<Text, Place>()  // This has the other days' zones too.
+  var listed = Map<Text, ListedZone>(), row_count = 0
   for_each_row<ZoneRow>(:zones, text, row => {
-    invariant every _, zone in by_name { zone.sign.is_in_minutes() }
-    invariant every name, zone in by_name { zone_places.get(name) == zone.place }
+    invariant every _, zone in listed { zone.sign.is_in_minutes() }
 
     place = places.on_drive(row.place)
       else fail BadRow { message: "\"{row.place}\" isn't on the driving network" }
@@ -223,21 +247,14 @@ fn read_zones(text: Str, places: Places, weekday: Weekday?) -> List<Zone> {
       fail BadRow { message: "\"{row.place}\" isn't on the walking network" }
     }
 
-    if zone_places.get_or_insert(row.zone, place) != place {
-      fail BadRow { message: "zone \"{row.zone}\" is at another place in an earlier row" }
-    }
-
-    add_zone_row(edit by_name, row, place, weekday)
+    add_zone_row(edit listed, row, row_count, place, weekday)
+    row_count += 1
   })
 
-  // A zone that's shut all day still counts when a parcel's reason is chosen. It goes last, so the
-  // search sees the others just as it would in a file that's kept for the day.
-  var zones = by_name.values()
-  for name, place in zone_places {
-    if not by_name.has(name) { zones.push(Zone { name, place, sign: Sign() }) }
-  }
-
-  zones
+  // The order of the zones affects the plan. The open ones come as they would in a file that's kept
+  // for the day, and the shut ones go last.
+  in_order = listed.entry_list().sorted_by(entry => entry.value.first_open_row else row_count)
+  in_order.map(entry => Zone { name: entry.key, place: entry.value.place, sign: entry.value.sign })
 }
 
 fn ParcelRow.promise(self) -> Time? {
@@ -278,13 +295,7 @@ fn add_hours_row(edit hours: Map<Place, Sign>, row: HoursRow, place: Place, week
       clock.parse(row.opens) == written.opens
         and clock.parse(row.closes) == written.closes
         and written.limit is none
-        and if is_part(none, written, row.days, weekday) {
-          sign.rows == rows_at(old hours, place)
-        } else {
-          sign.rows.last() is some(added)
-            and is_part(added, written, row.days, weekday)
-            and sign.rows == rows_at(old hours, place) + [added]
-        }
+        and adds_part(rows_at(old hours, place), sign.rows, written, row.days, weekday)
     }
   }
 

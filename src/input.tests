@@ -302,6 +302,12 @@ test "the day's zones are those that deleting the other days' rows would leave, 
     == open + [Zone { name: "X", place: 1, sign: Sign() }]
 }
 
+test "the shut zones are in the order that they're first named" {
+  rows = "Z,West,07:00,19:00,,Sun\nY,East,07:00,19:00,,Sun\nW,West,07:00,19:00,,\nZ,West,07:00,19:00,,Mon"
+  today = day_of(with_weekly_zones(street(), rows), weekday: :sat)
+  expect today.zones.map(zone => (zone.name, zone.place)) == [("W", 1), ("Z", 1), ("Y", 2)]
+}
+
 test "last night's row is joined to today's, or overlaps it, only on the morning after" {
   touching = with_weekly_zones(street(), "W,West,22:00,06:00,,Sun\nW,West,06:00,09:00,,")
   expect day_of(touching, weekday: :mon).zones[0].sign.windows
