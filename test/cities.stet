@@ -2,6 +2,7 @@
 import exec
 import io
 import ./audit { Case }
+import ./trial { Failure, Run }
 
 const city_maker: [u8] = embed "city.awk"
 
@@ -15,9 +16,8 @@ data City {
   is_weekly: Bool = false,
 }
 
-data Failure { message: Text }
-
-// Writes a city's files to the current folder.
+// Makes up a city in the current folder. It's planned for a Monday, whether its files give days or
+// not.
 fn make(city: City, start_hour: Int, end_hour: Int) -> Case {
   io.save("city.awk", city_maker)
   _ = exec.output(
@@ -30,61 +30,54 @@ fn make(city: City, start_hour: Int, end_hour: Int) -> Case {
     zones: io.read_text("zones.csv"),
     parcels: io.read_text("parcels.csv"),
     hours: io.read_text("hours.csv"),
+    day: 0,
     kilograms: 70,
     start: 3600 * start_hour,
     end: 3600 * end_hour,
   }
 }
 
-fn audited_sheet(case: Case, exit_code: Int) -> Text {
-  program = Env.get("PROGRAM") else panic("stet test names the program")
-  (start, end) = (audit.watch(case.start), audit.watch(case.end))
-  day = audit.day_names[case.day else 0]  // Any day will do for files that give none.
-  run = exec.run(
-    "{program} . parcels.csv --hours hours.csv --depot Depot --capacity 70 --start {exec.any_argument(start)} --end {exec.any_argument(end)} --day {exec.any_argument(day)} --directions",
-    timeout: 5m,
-  )
-  sheet = run.unchecked_output.utf8_lossy()
-  Console.print(sheet.cut_text("\n\n").0)
-  if run.status != :exited(exit_code) { fail Failure { message: "expected exit code {exit_code}" } }
-  if audit.complaint(case, sheet) is some(message) { fail Failure { message } }
-  sheet
+// Shows the run's summary, and fails unless it had this exit code.
+fn expect_exit(run: Run, exit_code: Int) {
+  Console.print(run.sheet.cut_text("\n\n").0)
+  if run.exit_code != exit_code { fail Failure { message: "expected exit code {exit_code}" } }
 }
 
 fn main() {
-  // A long day. All 250 parcels only fit if the search does its job: its first draft has about 160.
+  // All 250 parcels only fit if the search does its job: its first draft has about 160.
   long_day = make(City { side: 16, zones: 60, doors: 120, parcels: 250 }, 7, 19)
-  if audited_sheet(long_day, exit_code: 0) != audited_sheet(long_day, exit_code: 0) {
+  first = trial.plan("a long day", long_day)
+  expect_exit(first, 0)
+  if trial.plan("the long day again", long_day) != first {
     fail Failure { message: "the same day got another plan" }
   }
 
-  // A few mailrooms, with many reloads.
-  _ = audited_sheet(make(City { side: 6, zones: 10, doors: 5, parcels: 800 }, 6, 20), exit_code: 0)
+  // A few addresses, with many reloads.
+  mailrooms = make(City { side: 6, zones: 10, doors: 5, parcels: 800 }, 6, 20)
+  expect_exit(trial.plan("a few mailrooms", mailrooms), 0)
 
-  // Midnight to midnight, under signs that have several rows.
+  // Its signs have several rows.
   all_day =
     make(City { side: 20, zones: 12, doors: 200, parcels: 600, has_long_signs: true }, 0, 24)
-  _ = audited_sheet(all_day, exit_code: 1)
+  expect_exit(trial.plan("midnight to midnight", all_day), 1)
 
-  // A whole city of 120,000 places, and far more parcels than one driver can take.
-  whole_city = make(City { side: 200, zones: 2000, doors: 1000, parcels: 5000 }, 8, 18)
-  _ = audited_sheet(whole_city, exit_code: 1)
+  // It has 120,000 places, and far more parcels than one driver can take.
+  whole_city = City { side: 200, zones: 2000, doors: 1000, parcels: 5000 }
+  expect_exit(trial.plan("a whole city", make(whole_city, 8, 18)), 1)
 
   // A fifth of the parcels are promised, some for as early as 09:00, and a third of the doors have
   // hours. A plan for the promised parcels alone keeps 44 of the 51, and so should this one.
   timed_day = make(City { side: 8, zones: 25, doors: 90, parcels: 250, is_timed: true }, 8, 18)
-  sheet = audited_sheet(timed_day, exit_code: 1)
-  kept = sheet.cut_text("Promised times kept: ").1?.cut(' ').0.to_int()
-    else fail Failure { message: "the summary has no promises" }
-  if not sheet.starts_with("250 of 250") or kept < 44 {
+  timed = trial.plan("a day with hours and promises", timed_day)
+  expect_exit(timed, 1)
+  if timed.outcome.delivered != 250 or timed.outcome.kept < 44 {
     fail Failure { message: "a better plan is known" }
   }
 
-  // The whole city again, with hours and promises.
-  timed_city = City { side: 200, zones: 2000, doors: 1000, parcels: 5000, is_timed: true }
-  _ = audited_sheet(make(timed_city, 8, 18), exit_code: 1)
+  timed_city = City { ..whole_city, is_timed: true }
+  expect_exit(trial.plan("the whole city with hours and promises", make(timed_city, 8, 18)), 1)
 
-  // And on the Monday of a week whose days differ, from midnight, when Sunday's rows still apply.
+  // From midnight, when Sunday's rows still apply.
   week = make(City { ..timed_city, has_long_signs: true, is_weekly: true }, 0, 18)
-  _ = audited_sheet(Case { ..week, day: 0 }, exit_code: 1)
+  expect_exit(trial.plan("the whole city on the Monday of a week whose days differ", week), 1)
 }

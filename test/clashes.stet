@@ -58,13 +58,15 @@ fn districts(seed: Int) -> (Case, List<Text>) {
 
 fn main() {
   known = Outcome { kept: 12, delivered: 132, returns: minutes("11:49") }
-  trial.expect_as_good("twin districts", trial.plan("twin districts", twins()), known)
+  trial.expect_as_good("twin districts", trial.plan("twin districts", twins()).outcome, known)
 
   for seed in 0..18 {
     (town, lists) = districts(seed)
-    whole = trial.plan("town {seed}", Case { ..town, parcels: town.parcels + lists.join("") })
+    whole =
+      trial.plan("town {seed}", Case { ..town, parcels: town.parcels + lists.join("") }).outcome
     for list in lists {
-      part = trial.plan("a part of town {seed}", Case { ..town, parcels: town.parcels + list })
+      part =
+        trial.plan("a part of town {seed}", Case { ..town, parcels: town.parcels + list }).outcome
       if (whole.kept, 10 * whole.delivered) < (part.kept, 9 * part.delivered) {
         fail Failure { message: "town {seed} gets {whole}, but one district alone gets {part}" }
       }

@@ -3,9 +3,9 @@
 // A plan for some of the parcels is also a plan for the whole day, so nobody should do much better
 // by crossing parcels off the list. The search doesn't promise the best plan, so the days are fixed
 // and not generated, and a tenth is left for luck. The same goes for the promises that are kept.
-import exec
-import io
 import random
+import ./audit { Case }
+import ./trial { Outcome }
 
 const day_count = 24
 const promised_day_count = 12
@@ -20,24 +20,24 @@ table District | zones: Int | doors: Int | parcels: Int {
 
 data Parcel { district: Int, address: Text, tenths_of_kg: Int, deliver_by: Text = "" }
 
-// Writes a town's files to the current folder, and returns its parcels.
-fn make_town(seed: Int) -> List<Parcel> {
-  var rng = random.new(seed), parcels = List<Parcel>()
-  var drive = "from,to,seconds,one_way\n", walk = "from,to,seconds\n"
-  var zones = "zone,place,opens,closes,limit_minutes\n"
+// The case has no parcels, so that any part of the list can be planned.
+data Town { seed: Int, case: Case, parcels: List<Parcel> }
+
+fn make_town(seed: Int) -> Town {
+  var rng = random.new(seed), case = trial.blank_case(50), parcels = List<Parcel>()
   for district in 0..district_count {
     kind = District.all[rng.below(District.all.size)]
     heaviest = [5, 50, 200, 400][rng.below(4)]
     sign = ["07:00,19:00,30", "07:00,19:00,", "07:00,12:00,60", "11:00,16:00,20"][rng.below(4)]
-    drive.add("Depot,{district}-0,{[300, 1800, 3600, 4500][rng.below(4)]},\n")
+    case.drive.add("Depot,{district}-0,{[300, 1800, 3600, 4500][rng.below(4)]},\n")
     for zone in 0..kind.zones {
       (corner, next) = ("{district}-{zone}", "{district}-{zone + 1}")
-      drive.add("{corner},{next},{rng.between(60, 180)},\n")
-      walk.add("{corner},{next},{rng.between(300, 700)}\n")
-      zones.add("Z{corner},{corner},{sign}\n")
+      case.drive.add("{corner},{next},{rng.between(60, 180)},\n")
+      case.walk.add("{corner},{next},{rng.between(300, 700)}\n")
+      case.zones.add("Z{corner},{corner},{sign}\n")
       for door in 0..kind.doors {
         address = "{corner}-{door}"
-        walk.add("{corner},{address},{rng.between(5, 60)}\n")
+        case.walk.add("{corner},{address},{rng.between(5, 60)}\n")
         for _ in 0..kind.parcels {
           parcels.push(Parcel { district, address, tenths_of_kg: rng.between(1, heaviest) })
         }
@@ -45,53 +45,36 @@ fn make_town(seed: Int) -> List<Parcel> {
     }
   }
 
-  io.save("drive.csv", drive, durable: false)
-  io.save("walk.csv", walk, durable: false)
-  io.save("zones.csv", zones, durable: false)
-  parcels
+  Town { seed, case, parcels }
 }
 
-fn sheet_for(parcels: [Parcel]) -> Text {
-  var file = "parcel,address,kg,deliver_by\n"
+// What the plan for just these parcels achieves.
+fn Town.plan(self, parcels: [Parcel]) -> Outcome {
+  var case = copy @case
   for number, parcel in parcels {
     kg = "{parcel.tenths_of_kg / 10}.{parcel.tenths_of_kg % 10}"
-    file.add("P{number},{parcel.address},{kg},{parcel.deliver_by}\n")
+    case.parcels.add("P{number},{parcel.address},{kg},{parcel.deliver_by}\n")
   }
 
-  io.save("parcels.csv", file, durable: false)
-  program = Env.get("PROGRAM") else panic("stet test names the program")
-  run = exec.run("{program} . parcels.csv --depot Depot --capacity 50 --effort 1", timeout: 5m)
-  run.unchecked_output.utf8_lossy()
-}
-
-fn first_number(text: Str) -> Int {
-  text.cut(' ').0.to_int() else panic("the summary has its counts")
-}
-
-fn delivered(parcels: [Parcel]) -> Int { first_number(sheet_for(parcels)) }
-
-fn kept(parcels: [Parcel]) -> Int {
-  if parcels.is_empty() { return 0 }
-  first_number(
-    sheet_for(parcels).cut_text("Promised times kept: ").1 else panic("a parcel is promised")
-  )
+  trial.plan("day {@seed}, with {parcels.size} parcels", case, effort: 1).outcome
 }
 
 // Promises a fifth of a town's parcels, and says whether a plan for some of those keeps far more.
 fn misses_promises(seed: Int) -> Bool {
-  var parcels = make_town(seed), rng = random.stream(seed, 1)
+  town = make_town(seed)
+  var parcels = copy town.parcels, rng = random.stream(seed, 1)
   for edit parcel in parcels {
     if rng.chance(0.2) {
       parcel.deliver_by = ["10:00", "10:30", "12:00"][rng.below(3)]
     }
   }
 
-  whole = kept(parcels)
+  whole = town.plan(parcels).kept
   promised = parcels.filter(parcel => not parcel.deliver_by.is_empty())
-  var part = kept(promised)
+  var part = town.plan(promised).kept
   for district in 0..district_count {
-    part = max(part, kept(promised.filter(parcel => parcel.district == district)))
-    part = max(part, kept(promised.filter(parcel => parcel.district != district)))
+    part = max(part, town.plan(promised.filter(parcel => parcel.district == district)).kept)
+    part = max(part, town.plan(promised.filter(parcel => parcel.district != district)).kept)
   }
 
   if 10 * whole >= 9 * part { return false }
@@ -100,11 +83,13 @@ fn misses_promises(seed: Int) -> Bool {
 }
 
 // The most that's delivered of one district, all but one, or the lighter half of the parcels.
-fn best_part(parcels: [Parcel]) -> Int {
-  var best = delivered(parcels.sorted_by(parcel => parcel.tenths_of_kg)[..parcels.size / 2])
+fn best_part(town: Town) -> Int {
+  parcels = town.parcels
+  var best =
+    town.plan(parcels.sorted_by(parcel => parcel.tenths_of_kg)[..parcels.size / 2]).delivered
   for district in 0..district_count {
-    best = max(best, delivered(parcels.filter(parcel => parcel.district == district)))
-    best = max(best, delivered(parcels.filter(parcel => parcel.district != district)))
+    best = max(best, town.plan(parcels.filter(parcel => parcel.district == district)).delivered)
+    best = max(best, town.plan(parcels.filter(parcel => parcel.district != district)).delivered)
   }
 
   best
@@ -113,10 +98,10 @@ fn best_part(parcels: [Parcel]) -> Int {
 fn main() -> u8 {
   var has_failed = false
   for seed in 0..day_count {
-    parcels = make_town(seed)
-    whole = delivered(parcels)
-    if whole == parcels.size { continue }
-    part = best_part(parcels)
+    town = make_town(seed)
+    whole = town.plan(town.parcels).delivered
+    if whole == town.parcels.size { continue }
+    part = best_part(town)
     if 10 * whole < 9 * part {
       Console.print("day {seed} delivers {whole} parcels, but a part of it alone delivers {part}")
       has_failed = true

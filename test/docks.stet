@@ -72,13 +72,13 @@ fn main() {
   for (zone_count, tenants, time) in [(15, 150, "15:35"), (20, 60, "11:18")] {
     name = "a building with {tenants} tenants"
     known = Outcome { kept: 0, delivered: tenants, returns: minutes(time) }
-    trial.expect_as_good(name, trial.plan(name, building(zone_count, tenants)), known)
+    trial.expect_as_good(name, trial.plan(name, building(zone_count, tenants)).outcome, known)
   }
 
   for seed in 0..12 {
     town = grid(seed)
     docks = town.zones.lines().filter(row => not row.starts_with("Z")).join("\n")
-    known = trial.plan("the docks of grid {seed}", Case { ..town, zones: docks })
-    trial.expect_as_good("grid {seed}", trial.plan("grid {seed}", town), known)
+    known = trial.plan("the docks of grid {seed}", Case { ..town, zones: docks }).outcome
+    trial.expect_as_good("grid {seed}", trial.plan("grid {seed}", town).outcome, known)
   }
 }

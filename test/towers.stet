@@ -23,11 +23,11 @@ pub fn tower(tenants: Int, handover: Int, hours: Str?, promises: [Str]) -> Case 
 }
 
 fn main() {
-  open = trial.plan("open all shift", tower(250, 60, "08:00,18:00", [""]), seconds: 15)
+  open = trial.plan("open all shift", tower(250, 60, "08:00,18:00", [""]), seconds: 15).outcome
   known = Outcome { kept: 0, delivered: 250, returns: minutes("15:09") }
   trial.expect_as_good("open all shift", open, known)
 
-  promised = trial.plan("promised for 18:00", tower(150, 120, none, ["18:00"]), seconds: 15)
+  promised = trial.plan("promised for 18:00", tower(150, 120, none, ["18:00"]), seconds: 15).outcome
   known_promised = Outcome { kept: 250, delivered: 250, returns: minutes("15:18") }
   trial.expect_as_good("promised for 18:00", promised, known_promised)
 

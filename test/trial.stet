@@ -1,10 +1,12 @@
-// Plans a day with the built program, for the scripts that judge how good a plan is, or how quick.
-import exec
+// Plans a day with the built program and audits its sheet, for all the scripts.
+import exec { any_argument }
 import io
 import ./audit { Case }
 
 // What a sheet achieves. `returns` is in minutes since midnight.
 pub data Outcome { kept: Int, delivered: Int, returns: Int }
+
+pub data Run { sheet: Text, exit_code: Int, outcome: Outcome }
 
 pub data Failure { message: Text }
 
@@ -21,35 +23,64 @@ pub fn blank_case(kilograms: Int) -> Case {
 
 // Plans the day in the current folder, and audits the sheet. The program is stopped once it has had
 // as much time as four idle cores would give it in `seconds`, so a busy machine doesn't matter.
-pub fn plan(name: Str, case: Case, seconds: Int = 60, effort: Int = 5) -> Outcome {
-  io.save("drive.csv", case.drive, durable: false)
-  io.save("walk.csv", case.walk, durable: false)
-  io.save("zones.csv", case.zones, durable: false)
-  io.save("parcels.csv", case.parcels, durable: false)
-  io.save("hours.csv", case.hours, durable: false)
-  program = Env.get("PROGRAM") else panic("stet test names the program")
-  (start, end) = (audit.watch(case.start), audit.watch(case.end))
-  handover = "{case.handover}s"
+pub fn plan(name: Str, case: Case, seconds: Int = 60, effort: Int = 5) -> Run {
   limit = exec.ResourceLimit { resource: :cpu, soft: 4 * seconds, hard: 4 * seconds }
-  run = exec.run(
-    "{program} . parcels.csv --hours hours.csv --depot Depot --capacity {case.kilograms} --start {exec.any_argument(start)} --end {exec.any_argument(end)} --handover {exec.any_argument(handover)} --effort {effort} --directions",
-    exec.Start { limits: [limit] },
-    timeout: 10m,
-  )
-  if run.status is :killed(_) { fail Failure { message: "{name} takes over {seconds} s" } }
+  run = exec.run(prepare(case, effort), exec.Start { limits: [limit] }, timeout: 10m)
+  :exited(exit_code) = run.status else fail Failure { message: "{name} takes over {seconds} s" }
   sheet = run.unchecked_output.utf8_lossy()
   if audit.complaint(case, sheet) is some(message) { fail Failure { message: "{name}: {message}" } }
+  Run { exit_code, outcome: outcome_of(case, sheet), sheet }
+}
 
-  time = sheet.cut_text("  Finish at ").0.last_bytes(5)
+// Writes the case's files, and returns the command that plans it. Data can't name a command's
+// options, so this can't use `Case.options`.
+fn prepare(case: Case, effort: Int) -> Command {
+  // This names every field, so that a new one can't be forgotten here.
+  Case {
+    drive,
+    walk,
+    zones,
+    parcels,
+    hours,
+    day,
+    depot,
+    kilograms,
+    start,
+    end,
+    park,
+    load,
+    handover,
+    away,
+  } = case
+
+  io.save("drive.csv", drive, durable: false)
+  io.save("walk.csv", walk, durable: false)
+  io.save("zones.csv", zones, durable: false)
+  io.save("parcels.csv", parcels, durable: false)
+  io.save("hours.csv", hours, durable: false)
+  program = Env.get("PROGRAM") else panic("stet test names the program")
+  weekday: Text? = day.map(at => "{audit.day_names[at]}")
+  """
+    {program} . parcels.csv --hours hours.csv --day={any_argument(weekday)}
+    --depot {any_argument(depot)} --capacity {kilograms}
+    --start {any_argument(audit.watch(start))} --end {any_argument(audit.watch(end))}
+    --park {any_argument("{park}s")} --load {any_argument("{load}s")}
+    --handover {any_argument("{handover}s")} --away {any_argument("{away}s")}
+    --effort {effort} --directions
+    """
+}
+
+fn outcome_of(case: Case, sheet: Str) -> Outcome {
+  (before_finish, finish) = sheet.cut_text("  Finish at ")
   Outcome {
     kept: first_number(sheet.cut_text("Promised times kept: ").1 else "0"),
     delivered: first_number(sheet),
-    returns: minutes(time),
+    returns: if finish is none { case.start / 60 } else { minutes(before_finish.last_bytes(5)) },
   }
 }
 
 fn first_number(text: Str) -> Int {
-  text.cut(' ').0.to_int() else panic("the summary has its counts")
+  text.cut(' ').0.replace(",", "").to_int() else panic("the summary has its counts")
 }
 
 pub fn minutes(time: Str) -> Int {
