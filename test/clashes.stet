@@ -8,7 +8,7 @@ import ./audit { Case }
 import ./trial { Failure, Outcome, minutes }
 
 // Each district has 12 promises. B is a minute farther, and has 120 other parcels.
-fn twins() -> Case {
+fn two_equally_promised_districts() -> Case {
   var case = trial.blank_case(50)
   case.drive.add("Depot,A1,3600,\nDepot,B1,3660,\n")
   for district in ["A", "B"] {
@@ -28,7 +28,7 @@ fn twins() -> Case {
 // A few districts that are an hour away, with as many promises each, though there may not be time
 // for them all. Their other parcels are for the same doors, or a mailroom. Returns the town with no
 // parcels, and the rows of each district's.
-fn districts(seed: Int) -> (Case, List<Text>) {
+fn equally_promised_districts(seed: Int) -> (Case, List<Text>) {
   var rng = random.new(seed), case = trial.blank_case(50), lists = List<Text>()
   doors = [5, 12, 18][seed % 3]
   promise = ["10:30", "12:00"][rng.below(2)]
@@ -56,17 +56,20 @@ fn districts(seed: Int) -> (Case, List<Text>) {
   (case, lists)
 }
 
+fn outcome_with(name: Str, town: Case, rows: Str) -> Outcome {
+  trial.plan(name, Case { ..town, parcels: town.parcels + rows }).outcome
+}
+
 fn main() {
   known = Outcome { kept: 12, delivered: 132, returns: minutes("11:49") }
-  trial.expect_as_good("twin districts", trial.plan("twin districts", twins()).outcome, known)
+  name = "the town with two districts"
+  trial.expect_as_good(name, trial.plan(name, two_equally_promised_districts()).outcome, known)
 
   for seed in 0..18 {
-    (town, lists) = districts(seed)
-    whole =
-      trial.plan("town {seed}", Case { ..town, parcels: town.parcels + lists.join("") }).outcome
+    (town, lists) = equally_promised_districts(seed)
+    whole = outcome_with("town {seed}", town, lists.join(""))
     for list in lists {
-      part =
-        trial.plan("a part of town {seed}", Case { ..town, parcels: town.parcels + list }).outcome
+      part = outcome_with("a part of town {seed}", town, list)
       if (whole.kept, 10 * whole.delivered) < (part.kept, 9 * part.delivered) {
         fail Failure { message: "town {seed} gets {whole}, but one district alone gets {part}" }
       }

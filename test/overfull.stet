@@ -23,7 +23,9 @@ data Parcel { district: Int, address: Text, tenths_of_kg: Int, deliver_by: Text 
 // The case has no parcels, so that any part of the list can be planned.
 data Town { seed: Int, case: Case, parcels: List<Parcel> }
 
-fn make_town(seed: Int) -> Town {
+// Suburbs, shops or offices, each at its own distance and with its own hours. No parcel is
+// promised.
+fn unlike_districts(seed: Int) -> Town {
   var rng = random.new(seed), case = trial.blank_case(50), parcels = List<Parcel>()
   for district in 0..district_count {
     kind = District.all[rng.below(District.all.size)]
@@ -61,7 +63,7 @@ fn Town.plan(self, parcels: [Parcel]) -> Outcome {
 
 // Promises a fifth of a town's parcels, and says whether a plan for some of those keeps far more.
 fn misses_promises(seed: Int) -> Bool {
-  town = make_town(seed)
+  town = unlike_districts(seed)
   var parcels = copy town.parcels, rng = random.stream(seed, 1)
   for edit parcel in parcels {
     if rng.chance(0.2) {
@@ -98,7 +100,7 @@ fn best_part(town: Town) -> Int {
 fn main() -> u8 {
   var has_failed = false
   for seed in 0..day_count {
-    town = make_town(seed)
+    town = unlike_districts(seed)
     whole = town.plan(town.parcels).delivered
     if whole == town.parcels.size { continue }
     part = best_part(town)
