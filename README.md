@@ -1,12 +1,22 @@
 # parkwalk
 
-Plans a downtown parcel driver's day: where to park, and which parcels to walk from each spot on the
-hand truck. It goes back to reload when that beats moving the van, and it obeys each loading zone's
-hours and time limit, and each address's receiving hours. It aims to keep as many promised times as
-it can, then to deliver as many parcels, and then to finish early.
+parkwalk plans a downtown parcel driver's day. You give it the streets, the sidewalks, the loading
+zones and the day's parcels. It chooses where to park and which parcels to walk from each spot on
+the hand truck, and prints a sheet for the driver to follow.
+
+The plan obeys each loading zone's hours and time limit, and each address's receiving hours. It aims
+first to keep as many promised times as it can, then to deliver as many parcels, and then to be back
+at the depot early. The driver goes back to the van to reload whenever that helps.
+
+## Planning a day
+
+Build the program, and run it on the example that comes with it:
 
     stet build
     tmp/main example/downtown example/parcels.csv --depot Depot --capacity 60
+
+That names a folder with the city's files, the day's parcels, the place where the van starts, and
+how many kilograms the hand truck holds. It prints this sheet:
 
 ```text
 9 of 11 parcels to deliver, in 2 stops and 3 loops.
@@ -40,8 +50,53 @@ Undeliverable:
   P11 (9 Elm St, 1.4 kg): the address isn't on the walking network
 ```
 
-It exits with 0 if every parcel is delivered and none is late, 1 if the plan lists any as late or
-undeliverable, 2 for a bad option or file, and 3 if the plan couldn't be written.
+The program exits with 0 if every parcel is delivered and none is late, and with 1 if the plan lists
+any as late or undeliverable, as this one does. It exits with 2 for a bad option or file, and with 3
+if the plan couldn't be written. The same input always gets the same plan.
+
+Before you rely on a plan of your own, read the [warnings](#warnings).
+
+## The input files
+
+All the files are CSV, and each starts with its column names. The city's folder has drive.csv,
+walk.csv and zones.csv. The parcels are in a file of their own, or you can give `-` in its place to
+read them from standard input. The receiving hours are optional.
+
+| File | Columns | What a row is |
+|-|-|-|
+| drive.csv | `from,to,seconds,one_way` | It's a stretch of street. `one_way` is `yes`, `no` or blank. |
+| walk.csv | `from,to,seconds` | It's a stretch of sidewalk, which takes as long either way. |
+| zones.csv | `zone,place,opens,closes,limit_minutes` | It's one line of a zone's sign. Repeat the zone for more hours. A blank limit means none. There may also be a column `days`. |
+| The parcels | `parcel,address,kg` | It's one parcel, with a name of its own. Weights go down to the gram. There may also be a column `deliver_by`, with a time or a blank. |
+| The hours | `address,opens,closes` | It's a time when an address is open. Repeat the address for more hours. An address with no row is always open. There may also be a column `days`. |
+
+Places are just names. The depot has to be in drive.csv, an address in walk.csv, and a zone's place
+in both.
+
+A zone's or an address's rows are joined if they touch on the day planned, unless their limits
+differ. Rows that overlap on that day are refused. If a row is for every day, hours that run past
+midnight apply at both ends of the day.
+
+A heading can be in any case, and other columns are ignored. If a file has no `deliver_by` or `days`
+column where it could, a heading that only differs from that name in its spaces, hyphens,
+underscores or a final s stops the run, as `Deliver By` does in the parcels and `day` in the zones
+or hours.
+
+## Options
+
+| Option | Default | What it gives |
+|-|-|-|
+| `--depot PLACE` | required | Where the van starts and finishes |
+| `--capacity KG` | required | How much the hand truck holds |
+| `--hours FILE` | | The addresses' receiving hours |
+| `--day DAY` | | The day of the week to plan, such as `Mon` |
+| `--start`, `--end` | 08:00, 18:00 | When the shift starts, and when the van has to be back |
+| `--park` | 3m | The time to pull in and out, which counts toward the zone's limit |
+| `--load` | 1m | The time to load the hand truck for a loop |
+| `--handover` | 2m | The time at an address, however many parcels the loop has for it |
+| `--away` | 30m | How long the van stays out of a zone before using it again, with a fresh limit |
+| `--effort N` | 5 | How long to search for a better plan |
+| `--directions` | | A list of the places along each drive and walk |
 
 ## Receiving hours and promised times
 
@@ -64,6 +119,8 @@ P03,Market Arcade,6,
 P04,220 Pine St,9,08:20
 P05,150 Oak St,3.2,
 ```
+
+Then pass the hours with `--hours`:
 
     tmp/main example/downtown example/promised.csv --depot Depot --capacity 60 --hours example/hours.csv
 
@@ -97,8 +154,9 @@ A call's time is when its handover begins. The whole handover has to lie within 
 and a promise is kept if it's over by the promised time, to the second. A parcel whose promise is
 missed still goes, like any other. An undeliverable parcel's promise counts as missed.
 
-The driver may wait at a door until it opens, which counts toward the zone's limit. There's never a
-wait at a stop's first door, since the van parks later instead.
+The driver may wait at a door until it opens, which counts toward the zone's limit. Each stop begins
+as early as its calls and the rules allow, but there's never a wait at its first door, since the van
+parks later instead.
 
 ## Days of the week
 
@@ -149,57 +207,33 @@ A blank `days` cell means every day. Otherwise it has days or ranges with spaces
 are Mon, Tue, Wed, Thu, Fri, Sat and Sun, in any case. A range includes both ends, and may wrap, as
 `Fri-Mon` does. `Mon-Mon` is Monday alone, and naming a day twice is harmless.
 
-Rows for other days are skipped, though they're still checked for mistakes. **An address that has
-rows is closed on a day that none of them cover,** as Office is above. Hours that run past midnight
-belong to the day on which they open, so 22:00 to 06:00 on `Sun` covers Sunday night and Monday until
-06:00.
+`--day` is needed if any `days` cell isn't blank, even one that names all seven days. Rows for other
+days are skipped, though they're still checked for mistakes. Hours that run past midnight belong to
+the day on which they open, so 22:00 to 06:00 on `Sun` covers Sunday night and Monday until 06:00.
 
-## Input
+## Warnings
 
-The first operand is a folder with the city's three CSV files. The second is the day's parcels, or
-`-` for standard input. Each file starts with its column names, and other columns are ignored.
+The program gives no warning of its own about any of these.
 
-| File | Columns | |
-|-|-|-|
-| drive.csv | `from,to,seconds,one_way` | A stretch of street. `one_way` is `yes`, `no` or blank. |
-| walk.csv | `from,to,seconds` | A stretch of sidewalk, which takes as long either way. |
-| zones.csv | `zone,place,opens,closes,limit_minutes` | One line of a zone's sign. Repeat the zone for more hours. A blank limit means none. There may also be a column `days`. |
-| parcels | `parcel,address,kg` | Each parcel has its own name. Weights go down to the gram. There may also be a column `deliver_by`, with a time or a blank. |
-| `--hours` | `address,opens,closes` | Repeat the address for more hours. An address with no row is always open. There may also be a column `days`. |
+- **A heading that isn't close to a column's name is ignored.** That goes for `due` or
+  `delivery_by`, and for `day` in the parcels.
+- **A quoted cell may run over several lines.** So in a list that's typed by hand, two ditto marks
+  (`"`) make one cell, and the parcels between them vanish from the sheet.
+- **If an option is given twice, the last counts.** So `--hours a.csv --hours b.csv` drops a.csv.
+- **An address that has rows of hours is closed on a day that none of them cover,** as Office is on
+  Saturday above.
+- **The search can miss a better plan,** and nothing bounds by how much. On hard days in trials, it
+  kept one promise fewer than it could, delivered a tenth fewer parcels, or finished 20 minutes
+  later. A higher `--effort` may do better.
+- **It can miss a richer district.** One promise outweighs any number of parcels, so a near miss can
+  cost far more than that. If another district's promises only just fit, and the search doesn't find
+  the way, all of that district's parcels stay behind. That happened on 2 of 310 made-up days whose
+  districts clash.
 
-A heading can be in any case. If a file has no `deliver_by` or `days` column where it could, a
-heading that only differs from that name in its spaces, hyphens, underscores or a final s stops the
-run, as `Deliver By` does in the parcels and `day` in the zones or hours. **Any other heading is
-ignored without a warning,** such as `due` or `delivery_by`, or `day` in the parcels.
+## How long it takes
 
-**A quoted cell may run over several lines.** So in a list that's typed by hand, two ditto marks
-(`"`) make one cell, and the parcels between them vanish from the sheet without a warning.
-
-Places are just names. The depot has to be in drive.csv, an address in walk.csv, and a zone's place
-in both.
-
-Rows that touch on the day planned are joined, unless their limits differ, and rows that overlap on
-that day are refused. If a row is for every day, hours that run past midnight apply at both ends of
-the day.
-
-| Option | Default | |
-|-|-|-|
-| `--depot PLACE` | required | Where the van starts and finishes |
-| `--capacity KG` | required | How much the hand truck holds |
-| `--hours FILE` | | The addresses' receiving hours |
-| `--day DAY` | | The day of the week to plan, such as `Mon`. It's needed if any `days` cell isn't blank |
-| `--start`, `--end` | 08:00, 18:00 | The shift |
-| `--park` | 3m | Time to pull in and out, which counts toward the zone's limit |
-| `--load` | 1m | Time to load the hand truck for a loop |
-| `--handover` | 2m | Time at an address, however many parcels the loop has for it |
-| `--away` | 30m | How long the van stays out of a zone before using it again |
-| `--effort N` | 5 | How long to search. Twice the effort takes about twice the time |
-| `--directions` | | List the places along each drive and walk |
-
-**If an option is given twice, the last counts.** So `--hours a.csv --hours b.csv` drops a.csv
-without a warning.
-
-The same input always gets the same plan. These are some times on four cores, at the usual effort:
+Twice the effort takes about twice the time. These are some times on four cores, at the usual
+effort:
 
 | Day | Seconds |
 |-|-:|
@@ -211,10 +245,11 @@ The same input always gets the same plan. These are some times on four cores, at
 | 5,000 parcels in a city of 120,000 places | 4, or 14 with hours and promises |
 | Over 200 stops and a midday ban | 60 |
 
-The slowest day that was ever tried was of that last kind, and took two minutes. If promises clash
-and parcels are left out, a day may be searched a second time, which takes twice as long.
+An overfull tower is slow: that's the day with one dock that takes up to 40 seconds. The slowest day
+that was ever tried had over 200 stops and a midday ban, and took two minutes. If promises clash and
+parcels are left out, a day may be searched a second time, which takes twice as long.
 
-## What's proved, and what isn't
+## What's proved, and what's only tested
 
 The check and the proofs are about the day as it was read, and the plan before it's put into words.
 Apart from the few pieces named below, reading the files and writing the sheet are only tested.
@@ -286,9 +321,21 @@ keep more promises or finish sooner.
 - How long the search takes, on three days that are one long stop with hours or promises. Eight more
   are in slow/towers.stet, which is run by hand.
 
-**The search can still miss a better plan.** Nothing bounds by how much. On hard days in trials, it
-kept one promise fewer than it could, delivered a tenth fewer parcels, or finished 20 minutes later.
-Since one promise outweighs any number of parcels, a near miss can cost far more: if another
-district's promises only just fit, and the search doesn't find the way, all of that district's
-parcels stay behind. That happened on 2 of 310 made-up days whose districts clash. A higher
-`--effort` may do better.
+## Working on the code
+
+`stet test` runs the tests. A change has to pass `stet prove --thorough` and then
+`stet test --thorough --scripts`, which also runs the built program on large days. NOTES.md has the
+rules that must always hold, and the finer ones that aren't given here.
+
+| To change | Start in src/ with |
+|-|-|
+| The options and exit codes | main.stet, whose tests are in main.tests and command/ |
+| How the files are read | input.stet for what each means, and csv_file.stet for CSV itself |
+| How a plan is searched for | search.stet, and then annealing.stet, moves.stet and choice.stet |
+| A plan in the making | draft.stet, and then load.stet, placement.stet and timetable.stet |
+| The rules and their check | rules.stet and check.stet |
+| The sheet | steps.stet and report.stet |
+
+Some code looks like a copy on purpose: the spec functions, check.stet with reasons.stet and
+reach.stet, the slow models in the tests, and test/audit.stet. Never merge one with the code that it
+checks, since one slip would then change both.
